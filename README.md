@@ -1,0 +1,3 @@
+# Independent Source Verdict Desk
+
+An HTTP service for a newsroom's fact-checking desk. SPEC.md says what it's for.

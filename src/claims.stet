@@ -1,0 +1,25 @@
+// The routes for claims.
+import json { Json }
+import server/http { Created, Reply, Request, Response }
+import server/verbs { Verbs }
+import ./access { Checker }
+import ./state { Claim, Prose, database }
+
+pub fn add_routes(edit router: http.Router<Text>) { router.write("POST /claims", submit) }
+
+data ClaimView is Json { id: Text, text: Text, submitted_by: Text, submitted_at: Moment }
+
+fn view(id: Str, row: Claim) -> ClaimView {
+  ClaimView { id, text: row.text, submitted_by: row.submitted_by, submitted_at: row.submitted_at }
+}
+
+data NewClaim is Json { text: Prose }
+
+fn submit(caller: Checker, request: Request, new: NewClaim) -> Response {
+  database.write(request, caller, (state, tx) => {
+    id = tx.new_id()
+    row = Claim { text: new.text, submitted_by: tx.user_id, submitted_at: tx.now }
+    state.claims.insert(id, row)
+    Created(view(id, row)).respond()
+  })
+}

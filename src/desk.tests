@@ -1,0 +1,21 @@
+// The desk's staff, and the requests that many tests send.
+import json
+import server/scenarios { TestClient, as_user }
+
+pub const staff_file = """
+  cy 0 token-of-cy-0123456789
+  cleo 0 token-of-cleo-0123456789
+  ed 1 token-of-ed-0123456789
+  eve 1 token-of-eve-0123456789
+  chief 2 token-of-chief-0123456789
+
+  """
+
+pub fn staff(name: Str) -> TestClient {
+  as_user(name).with_header("authorization", "Bearer token-of-{name}-0123456789")
+}
+
+// Returns the new claim's id.
+pub fn submit(name: Str, text: Str = "The bridge is closed") -> Text {
+  staff(name).post("/claims", json.object().put("text", text).finish()).text_at("id")
+}

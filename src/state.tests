@@ -1,0 +1,31 @@
+// These tests break each rule in `State.rules` on purpose. The routes never do, so nothing else
+// would notice if a rule were weakened or removed.
+
+const now = Moment.epoch()
+
+// Returns the name of the rule that refuses this change, or none if it's allowed.
+fn broken_rule(before: State, user: Str, role: Int, change: fn(edit State)) -> Text? {
+  var after = copy before, tx = saved_state.fake_tx(user, now, role)
+  change(edit after)
+  saved_state.run_rules(before, after, edit tx)
+  tx.broken_rule.map(rule => "{rule.text()}")
+}
+
+fn claim_by(name: Str) -> Claim {
+  Claim { text: "a claim", submitted_by: name, submitted_at: now }
+}
+
+// A desk where Cy has submitted the claim "c".
+fn desk() -> State {
+  var state = State {}
+  state.claims.insert("c", claim_by("cy"))
+  state
+}
+
+test "a claim names its submitter, and is never changed" {
+  rule = "a claim names its submitter, and is never changed"
+  expect broken_rule(desk(), "ed", 1, state => state.claims.insert("d", claim_by("ed"))) is none
+  expect broken_rule(desk(), "ed", 1, state => state.claims.insert("d", claim_by("cy"))) == rule
+  expect broken_rule(desk(), "ed", 1, state => state.claims.put("c", claim_by("ed"))) == rule
+  expect broken_rule(desk(), "cy", 0, state => state.claims.remove("c")) == rule
+}
