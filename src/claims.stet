@@ -1,11 +1,17 @@
 // The routes for claims.
+import error
 import json { Json }
 import server/http { Created, Reply, Request, Response }
 import server/verbs { Verbs }
 import ./access { Checker }
+import ./paging { Listing, Wanted }
 import ./state { Claim, Prose, database }
 
-pub fn add_routes(edit router: http.Router<Text>) { router.write("POST /claims", submit) }
+pub fn add_routes(edit router: http.Router<Text>) {
+  router.write("POST /claims", submit)
+  router.read("GET /claims", list)
+  router.read("GET /claims/:id", show)
+}
 
 data ClaimView is Json { id: Text, text: Text, submitted_by: Text, submitted_at: Moment }
 
@@ -22,4 +28,15 @@ fn submit(caller: Checker, request: Request, new: NewClaim) -> Response {
     state.claims.insert(id, row)
     Created(view(id, row)).respond()
   })
+}
+
+fn list(_: Checker, request: Request, wanted: Wanted) -> Listing<ClaimView> {
+  database.read(request, state => {
+    page = state.claims.all().page(wanted.from, wanted.limit, (id, row) => view(id, row))
+    Listing { items: page.items, next: page.next }
+  })
+}
+
+fn show(_: Checker, request: Request, id: Str) -> ClaimView {
+  database.read(request, state => view(id, error.found(state.claims.get(id))))
 }

@@ -1,5 +1,5 @@
-import server/scenarios
-import ./desk { staff }
+import server/scenarios { kill, start }
+import ./desk { new_claim, staff }
 import ./main { with_server }
 
 with scenarios
@@ -22,5 +22,26 @@ test "a claim can't be blank or too long" {
     ] {
       expect staff("cy").post("/claims", "\{\"text\":\"{text}\"}").status() == status
     }
+  })
+}
+
+test "a claim can be read by its id, and survives a crash" {
+  with_server(() => {
+    id = new_claim("cy", "The river is dry")
+    kill()
+    start([])
+    expect staff("ed").get("/claims/{id}").text_at("text") == "The river is dry"
+    expect staff("ed").get("/claims/unknown").status() == 404
+  })
+}
+
+test "claims are listed in pages, oldest first" {
+  with_server(() => {
+    ids = [new_claim("cy"), new_claim("ed"), new_claim("cy")]
+    first = staff("cy").get("/claims?limit=2")
+    expect first.int_at("items.size") == 2 and first.text_at("items.0.id") == ids[0]
+
+    second = staff("cy").get("/claims?limit=2&from={first.text_at("next")}")
+    expect second.text_at("items.0.id") == ids[2] and second.json_at("next") == "null"
   })
 }

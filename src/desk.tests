@@ -16,6 +16,6 @@ pub fn staff(name: Str) -> TestClient {
 }
 
 // Returns the new claim's id.
-pub fn submit(name: Str, text: Str = "The bridge is closed") -> Text {
+pub fn new_claim(name: Str, text: Str = "The bridge is closed") -> Text {
   staff(name).post("/claims", json.object().put("text", text).finish()).text_at("id")
 }
