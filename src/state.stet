@@ -12,7 +12,21 @@ fn is_prose(text: Str) -> Bool {
 
 pub data Claim { text: Prose, submitted_by: Text, submitted_at: Moment }
 
-pub type State { pub claims: store.Table<Text, Claim> = store.Table() }
+pub data Source { title: Prose, url: Text?, added_by: Text, added_at: Moment }
+
+pub data SourceIndexes { url: store.Index<Text> }
+
+pub SourceIndexes is store.Indexes<Text, Source> {
+  fn add_keys(edit self, _id: Text, source: Source) {
+    if source.url is some(url) { @url.add_unique(url) }
+  }
+}
+
+pub type State {
+  pub claims: store.Table<Text, Claim> = store.Table(),
+  pub sources: store.Table<Text, Source, store.InMemory, SourceIndexes> = store.Table(),
+}
+
 pub State is store.Tables
 
 pub const database = saved_state.Database<State>.new()
@@ -20,7 +34,7 @@ pub const database = saved_state.Database<State>.new()
 pub State is saved_state.Stored {
   // This runs after every change, whichever route made it. If a rule is broken, nothing is saved.
   fn rules(before: State, after: State, edit tx: Tx) {
-    State { claims } = after  // A new table won't compile until it's listed here.
+    State { claims, sources: _ } = after  // A new table won't compile until it's listed here.
 
     claims_are_fixed = claims.all_changes(before.claims, (_, old_row, new_row) => {
       old_row is none and new_row?.submitted_by == tx.user_id
