@@ -1,6 +1,6 @@
 // The desk's staff, and the requests that many tests send.
 import json
-import server/scenarios { TestClient, as_user }
+import server/scenarios { Reply, TestClient, as_user }
 
 pub const staff_file = """
   cy 0 token-of-cy-0123456789
@@ -18,4 +18,14 @@ pub fn staff(name: Str) -> TestClient {
 // Returns the new claim's id.
 pub fn new_claim(name: Str, text: Str = "The bridge is closed") -> Text {
   staff(name).post("/claims", json.object().put("text", text).finish()).text_at("id")
+}
+
+// Returns the new source's id.
+pub fn new_source(cites: [Text] = []) -> Text {
+  body = json.object().put("title", "A source").put("cites", cites).finish()
+  staff("cy").post("/sources", body).text_at("id")
+}
+
+pub fn record_citation(source: Str, cited: Str) -> Reply {
+  staff("cy").post("/sources/{source}/citations", json.object().put("source", cited).finish())
 }

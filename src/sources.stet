@@ -1,24 +1,45 @@
 // The routes for sources. A source belongs to the whole desk, so many claims can use one.
 import error
+import format
 import json { Json }
 import url
 import server/http { Created, Reply, Request, Response }
+import server/saved_state { Tx }
 import server/verbs { Verbs }
 import ./access { Checker }
 import ./paging { Listing, Wanted }
-import ./state { Prose, Source, database }
+import ./state { Citation, Prose, Source, State, database, max_citations }
+import ./upstream { Upstream }
 
 pub fn add_routes(edit router: http.Router<Text>) {
   router.write("POST /sources", register)
   router.read("GET /sources", list)
   router.read("GET /sources/:id", show)
+  router.write("POST /sources/:id/citations", add_citation)
 }
 
-data SourceView { id: Text, title: Text, url: Text?, added_by: Text, added_at: Moment }
+data CitationView { source: Text, recorded_by: Text, recorded_at: Moment }
+
+data SourceView {
+  id: Text,
+  title: Text,
+  url: Text?,
+  added_by: Text,
+  added_at: Moment,
+  cites: List<CitationView>,
+}
+
 SourceView is Json { writes_null = true }
 
 fn view(id: Str, row: Source) -> SourceView {
-  SourceView { id, title: row.title, url: row.url, added_by: row.added_by, added_at: row.added_at }
+  Source { title, url: address, added_by, added_at, .. } = row
+  cites = row.cites.map((Citation { source, recorded_by, recorded_at }) => CitationView {
+    source,
+    recorded_by,
+    recorded_at,
+  })
+
+  SourceView { id, title, url: address, added_by, added_at, cites }
 }
 
 type Address = Text where it.size <= 4_000
@@ -37,17 +58,33 @@ fn read_url(given: Address?) -> Text? {
   error.check_field("url", normalize(try given), "must be an http or https URL")
 }
 
-data NewSource is Json { title: Prose, url: Address? }
+// Records that the source `id` got its information from `cited`, unless that's already known.
+fn cite(state: State, tx: Tx, id: Str, edit row: Source, cited: Str) {
+  error.check(cited != id, "a source can't cite itself", code: "cites_itself")
+  error.check(state.sources.has(cited), "the cited source doesn't exist", code: "unknown_source")
+  if row.cites.any(citation => citation.source == cited) { return }
+  if row.cites.size >= max_citations {
+    fail error.conflict(
+      "a source may cite at most {max_citations} others",
+      code: "too_many_citations",
+    )
+  }
+
+  row.cites.push(Citation { source: cited, recorded_by: tx.user_id, recorded_at: tx.now })
+}
+
+data NewSource is Json { title: Prose, url: Address?, cites: List<Text> = [] }
 
 fn register(caller: Checker, request: Request, new: NewSource) -> Response {
   address = read_url(new.url)
   database.write(request, caller, (state, tx) => {
     id = tx.new_id()
-    row = Source { title: new.title, url: address, added_by: tx.user_id, added_at: tx.now }
+    var row = Source { title: new.title, url: address, added_by: tx.user_id, added_at: tx.now }
     if state.sources.has_conflict(id, row) {
       fail error.conflict("a source already has this URL", code: "duplicate_source")
     }
 
+    for cited in new.cites { cite(state, tx, id, edit row, cited) }
     state.sources.insert(id, row)
     Created(view(id, row)).respond()
   })
@@ -70,6 +107,23 @@ fn list(_: Checker, request: Request, wanted: Wanted, filter: Filter) -> Listing
   })
 }
 
-fn show(_: Checker, request: Request, id: Str) -> SourceView {
-  database.read(request, state => view(id, error.found(state.sources.get(id))))
+data TracedSource is Json { source: format.Flat<SourceView>, stands: Bool, origins: List<Text> }
+
+fn show(_: Checker, request: Request, id: Str) -> TracedSource {
+  database.read(request, state => {
+    source = format.Flat(view(id, error.found(state.sources.get(id))))
+    traced = Upstream(state, [id])
+    TracedSource { source, stands: traced.stands(id), origins: traced.origins(id) }
+  })
+}
+
+data NewCitation is Json { source: Text }
+
+fn add_citation(caller: Checker, request: Request, id: Str, new: NewCitation) -> Response {
+  database.write(request, caller, (state, tx) => {
+    var row = error.found(state.sources.get(id))
+    cite(state, tx, id, edit row, new.source)
+    state.sources.put(id, row)
+    http.json_of(200, view(id, row))
+  })
 }

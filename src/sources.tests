@@ -1,5 +1,5 @@
 import server/scenarios
-import ./desk { staff }
+import ./desk { new_source, record_citation, staff }
 import ./main { with_server }
 
 test "one page has one spelling" {
@@ -28,5 +28,50 @@ test "a page is registered once, and can be found by its URL" with scenarios {
 
     expect cy.get("/sources?url=https://City.example/a").text_at("items.0.id") == id
     expect cy.get("/sources?url=https://city.example/b").int_at("items.size") == 0
+  })
+}
+
+fn origins_of(source: Str) -> Text { staff("cy").get("/sources/{source}").json_at("origins") }
+
+test "articles are traced back to their press release" with scenarios {
+  with_server(() => {
+    release = new_source()
+    wire = new_source([release])
+    (article, blog) = (new_source([wire]), new_source())
+    expect origins_of(article) == json.encode([release])
+    expect origins_of(blog) == json.encode([blog])
+
+    // The blog's source comes to light later, and is recorded twice.
+    for _ in 0..2 {
+      expect record_citation(blog, article).int_at("cites.size") == 1
+    }
+
+    expect origins_of(blog) == json.encode([release])
+  })
+}
+
+test "a circle of citations is recorded, and has no origin" with scenarios {
+  with_server(() => {
+    first = new_source()
+    expect record_citation(first, new_source([first])).status() == 200
+    expect origins_of(first) == "[]"
+    expect staff("cy").get("/sources/{first}").json_at("stands") == "false"
+  })
+}
+
+test "a citation is between two sources that exist" with scenarios {
+  with_server(() => {
+    source = new_source()
+    expect record_citation(source, source).text_at("error") == "cites_itself"
+    expect record_citation(source, "unknown").text_at("error") == "unknown_source"
+    expect record_citation("unknown", source).status() == 404
+    expect staff("cy").post("/sources", `{"title":"a","cites":["unknown"]}`).status() == 400
+  })
+}
+
+test "a source cites at most 200 others" with scenarios {
+  with_server(() => {
+    survey = new_source(List.filled_by(200, _ => new_source()))
+    expect record_citation(survey, new_source()).text_at("error") == "too_many_citations"
   })
 }

@@ -12,7 +12,22 @@ fn is_prose(text: Str) -> Bool {
 
 pub data Claim { text: Prose, submitted_by: Text, submitted_at: Moment }
 
-pub data Source { title: Prose, url: Text?, added_by: Text, added_at: Moment }
+// A record that a source got its information from another.
+pub data Citation { source: Text, recorded_by: Text, recorded_at: Moment }
+
+pub const max_citations = 200
+
+pub data Source {
+  title: Prose,
+  url: Text?,
+  added_by: Text,
+  added_at: Moment,
+  cites: List<Citation> = [],
+}
+
+fn Source.keeps(self, earlier: Source) -> Bool {
+  @cites.first_items(earlier.cites.size) == earlier.cites
+}
 
 pub data SourceIndexes { url: store.Index<Text> }
 
@@ -34,12 +49,18 @@ pub const database = saved_state.Database<State>.new()
 pub State is saved_state.Stored {
   // This runs after every change, whichever route made it. If a rule is broken, nothing is saved.
   fn rules(before: State, after: State, edit tx: Tx) {
-    State { claims, sources: _ } = after  // A new table won't compile until it's listed here.
+    State { claims, sources } = after  // A new table won't compile until it's listed here.
 
     claims_are_fixed = claims.all_changes(before.claims, (_, old_row, new_row) => {
       old_row is none and new_row?.submitted_by == tx.user_id
     })
 
     tx.guard_rule("a claim names its submitter, and is never changed", claims_are_fixed)
+
+    provenance_is_kept = sources.all_changes(before.sources, (_, old_row, new_row) => {
+      new_row is some(now) and (old_row is none or (old_row is some(was) and now.keeps(was)))
+    })
+
+    tx.guard_rule("what's known of a source is never taken back", provenance_is_kept)
   }
 }

@@ -15,10 +15,17 @@ fn claim_by(name: Str) -> Claim {
   Claim { text: "a claim", submitted_by: name, submitted_at: now }
 }
 
-// A desk where Cy has submitted the claim "c".
+fn source_citing(cited: [Str]) -> Source {
+  cites = cited.map(source => Citation { source, recorded_by: "cy", recorded_at: now })
+  Source { title: "a source", url: none, added_by: "cy", added_at: now, cites }
+}
+
+// A desk where Cy has submitted the claim "c", and an article repeats a press release.
 fn desk() -> State {
   var state = State {}
   state.claims.insert("c", claim_by("cy"))
+  for original in ["release", "witness"] { state.sources.insert(original, source_citing([])) }
+  state.sources.insert("article", source_citing(["release"]))
   state
 }
 
@@ -28,4 +35,13 @@ test "a claim names its submitter, and is never changed" {
   expect broken_rule(desk(), "ed", 1, state => state.claims.insert("d", claim_by("cy"))) == rule
   expect broken_rule(desk(), "ed", 1, state => state.claims.put("c", claim_by("ed"))) == rule
   expect broken_rule(desk(), "cy", 0, state => state.claims.remove("c")) == rule
+}
+
+test "what's known of a source is never taken back" {
+  rule = "what's known of a source is never taken back"
+  more = source_citing(["release", "witness"])
+  other = source_citing(["witness"])
+  expect broken_rule(desk(), "cy", 0, state => state.sources.put("article", more)) is none
+  expect broken_rule(desk(), "cy", 0, state => state.sources.put("article", other)) == rule
+  expect broken_rule(desk(), "cy", 0, state => state.sources.remove("article")) == rule
 }

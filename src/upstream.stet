@@ -1,0 +1,35 @@
+// Copies some stored sources, and everything upstream of them, into a graph for provenance.stet.
+// Each row is read once, however many questions are then asked.
+import ./provenance { Node }
+import ./state { State }
+
+// A source's position in `ids` is its position in `graph`.
+pub type Upstream { ids: Set<Text>, graph: List<Node> }
+
+pub fn Upstream.new(state: State, sources: [Text]) -> Upstream {
+  var ids = Set.of(sources), graph = List<Node>()
+  while graph.size < ids.size {
+    row = state.sources.get(ids.key_at(graph.size)) else panic("a source is never removed")
+    for citation in row.cites { ids.add(citation.source) }
+    cites = row.cites.map(citation => position_in(ids, citation.source))
+    graph.push(Node { cites, is_retracted: false })
+  }
+
+  Upstream { ids, graph }
+}
+
+fn position_in(ids: Set<Text>, source: Str) -> Size {
+  ids.position(source) else panic("only a source that was loaded is asked about")
+}
+
+pub fn Upstream.stands(self, source: Str) -> Bool {
+  provenance.stands(@graph, position_in(@ids, source))
+}
+
+// Returns the originals that a source traces back to, oldest first. An original is its own.
+pub fn Upstream.origins(self, source: Str) -> List<Text> {
+  provenance.lineage(@graph, position_in(@ids, source))
+    .filter(at => @graph[at].cites.is_empty())
+    .map(at => copy @ids.key_at(at))
+    .sorted()
+}
