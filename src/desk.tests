@@ -29,3 +29,7 @@ pub fn new_source(cites: [Text] = []) -> Text {
 pub fn record_citation(source: Str, cited: Str) -> Reply {
   staff("cy").post("/sources/{source}/citations", json.object().put("source", cited).finish())
 }
+
+pub fn record_retraction(source: Str) -> Reply {
+  staff("eve").post("/sources/{source}/retraction", `{"reason":"Withdrawn"}`)
+}

@@ -6,9 +6,9 @@ import url
 import server/http { Created, Reply, Request, Response }
 import server/saved_state { Tx }
 import server/verbs { Verbs }
-import ./access { Checker }
+import ./access { Checker, Editor }
 import ./paging { Listing, Wanted }
-import ./state { Citation, Prose, Source, State, database, max_citations }
+import ./state { Citation, Prose, Retraction, Source, State, database, max_citations }
 import ./upstream { Upstream }
 
 pub fn add_routes(edit router: http.Router<Text>) {
@@ -16,9 +16,11 @@ pub fn add_routes(edit router: http.Router<Text>) {
   router.read("GET /sources", list)
   router.read("GET /sources/:id", show)
   router.write("POST /sources/:id/citations", add_citation)
+  router.write("POST /sources/:id/retraction", retract)
 }
 
 data CitationView { source: Text, recorded_by: Text, recorded_at: Moment }
+data RetractionView { reason: Text, retracted_by: Text, retracted_at: Moment }
 
 data SourceView {
   id: Text,
@@ -27,6 +29,7 @@ data SourceView {
   added_by: Text,
   added_at: Moment,
   cites: List<CitationView>,
+  retraction: RetractionView?,
 }
 
 SourceView is Json { writes_null = true }
@@ -39,7 +42,14 @@ fn view(id: Str, row: Source) -> SourceView {
     recorded_at,
   })
 
-  SourceView { id, title, url: address, added_by, added_at, cites }
+  retraction = row.retraction.map(
+    (Retraction { reason, retracted_by, retracted_at }) => RetractionView {
+      reason,
+      retracted_by,
+      retracted_at,
+    }
+  )
+  SourceView { id, title, url: address, added_by, added_at, cites, retraction }
 }
 
 type Address = Text where it.size <= 4_000
@@ -123,6 +133,26 @@ fn add_citation(caller: Checker, request: Request, id: Str, new: NewCitation) ->
   database.write(request, caller, (state, tx) => {
     var row = error.found(state.sources.get(id))
     cite(state, tx, id, edit row, new.source)
+    state.sources.put(id, row)
+    http.json_of(200, view(id, row))
+  })
+}
+
+data NewRetraction is Json { reason: Prose }
+
+fn retract(editor: Editor, request: Request, id: Str, new: NewRetraction) -> Response {
+  database.write(request, editor.caller, (state, tx) => {
+    var row = error.found(state.sources.get(id))
+    if row.retraction is not none {
+      fail error.conflict("the source is already retracted", code: "already_retracted")
+    }
+
+    row.retraction = Retraction {
+      reason: new.reason,
+      retracted_by: tx.user_id,
+      retracted_at: tx.now,
+    }
+
     state.sources.put(id, row)
     http.json_of(200, view(id, row))
   })

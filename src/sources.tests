@@ -1,5 +1,5 @@
 import server/scenarios
-import ./desk { new_source, record_citation, staff }
+import ./desk { new_source, record_citation, record_retraction, staff }
 import ./main { with_server }
 
 test "one page has one spelling" {
@@ -73,5 +73,31 @@ test "a source cites at most 200 others" with scenarios {
   with_server(() => {
     survey = new_source(List.filled_by(200, _ => new_source()))
     expect record_citation(survey, new_source()).text_at("error") == "too_many_citations"
+  })
+}
+
+fn stands(source: Str) -> Bool {
+  staff("cy").get("/sources/{source}").json_at("stands") == "true"
+}
+
+test "a retraction discounts what relied solely on the source" with scenarios {
+  with_server(() => {
+    (release, witness) = (new_source(), new_source())
+    repeat = new_source([new_source([release])])
+    corroborated = new_source([release, witness])
+
+    expect record_retraction(release).text_at("retraction.retracted_by") == "eve"
+    expect not stands(release) and not stands(repeat) and not stands(new_source([release]))
+    expect stands(witness) and stands(corroborated)
+  })
+}
+
+test "only an editor retracts a source, and only once" with scenarios {
+  with_server(() => {
+    source = new_source()
+    expect staff("cy").post("/sources/{source}/retraction", `{"reason":"No"}`).status() == 403
+    expect record_retraction(source).status() == 200
+    expect record_retraction(source).text_at("error") == "already_retracted"
+    expect record_retraction("unknown").status() == 404
   })
 }

@@ -15,6 +15,8 @@ pub data Claim { text: Prose, submitted_by: Text, submitted_at: Moment }
 // A record that a source got its information from another.
 pub data Citation { source: Text, recorded_by: Text, recorded_at: Moment }
 
+pub data Retraction { reason: Prose, retracted_by: Text, retracted_at: Moment }
+
 pub const max_citations = 200
 
 pub data Source {
@@ -23,10 +25,12 @@ pub data Source {
   added_by: Text,
   added_at: Moment,
   cites: List<Citation> = [],
+  retraction: Retraction? = none,
 }
 
 fn Source.keeps(self, earlier: Source) -> Bool {
   @cites.first_items(earlier.cites.size) == earlier.cites
+    and (earlier.retraction is none or @retraction == earlier.retraction)
 }
 
 pub data SourceIndexes { url: store.Index<Text> }

@@ -45,3 +45,15 @@ test "what's known of a source is never taken back" {
   expect broken_rule(desk(), "cy", 0, state => state.sources.put("article", other)) == rule
   expect broken_rule(desk(), "cy", 0, state => state.sources.remove("article")) == rule
 }
+
+fn retract(edit state: State, id: Str) {
+  retraction = Retraction { reason: "wrong", retracted_by: "ed", retracted_at: now }
+  expect state.sources.update(id, source => { source.retraction = retraction })
+}
+
+test "a retraction is never undone" {
+  var before = desk()
+  retract(edit before, "release")
+  expect broken_rule(before, "ed", 1, state => state.sources.put("release", source_citing([])))
+    == "what's known of a source is never taken back"
+}

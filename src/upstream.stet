@@ -12,7 +12,7 @@ pub fn Upstream.new(state: State, sources: [Text]) -> Upstream {
     row = state.sources.get(ids.key_at(graph.size)) else panic("a source is never removed")
     for citation in row.cites { ids.add(citation.source) }
     cites = row.cites.map(citation => position_in(ids, citation.source))
-    graph.push(Node { cites, is_retracted: false })
+    graph.push(Node { cites, is_retracted: row.retraction is not none })
   }
 
   Upstream { ids, graph }
