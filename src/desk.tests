@@ -33,3 +33,8 @@ pub fn record_citation(source: Str, cited: Str) -> Reply {
 pub fn record_retraction(source: Str) -> Reply {
   staff("eve").post("/sources/{source}/retraction", `{"reason":"Withdrawn"}`)
 }
+
+pub fn add_evidence(claim_id: Str, source: Str, stance: Str = "for", name: Str = "cy") -> Reply {
+  body = json.object().put("source", source).put("stance", stance).finish()
+  staff(name).post("/claims/{claim_id}/evidence", body)
+}

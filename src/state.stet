@@ -1,4 +1,5 @@
 // The stored data, and the rules that every change to it has to pass.
+import json { Json }
 import unicode
 import server/saved_state { Tx }
 import server/store
@@ -41,9 +42,23 @@ pub SourceIndexes is store.Indexes<Text, Source> {
   }
 }
 
+pub type Stance = supports | refutes
+
+pub Stance is Json {
+  supports as "for"
+  refutes as "against"
+}
+
+pub const max_evidence = 500
+
+pub data Evidence { source: Text, stance: Stance, note: Prose?, added_by: Text, added_at: Moment }
+
 pub type State {
   pub claims: store.Table<Text, Claim> = store.Table(),
   pub sources: store.Table<Text, Source, store.InMemory, SourceIndexes> = store.Table(),
+
+  // The key is the claim's id, and then the evidence's own.
+  pub evidence: store.Table<(Text, Text), Evidence> = store.Table(),
 }
 
 pub State is store.Tables
@@ -53,7 +68,8 @@ pub const database = saved_state.Database<State>.new()
 pub State is saved_state.Stored {
   // This runs after every change, whichever route made it. If a rule is broken, nothing is saved.
   fn rules(before: State, after: State, edit tx: Tx) {
-    State { claims, sources } = after  // A new table won't compile until it's listed here.
+    // A new table won't compile until it's listed here.
+    State { claims, sources, evidence } = after
 
     claims_are_fixed = claims.all_changes(before.claims, (_, old_row, new_row) => {
       old_row is none and new_row?.submitted_by == tx.user_id
@@ -66,5 +82,11 @@ pub State is saved_state.Stored {
     })
 
     tx.guard_rule("what's known of a source is never taken back", provenance_is_kept)
+
+    evidence_is_fixed = evidence.all_changes(before.evidence, (_, old_row, new_row) => {
+      old_row is none and new_row?.added_by == tx.user_id
+    })
+
+    tx.guard_rule("evidence names who added it, and is never changed", evidence_is_fixed)
   }
 }

@@ -57,3 +57,20 @@ test "a retraction is never undone" {
   expect broken_rule(before, "ed", 1, state => state.sources.put("release", source_citing([])))
     == "what's known of a source is never taken back"
 }
+
+fn evidence_by(name: Str, source: Str = "article") -> Evidence {
+  Evidence { source, stance: :supports, note: none, added_by: name, added_at: now }
+}
+
+test "evidence names who added it, and is never changed" {
+  rule = "evidence names who added it, and is never changed"
+  var before = desk()
+  before.evidence.insert(("c", "1"), evidence_by("ed"))
+  expect broken_rule(before, "cy", 0, state => state.evidence.insert(("c", "2"), evidence_by("cy")))
+    is none
+  expect broken_rule(before, "ed", 1, state => state.evidence.insert(("c", "2"), evidence_by("cy")))
+    == rule
+  expect broken_rule(before, "cy", 0, state => state.evidence.put(("c", "1"), evidence_by("cy")))
+    == rule
+  expect broken_rule(before, "ed", 1, state => state.evidence.remove(("c", "1"))) == rule
+}

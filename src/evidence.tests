@@ -1,0 +1,37 @@
+import server/scenarios
+import ./desk { add_evidence, new_claim, new_source, staff }
+import ./main { with_server }
+
+with scenarios
+
+test "evidence for and against is listed under its own claim" {
+  with_server(() => {
+    (id, other) = (new_claim("cy"), new_claim("cy"))
+    expect add_evidence(id, new_source(), "for", "cleo").status() == 201
+    expect add_evidence(id, new_source(), "against", "ed").status() == 201
+
+    listed = staff("eve").get("/claims/{id}/evidence")
+    expect listed.text_at("items.0.stance") == "for"
+      and listed.text_at("items.0.added_by") == "cleo"
+    expect listed.text_at("items.1.stance") == "against"
+    expect staff("eve").get("/claims/{other}/evidence").int_at("items.size") == 0
+  })
+}
+
+test "evidence needs a claim, a source and a side" {
+  with_server(() => {
+    (id, source) = (new_claim("cy"), new_source())
+    expect add_evidence("unknown", source).status() == 404
+    expect add_evidence(id, "unknown").text_at("error") == "unknown_source"
+    expect add_evidence(id, source, "maybe").status() == 400
+    expect staff("cy").get("/claims/unknown/evidence").status() == 404
+  })
+}
+
+test "a claim has at most 500 pieces of evidence" {
+  with_server(() => {
+    (id, source) = (new_claim("cy"), new_source())
+    for _ in 0..500 { expect add_evidence(id, source).status() == 201 }
+    expect add_evidence(id, source).text_at("error") == "too_much_evidence"
+  })
+}
