@@ -1,11 +1,13 @@
 // The routes for claims.
 import error
+import format
 import json { Json }
 import server/http { Created, Reply, Request, Response }
 import server/verbs { Verbs }
 import ./access { Checker }
 import ./paging { Listing, Wanted }
-import ./state { Claim, Prose, database }
+import ./state { Claim, Prose, Stance, State, database }
+import ./upstream
 
 pub fn add_routes(edit router: http.Router<Text>) {
   router.write("POST /claims", submit)
@@ -37,6 +39,23 @@ fn list(_: Checker, request: Request, wanted: Wanted) -> Listing<ClaimView> {
   })
 }
 
-fn show(_: Checker, request: Request, id: Str) -> ClaimView {
-  database.read(request, state => view(id, error.found(state.claims.get(id))))
+data SupportView { count: Int, sources: List<Text>, exact: Bool }
+
+fn support_view(state: State, id: Str, stance: Stance) -> SupportView {
+  found = upstream.support_for(state, id, stance)
+  SupportView { count: found.sources.size, sources: found.sources, exact: found.is_exact }
+}
+
+data WeighedClaim is Json {
+  summary: format.Flat<ClaimView>,
+  support_for: SupportView,
+  support_against: SupportView,
+}
+
+fn show(_: Checker, request: Request, id: Str) -> WeighedClaim {
+  database.read(request, state => WeighedClaim {
+    summary: format.Flat(view(id, error.found(state.claims.get(id)))),
+    support_for: support_view(state, id, :supports),
+    support_against: support_view(state, id, :refutes),
+  })
 }

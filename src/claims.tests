@@ -1,5 +1,5 @@
 import server/scenarios { kill, start }
-import ./desk { new_claim, staff }
+import ./desk { add_evidence, claim_backed_by, new_claim, new_source, record_retraction, staff }
 import ./main { with_server }
 
 with scenarios
@@ -43,5 +43,39 @@ test "claims are listed in pages, oldest first" {
 
     second = staff("cy").get("/claims?limit=2&from={first.text_at("next")}")
     expect second.text_at("items.0.id") == ids[2] and second.json_at("next") == "null"
+  })
+}
+
+fn count_for(id: Str) -> Int { staff("cy").get("/claims/{id}").int_at("support_for.count") }
+
+test "three articles that repeat one press release count once" {
+  with_server(() => {
+    release = new_source()
+    far_down = new_source([new_source([new_source([release])])])
+    id = claim_backed_by([new_source([release]), new_source([release]), far_down, far_down])
+    expect count_for(id) == 1
+
+    _ = add_evidence(id, new_source())
+    expect count_for(id) == 2
+  })
+}
+
+test "each side has its own support" {
+  with_server(() => {
+    id = claim_backed_by([new_source(), new_source()])
+    denial = new_source()
+    _ = add_evidence(id, denial, "against")
+    against = staff("cy").get("/claims/{id}").json_at("support_against")
+    expect against == "\{\"count\":1,\"sources\":[\"{denial}\"],\"exact\":true}"
+      and count_for(id) == 2
+  })
+}
+
+test "two sources don't become independent when what they share is retracted" {
+  with_server(() => {
+    release = new_source()
+    id = claim_backed_by([new_source([release, new_source()]), new_source([release, new_source()])])
+    _ = record_retraction(release)
+    expect count_for(id) == 1
   })
 }

@@ -38,3 +38,10 @@ pub fn add_evidence(claim_id: Str, source: Str, stance: Str = "for", name: Str =
   body = json.object().put("source", source).put("stance", stance).finish()
   staff(name).post("/claims/{claim_id}/evidence", body)
 }
+
+// Has Cy submit a claim and add each of these sources as evidence for it. Returns its id.
+pub fn claim_backed_by(sources: [Text]) -> Text {
+  id = new_claim("cy")
+  for source in sources { expect add_evidence(id, source).status() == 201 }
+  id
+}

@@ -63,6 +63,15 @@ pub type State {
 
 pub State is store.Tables
 
+// The sources of a claim's evidence on one side, whether or not they still stand.
+pub fn State.sources_offered(self, claim_id: Str, stance: Stance) -> List<Text> {
+  @evidence.all()
+    .under(claim_id)
+    .values()
+    .filter(row => row.stance == stance)
+    .map(row => copy row.source)
+}
+
 pub const database = saved_state.Database<State>.new()
 
 pub State is saved_state.Stored {

@@ -1,7 +1,8 @@
 // Copies some stored sources, and everything upstream of them, into a graph for provenance.stet.
 // Each row is read once, however many questions are then asked.
 import ./provenance { Node }
-import ./state { State }
+import ./state { Stance, State }
+import ./support
 
 // A source's position in `ids` is its position in `graph`.
 pub type Upstream { ids: Set<Text>, graph: List<Node> }
@@ -32,4 +33,20 @@ pub fn Upstream.origins(self, source: Str) -> List<Text> {
     .filter(at => @graph[at].cites.is_empty())
     .map(at => copy @ids.key_at(at))
     .sorted()
+}
+
+// Independent sources that stand, oldest first. `is_exact` is false if there might be a larger
+// group, which the search didn't have time to find.
+pub data Support { sources: List<Text>, is_exact: Bool }
+
+pub fn Upstream.support_from(self, offered: [Text]) -> Support {
+  group = support.best(@graph, offered.map(source => position_in(@ids, source)))
+  sources = group.members.map(at => copy @ids.key_at(at)).sorted()
+  Support { sources, is_exact: group.is_largest }
+}
+
+// The support that a claim's evidence gives to one side.
+pub fn support_for(state: State, claim_id: Str, stance: Stance) -> Support {
+  offered = state.sources_offered(claim_id, stance)
+  Upstream(state, offered).support_from(offered)
 }
