@@ -8,3 +8,6 @@ pub type Checker = http.SignedIn<Text>
 
 pub const editor_role = 1
 pub type Editor = verbs.HasRole<Text, editor_role>
+
+pub const chief_role = 2
+pub type Chief = verbs.HasRole<Text, chief_role>

@@ -45,3 +45,7 @@ pub fn claim_backed_by(sources: [Text]) -> Text {
   for source in sources { expect add_evidence(id, source).status() == 201 }
   id
 }
+
+pub fn set_minimum(minimum: Int, name: Str = "chief") -> Reply {
+  staff(name).put("/policy", json.object().put("minimum_sources", minimum).finish())
+}

@@ -10,12 +10,14 @@ import server/http
 import server/saved_state
 import ./claims
 import ./evidence
+import ./policy
 import ./sources
 import ./state { database }
 
 fn add_routes(edit router: http.Router<Text>) {
   claims.add_routes(edit router)
   evidence.add_routes(edit router)
+  policy.add_routes(edit router)
   sources.add_routes(edit router)
   router.health("/healthz", () => true)
 }

@@ -3,6 +3,7 @@ import json { Json }
 import unicode
 import server/saved_state { Tx }
 import server/store
+import ./access
 
 // What people write, such as a claim's wording.
 pub type Prose = Text where is_prose(it), "must have 1 to 4,000 characters, and can't be blank"
@@ -53,7 +54,11 @@ pub const max_evidence = 500
 
 pub data Evidence { source: Text, stance: Stance, note: Prose?, added_by: Text, added_at: Moment }
 
+// How many independent sources a verdict needs. No claim could meet a higher one.
+pub type Minimum = Int where 1 <= it <= max_evidence
+
 pub type State {
+  pub minimum: Minimum = 2,
   pub claims: store.Table<Text, Claim> = store.Table(),
   pub sources: store.Table<Text, Source, store.InMemory, SourceIndexes> = store.Table(),
 
@@ -78,7 +83,10 @@ pub State is saved_state.Stored {
   // This runs after every change, whichever route made it. If a rule is broken, nothing is saved.
   fn rules(before: State, after: State, edit tx: Tx) {
     // A new table won't compile until it's listed here.
-    State { claims, sources, evidence } = after
+    State { minimum, claims, sources, evidence } = after
+
+    only_chief = minimum == before.minimum or tx.role >= access.chief_role
+    tx.guard_rule("only a chief sets the minimum", only_chief)
 
     claims_are_fixed = claims.all_changes(before.claims, (_, old_row, new_row) => {
       old_row is none and new_row?.submitted_by == tx.user_id

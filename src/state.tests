@@ -74,3 +74,8 @@ test "evidence names who added it, and is never changed" {
     == rule
   expect broken_rule(before, "ed", 1, state => state.evidence.remove(("c", "1"))) == rule
 }
+
+test "only a chief sets the minimum" {
+  expect broken_rule(desk(), "chief", 2, state => state.minimum = 1) is none
+  expect broken_rule(desk(), "ed", 1, state => state.minimum = 1) == "only a chief sets the minimum"
+}
