@@ -8,6 +8,7 @@ import ./access { Checker }
 import ./paging { Listing, Wanted }
 import ./state { Claim, Prose, Stance, State, database }
 import ./upstream
+import ./verdicts { VerdictView }
 
 pub fn add_routes(edit router: http.Router<Text>) {
   router.write("POST /claims", submit)
@@ -15,10 +16,20 @@ pub fn add_routes(edit router: http.Router<Text>) {
   router.read("GET /claims/:id", show)
 }
 
-data ClaimView is Json { id: Text, text: Text, submitted_by: Text, submitted_at: Moment }
+data ClaimView {
+  id: Text,
+  text: Text,
+  submitted_by: Text,
+  submitted_at: Moment,
+  verdict: VerdictView?,
+}
 
-fn view(id: Str, row: Claim) -> ClaimView {
-  ClaimView { id, text: row.text, submitted_by: row.submitted_by, submitted_at: row.submitted_at }
+ClaimView is Json { writes_null = true }
+
+fn view(state: State, id: Str, row: Claim) -> ClaimView {
+  Claim { text, submitted_by, submitted_at } = row
+  verdict = state.verdicts.get(id).map(published => verdicts.view(published))
+  ClaimView { id, text, submitted_by, submitted_at, verdict }
 }
 
 data NewClaim is Json { text: Prose }
@@ -28,13 +39,13 @@ fn submit(caller: Checker, request: Request, new: NewClaim) -> Response {
     id = tx.new_id()
     row = Claim { text: new.text, submitted_by: tx.user_id, submitted_at: tx.now }
     state.claims.insert(id, row)
-    Created(view(id, row)).respond()
+    Created(view(state, id, row)).respond()
   })
 }
 
 fn list(_: Checker, request: Request, wanted: Wanted) -> Listing<ClaimView> {
   database.read(request, state => {
-    page = state.claims.all().page(wanted.from, wanted.limit, (id, row) => view(id, row))
+    page = state.claims.all().page(wanted.from, wanted.limit, (id, row) => view(state, id, row))
     Listing { items: page.items, next: page.next }
   })
 }
@@ -54,7 +65,7 @@ data WeighedClaim is Json {
 
 fn show(_: Checker, request: Request, id: Str) -> WeighedClaim {
   database.read(request, state => WeighedClaim {
-    summary: format.Flat(view(id, error.found(state.claims.get(id)))),
+    summary: format.Flat(view(state, id, error.found(state.claims.get(id)))),
     support_for: support_view(state, id, :supports),
     support_against: support_view(state, id, :refutes),
   })

@@ -49,3 +49,7 @@ pub fn claim_backed_by(sources: [Text]) -> Text {
 pub fn set_minimum(minimum: Int, name: Str = "chief") -> Reply {
   staff(name).put("/policy", json.object().put("minimum_sources", minimum).finish())
 }
+
+pub fn give_verdict(claim_id: Str, is_true: Bool = true, name: Str = "ed") -> Reply {
+  staff(name).post("/claims/{claim_id}/verdicts", json.object().put("is_true", is_true).finish())
+}

@@ -34,6 +34,12 @@ fn attach(caller: Checker, request: Request, id: Str, new: NewEvidence) -> Respo
   database.write(request, caller, (state, tx) => {
     if not state.claims.has(id) { fail error.not_found() }
     error.check(state.sources.has(new.source), "the source doesn't exist", code: "unknown_source")
+
+    // Otherwise an editor could prop up their own verdict, by publishing first.
+    if state.verdicts.get(id)?.published_by == tx.user_id {
+      fail error.forbidden("you published this claim's verdict", code: "own_verdict")
+    }
+
     if state.evidence.count_under(id) >= max_evidence {
       fail error.conflict(
         "a claim may have at most {max_evidence} pieces of evidence",

@@ -13,12 +13,14 @@ import ./evidence
 import ./policy
 import ./sources
 import ./state { database }
+import ./verdicts
 
 fn add_routes(edit router: http.Router<Text>) {
   claims.add_routes(edit router)
   evidence.add_routes(edit router)
   policy.add_routes(edit router)
   sources.add_routes(edit router)
+  verdicts.add_routes(edit router)
   router.health("/healthz", () => true)
 }
 

@@ -50,12 +50,34 @@ pub Stance is Json {
   refutes as "against"
 }
 
+// The side whose evidence backs a verdict of true or of false.
+pub fn Stance.backing(is_true: Bool) -> Stance {
+  if is_true { :supports } else { :refutes }
+}
+
 pub const max_evidence = 500
 
 pub data Evidence { source: Text, stance: Stance, note: Prose?, added_by: Text, added_at: Moment }
 
+// Finds evidence by its claim's id and who added it.
+pub data EvidenceIndexes { author: store.Index<(Text, Text)> }
+
+pub EvidenceIndexes is store.Indexes<(Text, Text), Evidence> {
+  fn add_keys(edit self, key: (Text, Text), row: Evidence) { @author.add((key.0, row.added_by)) }
+}
+
 // How many independent sources a verdict needs. No claim could meet a higher one.
 pub type Minimum = Int where 1 <= it <= max_evidence
+
+// `minimum` is the desk's when the verdict was published, and `backing` is the independent sources
+// that it rests on.
+pub data Verdict {
+  is_true: Bool,
+  published_by: Text,
+  published_at: Moment,
+  minimum: Minimum,
+  backing: List<Text>,
+} where backing.size >= minimum
 
 pub type State {
   pub minimum: Minimum = 2,
@@ -63,7 +85,11 @@ pub type State {
   pub sources: store.Table<Text, Source, store.InMemory, SourceIndexes> = store.Table(),
 
   // The key is the claim's id, and then the evidence's own.
-  pub evidence: store.Table<(Text, Text), Evidence> = store.Table(),
+  pub evidence: store.Table<(Text, Text), Evidence, store.InMemory, EvidenceIndexes> =
+    store.Table(),
+
+  // The verdicts that are published now, by their claims' ids.
+  pub verdicts: store.Table<Text, Verdict> = store.Table(),
 }
 
 pub State is store.Tables
@@ -77,13 +103,24 @@ pub fn State.sources_offered(self, claim_id: Str, stance: Stance) -> List<Text> 
     .map(row => copy row.source)
 }
 
+// Whether someone submitted a claim or added evidence to it, on either side.
+pub fn State.is_involved(self, name: Str, claim_id: Str) -> Bool {
+  @claims.get(claim_id)?.submitted_by == name
+    or @evidence.count_by(it => it.author, (claim_id, name)) > 0
+}
+
+fn State.is_impartial(self, claim_id: Str) -> Bool {
+  verdict = @verdicts.get(claim_id) else return true
+  not @is_involved(verdict.published_by, claim_id)
+}
+
 pub const database = saved_state.Database<State>.new()
 
 pub State is saved_state.Stored {
   // This runs after every change, whichever route made it. If a rule is broken, nothing is saved.
   fn rules(before: State, after: State, edit tx: Tx) {
     // A new table won't compile until it's listed here.
-    State { minimum, claims, sources, evidence } = after
+    State { minimum, claims, sources, evidence, verdicts } = after
 
     only_chief = minimum == before.minimum or tx.role >= access.chief_role
     tx.guard_rule("only a chief sets the minimum", only_chief)
@@ -105,5 +142,22 @@ pub State is saved_state.Stored {
     })
 
     tx.guard_rule("evidence names who added it, and is never changed", evidence_is_fixed)
+
+    by_an_editor = verdicts.all_changes(before.verdicts, (_, _, new_row) => {
+      verdict = new_row else return true
+      verdict.published_by == tx.user_id
+        and tx.role >= access.editor_role
+        and verdict.minimum == before.minimum
+    })
+
+    tx.guard_rule("a verdict is published by an editor, under the desk's minimum", by_an_editor)
+
+    // This can be broken by publishing, or by adding evidence afterward.
+    editor_is_uninvolved = verdicts.all_changes(
+      before.verdicts,
+      (id, _, _) => after.is_impartial(id),
+    ) and evidence.all_changes(before.evidence, ((id, _), _, _) => after.is_impartial(id))
+
+    tx.guard_rule("a verdict's editor isn't involved in its claim", editor_is_uninvolved)
   }
 }

@@ -79,3 +79,61 @@ test "only a chief sets the minimum" {
   expect broken_rule(desk(), "chief", 2, state => state.minimum = 1) is none
   expect broken_rule(desk(), "ed", 1, state => state.minimum = 1) == "only a chief sets the minimum"
 }
+
+// The desk, with evidence from Cy for "c" in the article, the press release and the witness.
+fn researched() -> State {
+  var state = desk()
+  for source in ["article", "release", "witness"] {
+    state.evidence.insert(("c", source), evidence_by("cy", source))
+  }
+
+  state
+}
+
+fn publish(
+  edit state: State,
+  name: Str,
+  backing: [Text] = ["article", "witness"],
+  minimum: Minimum = 2,
+) {
+  require backing.size >= minimum
+
+  state.verdicts.put("c", Verdict {
+    is_true: true,
+    published_by: name,
+    published_at: now,
+    minimum,
+    backing,
+  })
+}
+
+fn published() -> State {
+  var state = researched()
+  publish(edit state, "ed")
+  state
+}
+
+test "a verdict is published by an editor, under the desk's minimum" {
+  rule = "a verdict is published by an editor, under the desk's minimum"
+  expect broken_rule(researched(), "ed", 1, state => publish(edit state, "ed")) is none
+  expect broken_rule(researched(), "cleo", 0, state => publish(edit state, "cleo")) == rule
+  expect broken_rule(researched(), "eve", 1, state => publish(edit state, "ed")) == rule
+  expect broken_rule(researched(), "ed", 1, state => publish(edit state, "ed", minimum: 1)) == rule
+}
+
+test "a verdict's editor isn't involved in its claim" {
+  rule = "a verdict's editor isn't involved in its claim"
+  var (submitted, contributed) = (researched(), researched())
+  submitted.claims.put("c", claim_by("ed"))
+  contributed.evidence.insert(("c", "1"), evidence_by("ed"))
+  for before in [submitted, contributed] {
+    expect broken_rule(before, "ed", 1, state => publish(edit state, "ed")) == rule
+  }
+
+  expect broken_rule(
+    published(),
+    "ed",
+    1,
+    state => state.evidence.insert(("c", "1"), evidence_by("ed")),
+  ) == rule
+}

@@ -1,0 +1,61 @@
+// The routes for verdicts.
+import error
+import json { Json }
+import server/http { Created, Reply, Request, Response }
+import server/verbs { Verbs }
+import ./access { Editor }
+import ./state { Stance, Verdict, database }
+import ./upstream
+
+pub fn add_routes(edit router: http.Router<Text>) {
+  router.write("POST /claims/:id/verdicts", publish)
+}
+
+pub data VerdictView is Json {
+  is_true: Bool,
+  published_by: Text,
+  published_at: Moment,
+  minimum_sources: Int,
+  sources: List<Text>,
+}
+
+pub fn view(row: Verdict) -> VerdictView {
+  Verdict { is_true, published_by, published_at, minimum, backing } = row
+  VerdictView { is_true, published_by, published_at, minimum_sources: minimum, sources: backing }
+}
+
+data NewVerdict is Json { is_true: Bool }
+
+// The opposite of a published verdict replaces it, which is how the desk corrects itself.
+fn publish(editor: Editor, request: Request, id: Str, new: NewVerdict) -> Response {
+  database.write(request, editor.caller, (state, tx) => {
+    if not state.claims.has(id) { fail error.not_found() }
+    if state.is_involved(tx.user_id, id) {
+      fail error.forbidden("you submitted this claim or added evidence to it", code: "involved")
+    }
+
+    if state.verdicts.get(id)?.is_true == new.is_true {
+      fail error.conflict("this verdict is already published", code: "already_published")
+    }
+
+    backing = upstream.support_for(state, id, Stance.backing(new.is_true)).sources
+    minimum = state.minimum
+    if backing.size < minimum {
+      fail error.conflict(
+        "the verdict needs {minimum} independent sources, and has {backing.size}",
+        code: "too_little_support",
+      )
+    }
+
+    verdict = Verdict {
+      is_true: new.is_true,
+      published_by: tx.user_id,
+      published_at: tx.now,
+      minimum,
+      backing,
+    }
+
+    state.verdicts.put(id, verdict)
+    Created(view(verdict)).respond()
+  })
+}

@@ -1,0 +1,62 @@
+import server/scenarios
+import ./desk {
+  add_evidence, claim_backed_by, give_verdict, new_claim, new_source, set_minimum, staff,
+}
+import ./main { with_server }
+
+with scenarios
+
+test "a verdict needs the desk's minimum of independent sources on its own side" {
+  with_server(() => {
+    release = new_source()
+    id = claim_backed_by([new_source([release]), new_source([release]), new_source([release])])
+    _ = add_evidence(id, new_source(), "against")
+    expect give_verdict(id).text_at("message")
+      == "the verdict needs 2 independent sources, and has 1"
+
+    _ = add_evidence(id, new_source())
+    expect give_verdict(id, false).text_at("error") == "too_little_support"
+    _ = set_minimum(3)
+    expect give_verdict(id).text_at("error") == "too_little_support"
+    _ = set_minimum(2)
+    expect give_verdict(id).int_at("sources.size") == 2
+    expect staff("cy").get("/claims/{id}").text_at("verdict.published_by") == "ed"
+  })
+}
+
+test "only an editor who isn't involved may publish" {
+  with_server(() => {
+    id = new_claim("ed")
+    for _ in 0..2 { _ = add_evidence(id, new_source()) }
+    _ = add_evidence(id, new_source(), "against", "chief")
+
+    expect give_verdict(id, name: "cleo").status() == 403
+    for name in ["ed", "chief"] {
+      expect give_verdict(id, name: name).text_at("error") == "involved"
+    }
+
+    expect give_verdict("unknown").status() == 404
+    expect give_verdict(id, name: "eve").status() == 201
+  })
+}
+
+test "an editor can't add evidence under their own verdict" {
+  with_server(() => {
+    id = claim_backed_by([new_source(), new_source()])
+    expect give_verdict(id).status() == 201
+    expect add_evidence(id, new_source(), name: "ed").text_at("error") == "own_verdict"
+    expect add_evidence(id, new_source(), name: "eve").status() == 201
+  })
+}
+
+test "a verdict can be corrected, but not published twice" {
+  with_server(() => {
+    id = claim_backed_by([new_source(), new_source()])
+    expect give_verdict(id).status() == 201
+    expect give_verdict(id, name: "eve").text_at("error") == "already_published"
+
+    for _ in 0..2 { _ = add_evidence(id, new_source(), "against") }
+    expect give_verdict(id, false, "eve").status() == 201
+    expect staff("cy").get("/claims/{id}").json_at("verdict.is_true") == "false"
+  })
+}
