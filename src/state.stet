@@ -79,6 +79,9 @@ pub data Verdict {
   backing: List<Text>,
 } where backing.size >= minimum
 
+// An entry in a claim's history.
+pub type Event = published(Verdict)
+
 pub type State {
   pub minimum: Minimum = 2,
   pub claims: store.Table<Text, Claim> = store.Table(),
@@ -90,6 +93,9 @@ pub type State {
 
   // The verdicts that are published now, by their claims' ids.
   pub verdicts: store.Table<Text, Verdict> = store.Table(),
+
+  // The key is the claim's id, and then one that puts its events in order.
+  pub history: store.Table<(Text, Text), Event> = store.Table(),
 }
 
 pub State is store.Tables
@@ -120,7 +126,7 @@ pub State is saved_state.Stored {
   // This runs after every change, whichever route made it. If a rule is broken, nothing is saved.
   fn rules(before: State, after: State, edit tx: Tx) {
     // A new table won't compile until it's listed here.
-    State { minimum, claims, sources, evidence, verdicts } = after
+    State { minimum, claims, sources, evidence, verdicts, history } = after
 
     only_chief = minimum == before.minimum or tx.role >= access.chief_role
     tx.guard_rule("only a chief sets the minimum", only_chief)
@@ -159,5 +165,14 @@ pub State is saved_state.Stored {
     ) and evidence.all_changes(before.evidence, ((id, _), _, _) => after.is_impartial(id))
 
     tx.guard_rule("a verdict's editor isn't involved in its claim", editor_is_uninvolved)
+
+    is_recorded = verdicts.all_changes(before.verdicts, (id, _, _) => {
+      history.count_under(id) > before.history.count_under(id)
+    })
+
+    tx.guard_rule("a change of verdict is added to the history", is_recorded)
+
+    history_is_fixed = history.all_old_rows(before.history, _ => false)
+    tx.guard_rule("the history is never rewritten", history_is_fixed)
   }
 }

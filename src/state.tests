@@ -98,13 +98,9 @@ fn publish(
 ) {
   require backing.size >= minimum
 
-  state.verdicts.put("c", Verdict {
-    is_true: true,
-    published_by: name,
-    published_at: now,
-    minimum,
-    backing,
-  })
+  verdict = Verdict { is_true: true, published_by: name, published_at: now, minimum, backing }
+  state.verdicts.put("c", verdict)
+  state.history.put(("c", "1"), :published(verdict))
 }
 
 fn published() -> State {
@@ -136,4 +132,16 @@ test "a verdict's editor isn't involved in its claim" {
     1,
     state => state.evidence.insert(("c", "1"), evidence_by("ed")),
   ) == rule
+}
+
+test "a change of verdict is added to the history" {
+  expect broken_rule(researched(), "ed", 1, state => {
+    publish(edit state, "ed")
+    state.history.clear()
+  }) == "a change of verdict is added to the history"
+}
+
+test "the history is never rewritten" {
+  expect broken_rule(published(), "chief", 2, state => state.history.remove(("c", "1")))
+    == "the history is never rewritten"
 }

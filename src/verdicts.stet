@@ -3,12 +3,14 @@ import error
 import json { Json }
 import server/http { Created, Reply, Request, Response }
 import server/verbs { Verbs }
-import ./access { Editor }
-import ./state { Stance, Verdict, database }
+import ./access { Checker, Editor }
+import ./paging { Listing, Wanted }
+import ./state { Event, Stance, Verdict, database }
 import ./upstream
 
 pub fn add_routes(edit router: http.Router<Text>) {
   router.write("POST /claims/:id/verdicts", publish)
+  router.read("GET /claims/:id/history", history)
 }
 
 pub data VerdictView is Json {
@@ -56,6 +58,25 @@ fn publish(editor: Editor, request: Request, id: Str, new: NewVerdict) -> Respon
     }
 
     state.verdicts.put(id, verdict)
+    state.history.insert((id, tx.new_id()), :published(verdict))
     Created(view(verdict)).respond()
+  })
+}
+
+type EventView = published(VerdictView)
+EventView is Json { tag = :member("event") }
+
+fn event_view(event: Event) -> EventView {
+  match event {
+    :published(verdict) => :published(view(verdict))
+  }
+}
+
+fn history(_: Checker, request: Request, id: Str, wanted: Wanted) -> Listing<EventView> {
+  database.read(request, state => {
+    if not state.claims.has(id) { fail error.not_found() }
+    events = state.history.all().under(id)
+    page = events.page(wanted.from, wanted.limit, (_, event) => event_view(event))
+    Listing { items: page.items, next: page.next }
   })
 }

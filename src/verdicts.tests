@@ -60,3 +60,17 @@ test "a verdict can be corrected, but not published twice" {
     expect staff("cy").get("/claims/{id}").json_at("verdict.is_true") == "false"
   })
 }
+
+test "a claim's history has each verdict, in order" {
+  with_server(() => {
+    id = claim_backed_by([new_source(), new_source()])
+    for _ in 0..2 { _ = add_evidence(id, new_source(), "against") }
+    _ = [give_verdict(id), give_verdict(id), give_verdict(id, false, "eve")]
+
+    listed = staff("cy").get("/claims/{id}/history")
+    expect listed.int_at("items.size") == 2 and listed.text_at("items.0.event") == "published"
+    expect listed.json_at("items.0.is_true") == "true"
+    expect listed.text_at("items.1.published_by") == "eve"
+    expect staff("cy").get("/claims/unknown/history").status() == 404
+  })
+}
