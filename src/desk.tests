@@ -53,3 +53,14 @@ pub fn set_minimum(minimum: Int, name: Str = "chief") -> Reply {
 pub fn give_verdict(claim_id: Str, is_true: Bool = true, name: Str = "ed") -> Reply {
   staff(name).post("/claims/{claim_id}/verdicts", json.object().put("is_true", is_true).finish())
 }
+
+// Like `claim_backed_by`, and then Ed publishes it as true.
+pub fn published_on(sources: [Text]) -> Text {
+  id = claim_backed_by(sources)
+  expect give_verdict(id).status() == 201
+  id
+}
+
+pub fn is_published(claim_id: Str) -> Bool {
+  staff("cy").get("/claims/{claim_id}").json_at("verdict") != "null"
+}

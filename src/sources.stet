@@ -8,6 +8,7 @@ import server/saved_state { Tx }
 import server/verbs { Verbs }
 import ./access { Checker, Editor }
 import ./paging { Listing, Wanted }
+import ./reopening
 import ./state { Citation, Prose, Retraction, Source, State, database, max_citations }
 import ./upstream { Upstream }
 
@@ -127,6 +128,8 @@ fn show(_: Checker, request: Request, id: Str) -> TracedSource {
   })
 }
 
+data ChangedSource is Json { source: format.Flat<SourceView>, reopened_claims: List<Text> }
+
 data NewCitation is Json { source: Text }
 
 fn add_citation(caller: Checker, request: Request, id: Str, new: NewCitation) -> Response {
@@ -134,7 +137,8 @@ fn add_citation(caller: Checker, request: Request, id: Str, new: NewCitation) ->
     var row = error.found(state.sources.get(id))
     cite(state, tx, id, edit row, new.source)
     state.sources.put(id, row)
-    http.json_of(200, view(id, row))
+    reopened_claims = reopening.review(edit state, edit tx, id, :citation)
+    http.json_of(200, ChangedSource { source: format.Flat(view(id, row)), reopened_claims })
   })
 }
 
@@ -154,6 +158,7 @@ fn retract(editor: Editor, request: Request, id: Str, new: NewRetraction) -> Res
     }
 
     state.sources.put(id, row)
-    http.json_of(200, view(id, row))
+    reopened_claims = reopening.review(edit state, edit tx, id, :retraction)
+    http.json_of(200, ChangedSource { source: format.Flat(view(id, row)), reopened_claims })
   })
 }

@@ -35,11 +35,12 @@ fn Source.keeps(self, earlier: Source) -> Bool {
     and (earlier.retraction is none or @retraction == earlier.retraction)
 }
 
-pub data SourceIndexes { url: store.Index<Text> }
+pub data SourceIndexes { url: store.Index<Text>, cites: store.Index<Text> }
 
 pub SourceIndexes is store.Indexes<Text, Source> {
   fn add_keys(edit self, _id: Text, source: Source) {
     if source.url is some(url) { @url.add_unique(url) }
+    for citation in source.cites { @cites.add(citation.source) }
   }
 }
 
@@ -70,7 +71,7 @@ pub EvidenceIndexes is store.Indexes<(Text, Text), Evidence> {
 pub type Minimum = Int where 1 <= it <= max_evidence
 
 // `minimum` is the desk's when the verdict was published, and `backing` is the independent sources
-// that it rests on.
+// that it rests on. Those are replaced if they fall short and its other evidence makes up for it.
 pub data Verdict {
   is_true: Bool,
   published_by: Text,
@@ -79,8 +80,33 @@ pub data Verdict {
   backing: List<Text>,
 } where backing.size >= minimum
 
+// Whether this is the same act of publishing as `earlier`, whatever it rests on by now.
+fn Verdict.continues(self, earlier: Verdict) -> Bool {
+  (@is_true, @published_by, @published_at, @minimum)
+    == (earlier.is_true, earlier.published_by, earlier.published_at, earlier.minimum)
+}
+
+pub data VerdictIndexes { backing: store.Index<Text> }
+
+pub VerdictIndexes is store.Indexes<Text, Verdict> {
+  fn add_keys(edit self, _claim_id: Text, verdict: Verdict) {
+    for source in verdict.backing { @backing.add(source) }
+  }
+}
+
+// What happened to a source. A new citation can show that it wasn't independent after all.
+pub type Cause = retraction | citation
+
+pub data Reopening {
+  cause: Cause,
+  source: Text,
+  reopened_by: Text,
+  reopened_at: Moment,
+  sources_left: List<Text>,
+}
+
 // An entry in a claim's history.
-pub type Event = published(Verdict)
+pub type Event = published(Verdict) | reopened(Reopening)
 
 pub type State {
   pub minimum: Minimum = 2,
@@ -92,7 +118,7 @@ pub type State {
     store.Table(),
 
   // The verdicts that are published now, by their claims' ids.
-  pub verdicts: store.Table<Text, Verdict> = store.Table(),
+  pub verdicts: store.Table<Text, Verdict, store.InMemory, VerdictIndexes> = store.Table(),
 
   // The key is the claim's id, and then one that puts its events in order.
   pub history: store.Table<(Text, Text), Event> = store.Table(),
@@ -107,6 +133,19 @@ pub fn State.sources_offered(self, claim_id: Str, stance: Stance) -> List<Text> 
     .values()
     .filter(row => row.stance == stance)
     .map(row => copy row.source)
+}
+
+// The published verdicts that rest on one of these sources, or on anything downstream of them.
+pub fn State.verdicts_resting_on(self, sources: [Text]) -> List<(Text, Verdict)> {
+  var downstream = Set.of(sources), claim_ids = Set<Text>(), done = 0
+  while done < downstream.size {
+    source = copy downstream.key_at(done)
+    downstream.extend(@sources.all_with_key(it => it.cites, source).keys())
+    claim_ids.extend(@verdicts.all_with_key(it => it.backing, source).keys())
+    done += 1
+  }
+
+  @verdicts.get_all(claim_ids.keys().sorted())
 }
 
 // Whether someone submitted a claim or added evidence to it, on either side.
@@ -149,8 +188,9 @@ pub State is saved_state.Stored {
 
     tx.guard_rule("evidence names who added it, and is never changed", evidence_is_fixed)
 
-    by_an_editor = verdicts.all_changes(before.verdicts, (_, _, new_row) => {
+    by_an_editor = verdicts.all_changes(before.verdicts, (_, old_row, new_row) => {
       verdict = new_row else return true
+      if old_row is some(earlier) and verdict.continues(earlier) { return true }
       verdict.published_by == tx.user_id
         and tx.role >= access.editor_role
         and verdict.minimum == before.minimum
@@ -166,7 +206,11 @@ pub State is saved_state.Stored {
 
     tx.guard_rule("a verdict's editor isn't involved in its claim", editor_is_uninvolved)
 
-    is_recorded = verdicts.all_changes(before.verdicts, (id, _, _) => {
+    is_recorded = verdicts.all_changes(before.verdicts, (id, old_row, new_row) => {
+      if old_row is some(earlier) and new_row is some(verdict) and verdict.continues(earlier) {
+        return true
+      }
+
       history.count_under(id) > before.history.count_under(id)
     })
 

@@ -23,30 +23,36 @@ fn position_in(ids: Set<Text>, source: Str) -> Size {
   ids.position(source) else panic("only a source that was loaded is asked about")
 }
 
+fn Upstream.positions(self, sources: [Text]) -> List<Size> {
+  sources.map(source => position_in(@ids, source))
+}
+
+fn Upstream.ids_at(self, positions: [Size]) -> List<Text> {
+  positions.map(at => copy @ids.key_at(at)).sorted()
+}
+
 pub fn Upstream.stands(self, source: Str) -> Bool {
   provenance.stands(@graph, position_in(@ids, source))
 }
 
 // Returns the originals that a source traces back to, oldest first. An original is its own.
 pub fn Upstream.origins(self, source: Str) -> List<Text> {
-  provenance.lineage(@graph, position_in(@ids, source))
-    .filter(at => @graph[at].cites.is_empty())
-    .map(at => copy @ids.key_at(at))
-    .sorted()
+  lineage = provenance.lineage(@graph, position_in(@ids, source))
+  @ids_at(lineage.keys().filter(at => @graph[at].cites.is_empty()))
+}
+
+pub fn Upstream.renew(self, backing: [Text], offered: [Text], minimum: Int) -> List<Text> {
+  @ids_at(support.renew(@graph, @positions(backing), @positions(offered), minimum).members)
 }
 
 // Independent sources that stand, oldest first. `is_exact` is false if there might be a larger
 // group, which the search didn't have time to find.
 pub data Support { sources: List<Text>, is_exact: Bool }
 
-pub fn Upstream.support_from(self, offered: [Text]) -> Support {
-  group = support.best(@graph, offered.map(source => position_in(@ids, source)))
-  sources = group.members.map(at => copy @ids.key_at(at)).sorted()
-  Support { sources, is_exact: group.is_largest }
-}
-
 // The support that a claim's evidence gives to one side.
 pub fn support_for(state: State, claim_id: Str, stance: Stance) -> Support {
   offered = state.sources_offered(claim_id, stance)
-  Upstream(state, offered).support_from(offered)
+  traced = Upstream(state, offered)
+  group = support.best(traced.graph, traced.positions(offered))
+  Support { sources: traced.ids_at(group.members), is_exact: group.is_largest }
 }

@@ -5,7 +5,7 @@ import server/http { Created, Reply, Request, Response }
 import server/verbs { Verbs }
 import ./access { Checker, Editor }
 import ./paging { Listing, Wanted }
-import ./state { Event, Stance, Verdict, database }
+import ./state { Cause, Event, Reopening, Stance, Verdict, database }
 import ./upstream
 
 pub fn add_routes(edit router: http.Router<Text>) {
@@ -63,12 +63,22 @@ fn publish(editor: Editor, request: Request, id: Str, new: NewVerdict) -> Respon
   })
 }
 
-type EventView = published(VerdictView)
+data ReopeningView {
+  cause: Cause,
+  source: Text,
+  reopened_by: Text,
+  reopened_at: Moment,
+  sources_left: List<Text>,
+}
+
+type EventView = published(VerdictView) | reopened(ReopeningView)
 EventView is Json { tag = :member("event") }
 
 fn event_view(event: Event) -> EventView {
   match event {
     :published(verdict) => :published(view(verdict))
+    :reopened(Reopening { cause, source, reopened_by, reopened_at, sources_left }) =>
+      :reopened(ReopeningView { cause, source, reopened_by, reopened_at, sources_left })
   }
 }
 

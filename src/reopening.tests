@@ -1,0 +1,84 @@
+import json
+import server/scenarios
+import ./desk {
+  add_evidence, give_verdict, is_published, new_source, published_on, record_citation,
+  record_retraction, set_minimum, staff,
+}
+import ./main { with_server }
+
+with scenarios
+
+test "a retraction reopens every verdict that it leaves short, and no other" {
+  with_server(() => {
+    (release, witness) = (new_source(), new_source())
+    short = [
+      published_on([release, witness]),
+      published_on([new_source([new_source([release])]), witness]),
+    ]
+    enough = [
+      published_on([release, witness, new_source()]),
+      published_on([new_source([release, new_source()]), witness]),
+      published_on([new_source(), witness]),
+    ]
+
+    expect record_retraction(release).json_at("reopened_claims") == json.encode(short)
+    expect not short.any(id => is_published(id)) and enough.all(id => is_published(id))
+  })
+}
+
+test "a verdict moves on to its other evidence, and is reopened when that goes too" {
+  with_server(() => {
+    (first, second, later) = (new_source(), new_source(), new_source())
+    id = published_on([first, second])
+    _ = add_evidence(id, later)
+    _ = add_evidence(id, new_source(), "against")
+
+    _ = record_retraction(first)
+    expect staff("cy").get("/claims/{id}").json_at("verdict.sources")
+      == json.encode([second, later])
+    expect staff("cy").get("/claims/{id}/history").text_at("items.0.sources.0") == first
+    _ = record_retraction(later)
+    expect not is_published(id)
+  })
+}
+
+test "a citation that shows two sources to be one reopens their verdict" {
+  with_server(() => {
+    (release, wire) = (new_source(), new_source())
+    id = published_on([release, new_source([wire])])
+    expect record_citation(wire, release).json_at("reopened_claims") == json.encode([id])
+    expect staff("cy").get("/claims/{id}/history").text_at("items.1.cause") == "citation"
+  })
+}
+
+test "a reopened claim keeps its history, and waits for an editor to publish it again" {
+  with_server(() => {
+    release = new_source()
+    id = published_on([release, new_source()])
+    _ = record_retraction(release)
+    expect give_verdict(id).text_at("error") == "too_little_support"
+
+    _ = add_evidence(id, new_source(), name: "ed")
+    expect not is_published(id) and give_verdict(id).text_at("error") == "involved"
+    expect give_verdict(id, name: "eve").status() == 201
+
+    history = staff("cy").get("/claims/{id}/history")
+    events = List.filled_by(history.int_at("items.size"), at => history.text_at("items.{at}.event"))
+    expect events == ["published", "reopened", "published"]
+    expect history.text_at("items.1.source") == release
+  })
+}
+
+test "a verdict is held to the minimum that it was published under" {
+  with_server(() => {
+    release = new_source()
+    under_two = published_on([release, new_source(), new_source()])
+    _ = set_minimum(3)
+    under_three = published_on([release, new_source(), new_source()])
+
+    _ = set_minimum(each(1, 3, 4))
+    expect is_published(under_two) and is_published(under_three)
+    _ = record_retraction(release)
+    expect is_published(under_two) and not is_published(under_three)
+  })
+}
