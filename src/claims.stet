@@ -16,11 +16,19 @@ pub fn add_routes(edit router: http.Router<Text>) {
   router.read("GET /claims/:id", show)
 }
 
+type Status = open | published | reopened
+
+fn status_of(state: State, id: Str) -> Status {
+  if state.verdicts.has(id) { return :published }
+  if state.history.count_under(id) > 0 { :reopened } else { :open }
+}
+
 data ClaimView {
   id: Text,
   text: Text,
   submitted_by: Text,
   submitted_at: Moment,
+  status: Status,
   verdict: VerdictView?,
 }
 
@@ -29,7 +37,7 @@ ClaimView is Json { writes_null = true }
 fn view(state: State, id: Str, row: Claim) -> ClaimView {
   Claim { text, submitted_by, submitted_at } = row
   verdict = state.verdicts.get(id).map(published => verdicts.view(published))
-  ClaimView { id, text, submitted_by, submitted_at, verdict }
+  ClaimView { id, text, submitted_by, submitted_at, status: status_of(state, id), verdict }
 }
 
 data NewClaim is Json { text: Prose }
@@ -43,9 +51,15 @@ fn submit(caller: Checker, request: Request, new: NewClaim) -> Response {
   })
 }
 
-fn list(_: Checker, request: Request, wanted: Wanted) -> Listing<ClaimView> {
+data Filter is http.Query { status: Status? }
+
+fn list(_: Checker, request: Request, wanted: Wanted, filter: Filter) -> Listing<ClaimView> {
   database.read(request, state => {
-    page = state.claims.all().page(wanted.from, wanted.limit, (id, row) => view(state, id, row))
+    page = state.claims.all().page(wanted.from, wanted.limit, (id, row) => {
+      if filter.status is some(status) and status_of(state, id) != status { return none }
+      some(view(state, id, row))
+    })
+
     Listing { items: page.items, next: page.next }
   })
 }

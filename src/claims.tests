@@ -1,5 +1,7 @@
 import server/scenarios { kill, start }
-import ./desk { add_evidence, claim_backed_by, new_claim, new_source, record_retraction, staff }
+import ./desk {
+  add_evidence, claim_backed_by, new_claim, new_source, published_on, record_retraction, staff,
+}
 import ./main { with_server }
 
 with scenarios
@@ -77,5 +79,25 @@ test "two sources don't become independent when what they share is retracted" {
     id = claim_backed_by([new_source([release, new_source()]), new_source([release, new_source()])])
     _ = record_retraction(release)
     expect count_for(id) == 1
+  })
+}
+
+test "claims can be listed by status" {
+  with_server(() => {
+    release = new_source()
+    claims = [
+      ("open", new_claim("cy")),
+      ("published", published_on([new_source(), new_source()])),
+      ("reopened", published_on([release, new_source()])),
+    ]
+
+    _ = record_retraction(release)
+    for (status, id) in claims {
+      listed = staff("cy").get("/claims?status={status}")
+      expect listed.int_at("items.size") == 1 and listed.text_at("items.0.id") == id
+      expect listed.text_at("items.0.status") == status
+    }
+
+    expect staff("cy").get("/claims?status=closed").status() == 400
   })
 }
