@@ -4,6 +4,7 @@ import unicode
 import server/saved_state { Tx }
 import server/store
 import ./access
+import ./upstream { Upstream }
 
 // What people write, such as a claim's wording.
 pub type Prose = Text where is_prose(it), "must have 1 to 4,000 characters, and can't be blank"
@@ -159,6 +160,32 @@ fn State.is_impartial(self, claim_id: Str) -> Bool {
   not @is_involved(verdict.published_by, claim_id)
 }
 
+// Whether the verdicts that a change edited, or that rest on a source that it edited, are still
+// backed by their claims' own evidence, from sources that stand and are independent.
+fn verdicts_are_backed(before: State, after: State) -> Bool {
+  edited_sources = changed_keys(before.sources, after.sources)
+  edited_verdicts = after.verdicts.get_all(changed_keys(before.verdicts, after.verdicts))
+  touched = Map.of_pairs(edited_verdicts + after.verdicts_resting_on(edited_sources))
+  traced = Upstream(after, touched.values().flat_map(verdict => copy verdict.backing))
+  touched.all((id, verdict) => {
+    offered = Set.of(after.sources_offered(id, Stance.backing(verdict.is_true)))
+    verdict.backing.all(source => offered.has(source)) and traced.holds(verdict.backing)
+  })
+}
+
+fn changed_keys<V: Copy + Owned + Equal, By: store.Indexes<Text, V>>(
+  before: store.Table<Text, V, store.InMemory, By>,
+  after: store.Table<Text, V, store.InMemory, By>,
+) -> List<Text> {
+  var keys = List<Text>()
+  _ = after.all_changes(before, (key, _, _) => {
+    keys.push(key)
+    true
+  })
+
+  keys
+}
+
 pub const database = saved_state.Database<State>.new()
 
 pub State is saved_state.Stored {
@@ -218,5 +245,7 @@ pub State is saved_state.Stored {
 
     history_is_fixed = history.all_old_rows(before.history, _ => false)
     tx.guard_rule("the history is never rewritten", history_is_fixed)
+
+    tx.guard_rule("a published verdict has its support", verdicts_are_backed(before, after))
   }
 }

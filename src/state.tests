@@ -145,3 +145,28 @@ test "the history is never rewritten" {
   expect broken_rule(published(), "chief", 2, state => state.history.remove(("c", "1")))
     == "the history is never rewritten"
 }
+
+const support_rule = "a published verdict has its support"
+
+test "a verdict can't be published on sources that don't support it" {
+  var before = researched()
+  before.sources.insert("unused", source_citing([]))
+  before.sources.insert("denial", source_citing([]))
+  before.evidence.insert(("c", "denial"), Evidence {
+    ..evidence_by("cy", "denial"),
+    stance: :refutes,
+  })
+
+  other = each("article", "release", "unused", "denial")
+  expect broken_rule(before, "ed", 1, state => publish(edit state, "ed", ["article", other]))
+    == support_rule
+}
+
+test "a source can't be changed under a verdict that needs it" {
+  source = each("release", "article", "witness")
+  expect broken_rule(published(), "eve", 1, state => retract(edit state, source)) == support_rule
+
+  repeat = source_citing(["release"])
+  expect broken_rule(published(), "cy", 0, state => state.sources.put("witness", repeat))
+    == support_rule
+}

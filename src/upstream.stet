@@ -41,6 +41,8 @@ pub fn Upstream.origins(self, source: Str) -> List<Text> {
   @ids_at(lineage.keys().filter(at => @graph[at].cites.is_empty()))
 }
 
+pub fn Upstream.holds(self, backing: [Text]) -> Bool { support.holds(@graph, @positions(backing)) }
+
 pub fn Upstream.renew(self, backing: [Text], offered: [Text], minimum: Int) -> List<Text> {
   @ids_at(support.renew(@graph, @positions(backing), @positions(offered), minimum).members)
 }
