@@ -1,6 +1,12 @@
 // These tests run the real server on a simulated network, disk and clock.
+import tasks
+import server/access_test { Customer }
+import server/request_search
 import server/scenarios { anonymous }
-import ./desk { staff, staff_file }
+import ./desk {
+  add_evidence, claim_backed_by, give_verdict, is_published, new_claim, new_source, published_on,
+  record_citation, record_retraction, set_minimum, staff, staff_file,
+}
 
 with scenarios
 
@@ -13,5 +19,95 @@ test "only the desk's staff can sign in" {
     expect anonymous().post("/claims", `{"text":"a"}`).status() == 401
     expect staff("stranger").post("/claims", `{"text":"a"}`).status() == 401
     expect staff("cy").post("/claims", `{"text":"a"}`).status() == 201
+  })
+}
+
+// One newsroom shares everything, so this gives each route a request that works, and says what each
+// role is refused.
+fn set_up_desk(name: Str) -> Customer {
+  (release, witness) = (new_source(), new_source())
+  article = new_source([release])
+  id = new_claim("cy", "{name} closed the bridge")
+  for source in [article, witness, new_source()] { _ = add_evidence(id, source) }
+  _ = give_verdict(id)
+  _ = record_citation(witness, new_source())
+  _ = record_retraction(release)
+  _ = set_minimum(2)
+
+  Customer {
+    people: [staff("chief"), staff("ed"), staff("cy")],
+    refused: [
+      (staff("cy"), "POST /claims/:id/verdicts"),
+      (staff("cy"), "POST /sources/:id/retraction"),
+      (staff("cy"), "PUT /policy"),
+      (staff("ed"), "PUT /policy"),
+    ],
+  }
+}
+
+test "each route refuses strangers, and roles that are too low" {
+  set_time_limit(5m)
+  access_test.run(with_server, set_up_desk, [:shared("/*")])
+}
+
+// This sends thousands of generated requests, and fails if one breaks a rule in state.stet, causes
+// a panic or gets a 500.
+test "no sequence of requests breaks a rule" (seed: request_search.Seed) {
+  request_search.run(with_server, seed, set_up_desk)
+}
+
+// With `only: []` there are no faults, and just the order of the server's tasks changes.
+test "a verdict that races a retraction doesn't stay published" {
+  with_server(() => {
+    release = new_source()
+    id = claim_backed_by([release, new_source()])
+    statuses = simulate(only: [], () => tasks.map_index(2, at => {
+      if at == 0 { give_verdict(id).status() } else { record_retraction(release).status() }
+    }))
+
+    status = staff("cy").get("/claims/{id}").text_at("status")
+    expect (statuses == [201, 200] and status == "reopened")
+      or (statuses == [409, 200] and status == "open")
+  })
+}
+
+test "an editor who adds evidence and publishes at once does only one of them" {
+  with_server(() => {
+    (id, source) = (claim_backed_by([new_source(), new_source()]), new_source())
+    statuses = simulate(only: [], () => tasks.map_index(2, at => {
+      if at == 0 {
+        give_verdict(id).status()
+      } else {
+        add_evidence(id, source, name: "ed").status()
+      }
+    }))
+
+    expect statuses.sorted() == [201, 403]
+  })
+}
+
+test "two retractions at once reopen a verdict that either would leave published" {
+  with_server(() => {
+    sources = [new_source(), new_source(), new_source()]
+    id = published_on(sources)
+    replies = simulate(only: [], () => tasks.map_index(2, at => record_retraction(sources[at])))
+    expect replies.sum(reply => reply.int_at("reopened_claims.size")) == 1 and not is_published(id)
+  })
+}
+
+// This runs many times, each with a crash, a power loss or a disk fault at a different point.
+test "whatever fails, a retraction and its reopenings are saved together" {
+  with_server(() => {
+    release = new_source()
+    ids = [published_on([release, new_source()]), published_on([release, new_source()])]
+    reply = simulate(() => record_retraction(release))
+
+    is_retracted = staff("cy").get("/sources/{release}").json_at("retraction") != "null"
+    if reply.end is :status(200) { expect is_retracted }
+    for id in ids {
+      expect is_published(id) == not is_retracted
+      expect staff("cy").get("/claims/{id}/history").int_at("items.size")
+        == if is_retracted { 2 } else { 1 }
+    }
   })
 }
