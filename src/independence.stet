@@ -24,9 +24,13 @@ pub fn largest_group(lineages: [Set<Size>], steps: Int = default_steps) -> Group
 
 // Compares the largest group that has the first candidate with the largest that doesn't.
 fn search(overlaps: [List<Bool>], candidates: [Size], edit steps_left: Int) -> Group {
+  claim terminates
+
   first = candidates.first() else return Group { members: [], is_largest: true }
   rest = candidates[1..]
   steps_left -= candidates.size
+
+  // allow(deep-input): there's one level for each candidate, and evidence is limited to 500.
   var with_first =
     search(overlaps, rest.filter(other => not overlaps[first][other]), edit steps_left)
   with_first.members.push(first)

@@ -137,7 +137,7 @@ fn add_citation(caller: Checker, request: Request, id: Str, new: NewCitation) ->
     var row = error.found(state.sources.get(id))
     cite(state, tx, id, edit row, new.source)
     state.sources.put(id, row)
-    reopened_claims = reopening.review(edit state, edit tx, id, :citation)
+    reopened_claims = reopening.review(edit state, tx, id, :citation)
     http.json_of(200, ChangedSource { source: format.Flat(view(id, row)), reopened_claims })
   })
 }
@@ -158,7 +158,7 @@ fn retract(editor: Editor, request: Request, id: Str, new: NewRetraction) -> Res
     }
 
     state.sources.put(id, row)
-    reopened_claims = reopening.review(edit state, edit tx, id, :retraction)
+    reopened_claims = reopening.review(edit state, tx, id, :retraction)
     http.json_of(200, ChangedSource { source: format.Flat(view(id, row)), reopened_claims })
   })
 }

@@ -81,8 +81,9 @@ pub data Verdict {
   backing: List<Text>,
 } where backing.size >= minimum
 
-// Whether this is the same act of publishing as `earlier`, whatever it rests on by now.
-fn Verdict.continues(self, earlier: Verdict) -> Bool {
+// Whether this is the same act of publishing as `old_row`, whatever it rests on by now.
+pub fn Verdict.continues(self, old_row: Verdict?) -> Bool {
+  earlier = old_row else return false
   (@is_true, @published_by, @published_at, @minimum)
     == (earlier.is_true, earlier.published_by, earlier.published_at, earlier.minimum)
 }
@@ -121,11 +122,15 @@ pub type State {
   // The verdicts that are published now, by their claims' ids.
   pub verdicts: store.Table<Text, Verdict, store.InMemory, VerdictIndexes> = store.Table(),
 
-  // The key is the claim's id, and then one that puts its events in order.
-  pub history: store.Table<(Text, Text), Event> = store.Table(),
+  // The key is the claim's id, and then how many events it had before this one.
+  pub history: store.Table<(Text, Int), Event> = store.Table(),
 }
 
 pub State is store.Tables
+
+pub fn State.add_to_history(edit self, claim_id: Str, take event: Event) {
+  @history.insert((claim_id, @history.count_under(claim_id)), event)
+}
 
 // The sources of a claim's evidence on one side, whether or not they still stand.
 pub fn State.sources_offered(self, claim_id: Str, stance: Stance) -> List<Text> {
@@ -153,11 +158,6 @@ pub fn State.verdicts_resting_on(self, sources: [Text]) -> List<(Text, Verdict)>
 pub fn State.is_involved(self, name: Str, claim_id: Str) -> Bool {
   @claims.get(claim_id)?.submitted_by == name
     or @evidence.count_by(it => it.author, (claim_id, name)) > 0
-}
-
-fn State.is_impartial(self, claim_id: Str) -> Bool {
-  verdict = @verdicts.get(claim_id) else return true
-  not @is_involved(verdict.published_by, claim_id)
 }
 
 // Whether the verdicts that a change edited, or that rest on a source that it edited, are still
@@ -201,23 +201,29 @@ pub State is saved_state.Stored {
       old_row is none and new_row?.submitted_by == tx.user_id
     })
 
-    tx.guard_rule("a claim names its submitter, and is never changed", claims_are_fixed)
+    kept_claims_are_fixed =
+      tx.keeps_rule("a claim names its submitter, and is never changed", claims_are_fixed)
+    proved require kept_claims_are_fixed
 
     provenance_is_kept = sources.all_changes(before.sources, (_, old_row, new_row) => {
       new_row is some(now) and (old_row is none or (old_row is some(was) and now.keeps(was)))
     })
 
-    tx.guard_rule("what's known of a source is never taken back", provenance_is_kept)
+    kept_provenance_is_kept =
+      tx.keeps_rule("what's known of a source is never taken back", provenance_is_kept)
+    proved require kept_provenance_is_kept
 
     evidence_is_fixed = evidence.all_changes(before.evidence, (_, old_row, new_row) => {
       old_row is none and new_row?.added_by == tx.user_id
     })
 
-    tx.guard_rule("evidence names who added it, and is never changed", evidence_is_fixed)
+    kept_evidence_is_fixed =
+      tx.keeps_rule("evidence names who added it, and is never changed", evidence_is_fixed)
+    proved require kept_evidence_is_fixed
 
     by_an_editor = verdicts.all_changes(before.verdicts, (_, old_row, new_row) => {
       verdict = new_row else return true
-      if old_row is some(earlier) and verdict.continues(earlier) { return true }
+      if verdict.continues(old_row) { return true }
       verdict.published_by == tx.user_id
         and tx.role >= access.editor_role
         and verdict.minimum == before.minimum
@@ -226,25 +232,34 @@ pub State is saved_state.Stored {
     tx.guard_rule("a verdict is published by an editor, under the desk's minimum", by_an_editor)
 
     // This can be broken by publishing, or by adding evidence afterward.
-    editor_is_uninvolved = verdicts.all_changes(
-      before.verdicts,
-      (id, _, _) => after.is_impartial(id),
-    ) and evidence.all_changes(before.evidence, ((id, _), _, _) => after.is_impartial(id))
-
-    tx.guard_rule("a verdict's editor isn't involved in its claim", editor_is_uninvolved)
-
-    is_recorded = verdicts.all_changes(before.verdicts, (id, old_row, new_row) => {
-      if old_row is some(earlier) and new_row is some(verdict) and verdict.continues(earlier) {
-        return true
-      }
-
-      history.count_under(id) > before.history.count_under(id)
+    publisher_is_uninvolved = verdicts.all_changes(before.verdicts, (id, old_row, new_row) => {
+      verdict = new_row else return true
+      verdict.continues(old_row) or not after.is_involved(verdict.published_by, id)
     })
 
-    tx.guard_rule("a change of verdict is added to the history", is_recorded)
+    publisher_stays_out = evidence.all_changes(before.evidence, ((id, _), _, new_row) => {
+      verdict = verdicts.get(id) else return true
+      new_row?.added_by != verdict.published_by
+    })
+
+    editor_is_uninvolved = publisher_is_uninvolved and publisher_stays_out
+    kept_editor_is_uninvolved =
+      tx.keeps_rule("a verdict's editor isn't involved in its claim", editor_is_uninvolved)
+    proved require kept_editor_is_uninvolved
+
+    is_recorded = verdicts.all_changes(before.verdicts, (id, old_row, new_row) => {
+      if new_row is some(verdict) and verdict.continues(old_row) { return true }
+
+      event = history.get((id, before.history.count_under(id))) else return false
+      if new_row is some(verdict) { event == :published(verdict) } else { event is :reopened(_) }
+    })
+
+    kept_is_recorded = tx.keeps_rule("a change of verdict is added to the history", is_recorded)
+    proved require kept_is_recorded
 
     history_is_fixed = history.all_old_rows(before.history, _ => false)
-    tx.guard_rule("the history is never rewritten", history_is_fixed)
+    kept_history_is_fixed = tx.keeps_rule("the history is never rewritten", history_is_fixed)
+    proved require kept_history_is_fixed
 
     tx.guard_rule("a published verdict has its support", verdicts_are_backed(before, after))
   }

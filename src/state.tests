@@ -100,7 +100,7 @@ fn publish(
 
   verdict = Verdict { is_true: true, published_by: name, published_at: now, minimum, backing }
   state.verdicts.put("c", verdict)
-  state.history.put(("c", "1"), :published(verdict))
+  state.add_to_history("c", :published(verdict))
 }
 
 fn published() -> State {
@@ -141,8 +141,13 @@ test "a change of verdict is added to the history" {
   }) == "a change of verdict is added to the history"
 }
 
+test "a verdict is only removed along with a reopening" {
+  expect broken_rule(published(), "ed", 1, state => state.verdicts.remove("c"))
+    == "a change of verdict is added to the history"
+}
+
 test "the history is never rewritten" {
-  expect broken_rule(published(), "chief", 2, state => state.history.remove(("c", "1")))
+  expect broken_rule(published(), "chief", 2, state => state.history.remove(("c", 0)))
     == "the history is never rewritten"
 }
 

@@ -58,7 +58,7 @@ fn publish(editor: Editor, request: Request, id: Str, new: NewVerdict) -> Respon
     }
 
     state.verdicts.put(id, verdict)
-    state.history.insert((id, tx.new_id()), :published(verdict))
+    state.add_to_history(id, :published(verdict))
     Created(view(verdict)).respond()
   })
 }
