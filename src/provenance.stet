@@ -1,33 +1,112 @@
 // Where sources got their information, as a graph in which a source is its position in a list.
-// Citations may go round in circles, and chains may be of any length, so nothing here recurses.
+// Citations may go round in circles, and chains may be of any length, so no code here recurses.
+part proofs/provenance
 
 pub data Node { cites: List<Size>, is_retracted: Bool }
 
 // Which sources a chain of citations may go on from.
-type Through = any_source | unretracted
+pub type Through = any_source | unretracted
+
+pub spec fn is_link(graph: [Node], through: Through, from: Size, to: Size) -> Bool {
+  from < graph.size
+    and graph[from].cites.has(to)
+    and (through is :any_source or not graph[from].is_retracted)
+}
+
+// Whether a chain of at most `links` citations leads from one source to the other.
+pub spec fn leads(graph: [Node], through: Through, from: Size, to: Size, links: Int) -> Bool {
+  decreases links
+
+  from == to
+    or (links > 0 and any via: Size {
+      is_link(graph, through, via, to) and leads(graph, through, from, via, links - 1)
+    })
+}
+
+pub spec data Length { links: Int }
+
+// The same, for a chain of any length.
+pub spec fn reaches(graph: [Node], through: Through, from: Size, to: Size) -> Bool {
+  any length: Length { leads(graph, through, from, to, length.links) }
+}
+
+pub spec fn share_upstream(graph: [Node], one: Size, other: Size) -> Bool {
+  any origin: Size {
+    reaches(graph, :any_source, one, origin) and reaches(graph, :any_source, other, origin)
+  }
+}
+
+// A source stands if its information can be followed back to an original, which is a source that
+// cites nothing, with no retraction on the way. So sources that only cite each other don't stand.
+pub spec fn is_standing(graph: [Node], source: Size) -> Bool {
+  any origin: Size {
+    reaches(graph, :unretracted, source, origin)
+      and origin < graph.size
+      and graph[origin].cites.size == 0
+      and not graph[origin].is_retracted
+  }
+}
 
 // Returns `start` and every source that a chain of citations leads to from it.
 fn trace_back(graph: [Node], start: Size, through: Through) -> Set<Size> {
+  claim every source: Size { result.has(source) == reaches(graph, through, start, source) }
+
   var found = Set<Size>(), waiting: List<Size> = [start]
   found.add(start)
+  proof reaches_itself(graph, through, start)
   while waiting.pop() is some(source) {
+    invariant found.has(start) and every each in waiting { found.has(each) }
+    invariant every each: Size {
+      if found.has(each) { reaches(graph, through, start, each) }
+    }
+
+    invariant every from: Size {
+      every to: Size {
+        if found.has(from) and is_link(graph, through, from, to) {
+          found.has(to) or waiting.has(from)
+        }
+      }
+    }
+
     node = graph[source]
     if node.is_retracted and through is :unretracted { continue }
-    for cited in node.cites {
+    for at, cited in node.cites {
+      invariant found.has(start) and found.has(source) and every each in waiting { found.has(each) }
+      invariant every each: Size {
+        if found.has(each) { reaches(graph, through, start, each) }
+      }
+
+      invariant every done in 0..at { found.has(node.cites[done]) }
+      invariant every from: Size {
+        every to: Size {
+          if found.has(from) and is_link(graph, through, from, to) {
+            found.has(to) or waiting.has(from) or from == source
+          }
+        }
+      }
+
+      proof one_more_link(graph, through, start, source, cited)
       if found.add(cited) { waiting.push(cited) }
     }
   }
 
+  proof nothing_escapes(graph, through, start, found)
   found
 }
 
 // Returns a source and everything upstream of it. Retracted sources are included, since two
 // articles don't become independent when the press release that they share is withdrawn.
-pub fn lineage(graph: [Node], source: Size) -> Set<Size> { trace_back(graph, source, :any_source) }
+pub fn lineage(graph: [Node], source: Size) -> Set<Size> {
+  claim every other: Size {
+    result.has(other) == reaches(graph, :any_source, source, other)
+  }
 
-// A source stands if its information can be followed back to an original, which is a source that
-// cites nothing, with no retraction on the way. So sources that only cite each other don't stand.
+  trace_back(graph, source, :any_source)
+}
+
 pub fn stands(graph: [Node], source: Size) -> Bool {
+  claim result == is_standing(graph, source)
+
   trace_back(graph, source, :unretracted)
     .any(reached => graph[reached].cites.is_empty() and not graph[reached].is_retracted)
 }
