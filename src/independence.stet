@@ -2,6 +2,7 @@
 //
 // Merging overlapping sources into clusters would be simpler, but then one round-up that cites two
 // independent reports would make them count as one, and more evidence could weaken a claim.
+part proofs/independence
 
 // Where sources have several origins, this is set packing, which can take exponential time. A
 // retraction mustn't be held up by one tangled claim, so after this many steps (some milliseconds)
@@ -11,50 +12,95 @@ const default_steps = 5_000_000
 // `members` are positions in the list of lineages. `is_largest` is false if the search settled.
 pub data Group { members: List<Size>, is_largest: Bool }
 
+pub spec fn is_independent(lineages: [Set<Size>], group: [Size]) -> Bool {
+  (every member in group { member < lineages.size }) and every i in 0..group.size {
+    every j in 0..group.size { i == j or not lineages[group[i]].has_any(lineages[group[j]]) }
+  }
+}
+
 // A source's lineage is itself and everything upstream of it.
 pub fn largest_group(lineages: [Set<Size>], steps: Int = default_steps) -> Group {
+  proved require every lineage in lineages { lineage.has_any(lineage) }
+  claim is_independent(lineages, result.members)
+  claim if result.is_largest {
+    every group: List<Size> {
+      if is_independent(lineages, group) { group.size <= result.members.size }
+    }
+  }
+
   overlaps = lineages.map(one => lineages.map(other => one.has_any(other)))
 
   // Starting with those that rule out the fewest others makes the first group found a good one.
-  rival_counts = overlaps.map(row => row.count(overlap => overlap))
+  rival_counts = overlaps.map(row => row.count(is_rival => is_rival))
   candidates = List.filled_by(lineages.size, at => Size(at)).sorted_by(at => rival_counts[at])
   var steps_left = steps
+  prove every a in 0..lineages.size {
+    every b in 0..lineages.size { overlaps[a][b] == lineages[a].has_any(lineages[b]) }
+  }
+
+  prove every a in 0..lineages.size { candidates.has(a) }
+  prove every group: List<Size> {
+    is_independent(lineages, group) == is_group_of(overlaps, candidates, group)
+  }
+
   search(overlaps, candidates, edit steps_left)
 }
 
 // Compares the largest group that has the first candidate with the largest that doesn't.
 fn search(overlaps: [List<Bool>], candidates: [Size], edit steps_left: Int) -> Group {
+  proved require is_overlap_table(overlaps), every each in candidates { each < overlaps.size }
+  claim is_group_of(overlaps, candidates, result.members)
+  claim if result.is_largest { none_is_larger(overlaps, candidates, result.members.size) }
   claim terminates
 
   first = candidates.first() else return Group { members: [], is_largest: true }
   rest = candidates[1..]
   steps_left -= candidates.size
 
+  compatible = rest.filter(other => not overlaps[first][other])
+
   // allow(deep-input): there's one level for each candidate, and evidence is limited to 500.
-  var with_first =
-    search(overlaps, rest.filter(other => not overlaps[first][other]), edit steps_left)
-  with_first.members.push(first)
+  Group { members: others, is_largest: others_are_most } =
+    search(overlaps, compatible, edit steps_left)
+  with_first = others + [first]
+  prove is_group_of(overlaps, candidates, with_first)
 
   // If a group can hold only one of its rivals, nothing is gained by leaving it out. That's always
   // so for a source with a single origin, so such sources never make the search branch.
   rivals = rest.filter(other => overlaps[first][other])
-  if all_overlap(overlaps, rivals, edit steps_left) { return with_first }
-  if steps_left <= 0 {
-    return Group { members: with_first.members, is_largest: false }
+  if all_overlap(overlaps, rivals, edit steps_left) {
+    prove if others_are_most { none_is_larger(overlaps, candidates, with_first.size) } by {
+      first_is_as_good(overlaps, candidates, compatible, rivals, with_first.size - 1)
+    }
+
+    return Group { members: with_first, is_largest: others_are_most }
   }
 
+  if steps_left <= 0 { return Group { members: with_first, is_largest: false } }
+
   without = search(overlaps, rest, edit steps_left)
-  is_largest = with_first.is_largest and without.is_largest
-  members = if without.members.size > with_first.members.size {
-    without.members
-  } else {
-    with_first.members
+  is_largest = others_are_most and without.is_largest
+  members = if without.members.size > with_first.size { without.members } else { with_first }
+  prove if is_largest { none_is_larger(overlaps, candidates, members.size) } by {
+    with_first_or_without(
+      overlaps,
+      candidates,
+      compatible,
+      with_first.size - 1,
+      without.members.size,
+    )
   }
 
   Group { members, is_largest }
 }
 
 fn all_overlap(overlaps: [List<Bool>], sources: [Size], edit steps_left: Int) -> Bool {
+  claim if result {
+    every one in sources {
+      every other in sources { overlap(overlaps, one, other) }
+    }
+  }
+
   for source in sources {
     steps_left -= sources.size
     if not sources.all(other => overlaps[source][other]) { return false }
