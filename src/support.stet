@@ -1,20 +1,76 @@
 // How much support some sources give: which of them stand, and are independent of each other.
 import ./independence { Group }
-import ./provenance { Node }
+import ./provenance { Node, is_standing, share_upstream }
 
-// Returns the largest group of `offered` that stand and share nothing upstream. Its members are
-// positions in the graph.
-pub fn best(graph: [Node], offered: [Size]) -> Group {
-  standing = offered.filter(source => provenance.stands(graph, source))
-  group = independence.largest_group(standing.map(source => provenance.lineage(graph, source)))
-  Group { members: group.members.map(at => standing[at]), is_largest: group.is_largest }
+// Every one of these sources stands, and no two of them share anything upstream.
+pub spec fn is_support(graph: [Node], group: [Size]) -> Bool {
+  (every source in group { is_standing(graph, source) }) and every i in 0..group.size {
+    every j in 0..group.size { i == j or not share_upstream(graph, group[i], group[j]) }
+  }
 }
 
-// Whether all of these sources stand, and no two of them share anything upstream.
+pub spec fn supports_at_most(graph: [Node], offered: [Size], size: Int) -> Bool {
+  every group: List<Size> {
+    if is_support(graph, group) and (every source in group { offered.has(source) }) {
+      group.size <= size
+    }
+  }
+}
+
+// Returns the most support that `offered` gives. Its members are positions in the graph.
+pub fn best(graph: [Node], offered: [Size]) -> Group {
+  claim is_support(graph, result.members) and every source in result.members { offered.has(source) }
+  claim if result.is_largest { supports_at_most(graph, offered, result.members.size) }
+
+  standing = offered.filter(source => provenance.stands(graph, source))
+  prove every source: Size {
+    standing.has(source) == (offered.has(source) and is_standing(graph, source))
+  }
+
+  lineages = standing.map(source => provenance.lineage(graph, source))
+  prove every i in 0..standing.size { lineages[i].has(standing[i]) } by {
+    provenance.reaches_itself(graph, :any_source, standing[i])
+  }
+
+  prove every i in 0..standing.size {
+    every j in 0..standing.size {
+      lineages[i].has_any(lineages[j]) == share_upstream(graph, standing[i], standing[j])
+    }
+  }
+
+  found = independence.largest_group(lineages)
+  prove every group: List<Size> {
+    if found.is_largest
+        and is_support(graph, group)
+        and (every source in group { offered.has(source) }) {
+      group.size <= found.members.size
+    }
+  } by {
+    spec positions = group.map(source => Size(standing.find(source) else 0))
+    prove every i in 0..group.size {
+      positions[i] < standing.size and standing[positions[i]] == group[i]
+    }
+
+    prove independence.is_independent(lineages, positions)
+  }
+
+  Group { members: found.members.map(at => standing[at]), is_largest: found.is_largest }
+}
+
+// Checks a group without searching for one.
 pub fn holds(graph: [Node], sources: [Size]) -> Bool {
+  claim result == is_support(graph, sources)
+
   var covered = Set<Size>()
-  for source in sources {
+  for at, source in sources {
+    invariant is_support(graph, sources[..at])
+    invariant every origin: Size {
+      covered.has(origin)
+        == any i in 0..at { provenance.reaches(graph, :any_source, sources[i], origin) }
+    }
+
     lineage = provenance.lineage(graph, source)
+    prove covered.has_any(lineage) == any i in 0..at { share_upstream(graph, sources[i], source) }
     if not provenance.stands(graph, source) or covered.has_any(lineage) { return false }
     covered.add_all(lineage)
   }
@@ -26,10 +82,23 @@ pub fn holds(graph: [Node], sources: [Size]) -> Bool {
 // reopened if they're fewer than `minimum`. What's left of its `backing` is tried first, so that a
 // verdict whose own sources are still enough doesn't depend on a search.
 pub fn renew(graph: [Node], backing: [Size], offered: [Size], minimum: Int) -> Group {
+  claim is_support(graph, result.members)
+  claim every source in result.members { backing.has(source) or offered.has(source) }
+  claim if result.is_largest { supports_at_most(graph, offered, result.members.size) }
+  claim if is_support(graph, still_standing(graph, backing))
+      and still_standing(graph, backing).size >= minimum {
+    result.members.size >= minimum
+  }
+
   left = backing.filter(source => provenance.stands(graph, source))
+  prove left == still_standing(graph, backing)
   if left.size >= minimum and holds(graph, left) {
     return Group { members: left, is_largest: false }
   }
 
   best(graph, offered)
+}
+
+pub spec fn still_standing(graph: [Node], sources: [Size]) -> [Size] {
+  sources.filter(source => is_standing(graph, source))
 }
