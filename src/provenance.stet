@@ -107,6 +107,14 @@ pub fn lineage(graph: [Node], source: Size) -> Set<Size> {
 pub fn stands(graph: [Node], source: Size) -> Bool {
   claim result == is_standing(graph, source)
 
+  // Whatever the definition says, nothing counts that's been withdrawn or has lost all its sources.
+  claim if result { not graph[source].is_retracted }
+  claim if result and graph[source].cites.size > 0 {
+    any cited in graph[source].cites { is_standing(graph, cited) }
+  }
+
+  proof stands_on_something(graph, source)
+
   trace_back(graph, source, :unretracted)
     .any(reached => graph[reached].cites.is_empty() and not graph[reached].is_retracted)
 }

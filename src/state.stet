@@ -156,6 +156,12 @@ pub fn State.verdicts_resting_on(self, sources: [Text]) -> List<(Text, Verdict)>
 
 // Whether someone submitted a claim or added evidence to it, on either side.
 pub fn State.is_involved(self, name: Str, claim_id: Str) -> Bool {
+  // The routes and the rules both rely on this, so it's tied to the rows and not just to the index.
+  claim if @claims.row(claim_id) is some(row) and row.submitted_by == name { result }
+  claim every evidence_id: Text {
+    if @evidence.row((claim_id, evidence_id)) is some(row) and row.added_by == name { result }
+  }
+
   @claims.get(claim_id)?.submitted_by == name
     or @evidence.count_by(it => it.author, (claim_id, name)) > 0
 }

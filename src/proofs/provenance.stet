@@ -63,3 +63,51 @@ proof fn nothing_escapes(graph: [Node], through: Through, start: Size, sources: 
     no_chain_escapes(graph, through, start, sources, length.links)
   }
 }
+
+proof fn has_first_link(graph: [Node], through: Through, from: Size, links: Int) {
+  claim every to: Size {
+    if from != to and leads(graph, through, from, to, links) {
+      any next: Size {
+        is_link(graph, through, from, next) and reaches(graph, through, next, to)
+      }
+    }
+  }
+
+  decreases links
+
+  if links <= 0 { return }
+  has_first_link(graph, through, from, links - 1)
+  prove every to: Size { reaches(graph, through, to, to) } by { reaches_itself(graph, through, to) }
+  prove every next: Size {
+    every via: Size {
+      every to: Size {
+        if reaches(graph, through, next, via) and is_link(graph, through, via, to) {
+          reaches(graph, through, next, to)
+        }
+      }
+    }
+  } by {
+    one_more_link(graph, through, next, via, to)
+  }
+}
+
+proof fn stands_on_something(graph: [Node], source: Size) {
+  claim if is_standing(graph, source) {
+    source < graph.size
+      and not graph[source].is_retracted
+      and (graph[source].cites.size == 0
+        or any cited in graph[source].cites { is_standing(graph, cited) })
+  }
+
+  prove every length: Length {
+    every to: Size {
+      if source != to and leads(graph, :unretracted, source, to, length.links) {
+        any next: Size {
+          is_link(graph, :unretracted, source, next) and reaches(graph, :unretracted, next, to)
+        }
+      }
+    }
+  } by {
+    has_first_link(graph, :unretracted, source, length.links)
+  }
+}
