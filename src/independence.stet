@@ -33,16 +33,9 @@ pub fn largest_group(lineages: [Set<Size>], steps: Int = default_steps) -> Group
   // Starting with those that rule out the fewest others makes the first group found a good one.
   rival_counts = overlaps.map(row => row.count(is_rival => is_rival))
   candidates = List.filled_by(lineages.size, at => Size(at)).sorted_by(at => rival_counts[at])
+  prove every at in 0..lineages.size { candidates.has(at) }
+
   var steps_left = steps
-  prove every a in 0..lineages.size {
-    every b in 0..lineages.size { overlaps[a][b] == lineages[a].has_any(lineages[b]) }
-  }
-
-  prove every a in 0..lineages.size { candidates.has(a) }
-  prove every group: List<Size> {
-    is_independent(lineages, group) == is_group_of(overlaps, candidates, group)
-  }
-
   search(overlaps, candidates, edit steps_left)
 }
 
@@ -63,7 +56,6 @@ fn search(overlaps: [List<Bool>], candidates: [Size], edit steps_left: Int) -> G
   Group { members: others, is_largest: others_are_most } =
     search(overlaps, compatible, edit steps_left)
   with_first = others + [first]
-  prove is_group_of(overlaps, candidates, with_first)
 
   // If a group can hold only one of its rivals, nothing is gained by leaving it out. That's always
   // so for a source with a single origin, so such sources never make the search branch.

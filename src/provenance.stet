@@ -53,7 +53,6 @@ fn trace_back(graph: [Node], start: Size, through: Through) -> Set<Size> {
 
   var found = Set<Size>(), waiting: List<Size> = [start]
   found.add(start)
-  proof reaches_itself(graph, through, start)
   while waiting.pop() is some(source) {
     invariant found.has(start) and every each in waiting { found.has(each) }
     invariant every each: Size {

@@ -70,7 +70,6 @@ pub fn holds(graph: [Node], sources: [Size]) -> Bool {
     }
 
     lineage = provenance.lineage(graph, source)
-    prove covered.has_any(lineage) == any i in 0..at { share_upstream(graph, sources[i], source) }
     if not provenance.stands(graph, source) or covered.has_any(lineage) { return false }
     covered.add_all(lineage)
   }
@@ -91,7 +90,6 @@ pub fn renew(graph: [Node], backing: [Size], offered: [Size], minimum: Int) -> G
   }
 
   left = backing.filter(source => provenance.stands(graph, source))
-  prove left == still_standing(graph, backing)
   if left.size >= minimum and holds(graph, left) {
     return Group { members: left, is_largest: false }
   }

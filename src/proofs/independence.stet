@@ -76,6 +76,7 @@ proof fn first_is_as_good(
     if group.find_where(member => not compatible.has(member)) is some(at) {
       all_but_one(overlaps, candidates, compatible, size, group, at)
     } else {
+      // The group has neither the first candidate nor a rival, so it's already been counted.
       fits(overlaps, compatible, size, group)
     }
   }
@@ -102,6 +103,7 @@ proof fn with_first_or_without(
     if group.find(candidates[0]) is some(at) {
       all_but_one(overlaps, candidates, compatible, others, group, at)
     } else {
+      // The group leaves the first candidate out, so the second search covered it.
       fits(overlaps, candidates[1..], without, group)
     }
   }

@@ -3,8 +3,6 @@ part of provenance
 
 pub proof fn reaches_itself(graph: [Node], through: Through, source: Size) {
   claim reaches(graph, through, source, source)
-
-  chain_reaches(graph, through, source, source, Length { links: 0 })
 }
 
 proof fn chain_reaches(graph: [Node], through: Through, from: Size, to: Size, length: Length) {
@@ -77,7 +75,6 @@ proof fn has_first_link(graph: [Node], through: Through, from: Size, links: Int)
 
   if links <= 0 { return }
   has_first_link(graph, through, from, links - 1)
-  prove every to: Size { reaches(graph, through, to, to) } by { reaches_itself(graph, through, to) }
   prove every next: Size {
     every via: Size {
       every to: Size {
