@@ -18,3 +18,23 @@
 4. A retracted source counts for nothing, and nor does whatever relied solely on it.
 5. A verdict that still has enough support stays published.
 6. A claim's history has every verdict and every reopening, and is never rewritten.
+
+## Other rules
+- Editors and chiefs may submit claims and add evidence too, and are then involved in those claims.
+  Registering a source, recording a citation or retracting doesn't make anyone involved.
+- While an editor's verdict is published, they can't add evidence to its claim.
+- The opposite verdict replaces a published one, if it has its own support. The same one gets 409.
+- Evidence on the other side doesn't block a verdict. Weighing the two is the editor's job.
+- A citation that's recorded later reopens the verdicts that it leaves short, as a retraction does.
+- A reopened claim is only published again by an editor, even if its support comes back.
+- A published verdict's `sources` are what it rests on now, and may move to its other evidence. The
+  history keeps those that it was published on.
+- A source that cites anything is taken to have no knowledge of its own. To credit an article's own
+  reporting, register that (the interview, say) as a source, and have the article cite it too.
+- A source can't cite itself. Repeating a citation changes nothing, and repeating a retraction gets 409.
+- A retracted or discounted source can be cited or attached, and counts for nothing.
+- A URL is http or https, and belongs to one source. Its fragment and its host's case are ignored.
+- A person is their name in the staff file, so a new token under the same name keeps their
+  involvement. The file is read at startup, so a change to it takes a restart.
+- A claim has at most 500 pieces of evidence, so the minimum is 1 to 500. A source cites at most 200
+  others. A text has at most 4,000 characters, and a URL 4,000 bytes.

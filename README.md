@@ -1,3 +1,96 @@
 # Independent Source Verdict Desk
 
-An HTTP service for a newsroom's fact-checking desk. SPEC.md says what it's for.
+An HTTP service for a newsroom's fact-checking desk. Checkers gather evidence and record where each
+source got its information. An editor who had no part in a claim publishes a verdict once enough
+independent sources back it, and a retraction reopens the verdicts that it leaves short.
+
+## Running it
+List the staff in a file, each with a role (0 checker, 1 editor, 2 chief) and a token. A role
+includes those below it. A token can also be given as `sha256:` and its hash in hex.
+
+```sh
+CY=$(openssl rand -hex 16) ED=$(openssl rand -hex 16)
+printf 'cy 0 %s\ned 1 %s\n' "$CY" "$ED" > staff.txt
+stet build
+tmp/main &
+```
+
+The settings are `STAFF` (staff.txt), `DATA` (the folder data), `HOST` (127.0.0.1) and `PORT` (8080).
+Once it's listening:
+
+```sh
+post() { curl -s "127.0.0.1:8080$2" -H "Authorization: Bearer $1" --json "$3"; echo; }
+new() { post "$CY" "$@" | cut -d '"' -f 4; }  # prints the new thing's id
+attach() { new "/claims/$claim/evidence" "{\"source\": \"$1\", \"stance\": \"for\"}"; }
+
+claim=$(new /claims '{"text": "The bridge is closed"}')
+release=$(new /sources '{"title": "Press release", "url": "https://city.example/bridge"}')
+attach "$(new /sources "{\"title\": \"Morning paper\", \"cites\": [\"$release\"]}")"
+attach "$(new /sources "{\"title\": \"Evening paper\", \"cites\": [\"$release\"]}")"
+post "$ED" "/claims/$claim/verdicts" '{"is_true": true}'  # refused: the papers count once
+
+attach "$(new /sources '{"title": "Interview with the engineer"}')"
+post "$ED" "/claims/$claim/verdicts" '{"is_true": true}'  # published
+post "$ED" "/sources/$release/retraction" '{"reason": "The city withdrew it"}'  # reopens it
+curl -s "127.0.0.1:8080/claims/$claim/history" -H "Authorization: Bearer $CY"
+```
+
+## Routes
+| Route | Who | Body, or what it shows |
+|-|-|-|
+| `POST /claims` | checker | `text` |
+| `GET /claims` | checker | Takes `?status=` `open`, `published` or `reopened` |
+| `GET /claims/:id` | checker | Its status, its verdict, and the independent sources on each side |
+| `POST /claims/:id/evidence` | checker | `source`, `stance` (`for` or `against`), optional `note` |
+| `GET /claims/:id/evidence` | checker | |
+| `POST /claims/:id/verdicts` | editor | `is_true` |
+| `GET /claims/:id/history` | checker | Each verdict and reopening, with who, when and why |
+| `POST /sources` | checker | `title`, optional `url`, optional `cites` (a list of source ids) |
+| `GET /sources` | checker | Takes `?url=` |
+| `GET /sources/:id` | checker | Whether it `stands`, and the `origins` that it traces back to |
+| `POST /sources/:id/citations` | checker | `source`, where it got its information |
+| `POST /sources/:id/retraction` | editor | `reason` |
+| `GET /policy`, `PUT /policy` | checker, chief | `minimum_sources`, which starts at 2 |
+| `GET /healthz` | anyone | |
+
+A citation or a retraction answers with its `reopened_claims`. A list is `{"items": […], "next": …}`,
+oldest first, and takes `?limit=` (up to 200) and `?from=` with the last page's `next`. An error is
+`{"error": "too_little_support", "message": "…"}`. To retry a write safely, send an `Idempotency-Key`.
+
+## How sources are counted
+- A source that cites nothing is an *original*. A source *stands* if a chain of citations leads from
+  it to an original with no retraction on the way. So one with two origins survives losing one, and
+  sources that only cite each other in a circle count for nothing.
+- A side's support is the largest group of its standing sources in which no two have anything
+  upstream in common, even something retracted. So two separate reports and a round-up of both are 2.
+- If many sources have several overlapping origins, the search for that group may stop early. The
+  claim then shows `"exact": false`, and its count may be too low, but never too high. A
+  verdict is then refused, or reopened, unless a large enough group was found.
+
+## What's proved, and what isn't
+Proved about the counting, for any graph of citations, with circles and chains of any length:
+- The sources that are counted all stand, and no two share anything upstream. A retracted source
+  never stands, and nor does one whose cited sources have all fallen.
+- When the count says that it's exact, no larger group exists.
+- A verdict whose own remaining sources are still enough, and still independent, keeps enough.
+
+Proved about every route, trusting the store's library:
+- No verdict is saved in the name of an editor who submitted the claim or added evidence to it, and
+  no evidence is added in the name of the editor whose verdict is out.
+- Each verdict and each reopening is added to the claim's history, which is never rewritten.
+- Claims and evidence name who added them and never change. No citation or retraction is undone.
+
+Checked on every change, which isn't saved if the check fails: a verdict names the editor who sent
+it, and only a chief sets the minimum. Each verdict that the change reaches has its minimum of
+standing, independent sources from its own evidence.
+
+Only tested: loading the stored sources into the graph, finding the verdicts that a retraction or a
+citation reaches, reopening just those that fall short, that sources with one origin each are always
+counted exactly, sign-in, and the replies. The tests compare the server with a plain model, and
+include races, crashes and disk faults.
+
+## Size
+A retraction or a citation is saved together with its reopenings, and gets about a second of CPU
+time. Past that it's refused with 422, and nothing is saved. A retraction that reached 10,000 verdicts
+took 0.2 s, and one that reached 40,000 took 0.9 s. A citation above 1,000 verdicts that each hung on
+a chain of 10,000 sources was refused.
