@@ -219,6 +219,15 @@ pub State is saved_state.Stored {
       tx.keeps_rule("what's known of a source is never taken back", provenance_is_kept)
     proved require kept_provenance_is_kept
 
+    // This covers a source that's retracted from the start, too.
+    editor_retracts = sources.all_changes(before.sources, (_, old_row, new_row) => {
+      retraction = new_row?.retraction else return true
+      old_row?.retraction is not none
+        or (retraction.retracted_by == tx.user_id and tx.role >= access.editor_role)
+    })
+
+    tx.guard_rule("a source is retracted by an editor, in their own name", editor_retracts)
+
     evidence_is_fixed = evidence.all_changes(before.evidence, (_, old_row, new_row) => {
       old_row is none and new_row?.added_by == tx.user_id
     })

@@ -58,6 +58,25 @@ test "a retraction is never undone" {
     == "what's known of a source is never taken back"
 }
 
+test "a source is retracted by an editor, in their own name" {
+  rule = "a source is retracted by an editor, in their own name"
+  expect broken_rule(desk(), "ed", each(1, 2), state => retract(edit state, "release")) is none
+  expect broken_rule(desk(), "ed", 0, state => retract(edit state, "release")) == rule
+  expect broken_rule(desk(), "eve", 1, state => retract(edit state, "release")) == rule
+  expect broken_rule(desk(), "ed", 0, state => {
+    state.sources.insert("rumor", source_citing([]))
+    retract(edit state, "rumor")
+  }) == rule
+}
+
+test "a checker can still record where a retracted source got its information" {
+  var before = desk()
+  retract(edit before, "witness")
+  expect broken_rule(before, "cy", 0, state => {
+    _ = state.sources.update("witness", row => { row.cites = source_citing(["release"]).cites })
+  }) is none
+}
+
 fn evidence_by(name: Str, source: Str = "article") -> Evidence {
   Evidence { source, stance: :supports, note: none, added_by: name, added_at: now }
 }
@@ -169,7 +188,7 @@ test "a verdict can't be published on sources that don't support it" {
 
 test "a source can't be changed under a verdict that needs it" {
   source = each("release", "article", "witness")
-  expect broken_rule(published(), "eve", 1, state => retract(edit state, source)) == support_rule
+  expect broken_rule(published(), "ed", 1, state => retract(edit state, source)) == support_rule
 
   repeat = source_citing(["release"])
   expect broken_rule(published(), "cy", 0, state => state.sources.put("witness", repeat))
