@@ -1,6 +1,8 @@
+import json { Json }
 import server/scenarios { kill, start }
 import ./desk {
-  add_evidence, claim_backed_by, new_claim, new_source, published_on, record_retraction, staff,
+  add_evidence, claim_backed_by, new_claim, give_verdict, new_source, new_tangle, published_on,
+  record_retraction, set_minimum, staff,
 }
 import ./main { with_server }
 
@@ -79,6 +81,32 @@ test "two sources don't become independent when what they share is retracted" {
     id = claim_backed_by([new_source([release, new_source()]), new_source([release, new_source()])])
     _ = record_retraction(release)
     expect count_for(id) == 1
+  })
+}
+
+data Counted is Json { count: Int, sources: List<Text>, exact: Bool }
+
+test "a count that may be too low says so, and still has only independent sources" {
+  with_server(() => {
+    tangle = new_tangle()
+    id = claim_backed_by(tangle.reports + tangle.round_ups)
+    shown = staff("cy").get("/claims/{id}")
+    counted = json.decode<Counted>(shown.json_at("support_for"))
+    expect not counted.exact and shown.json_at("support_against.exact") == "true"
+
+    // Any group that can't be added to has two of every three reports' worth.
+    expect counted.count == counted.sources.size and 32 <= counted.count < 48
+    origins = counted.sources.flat_map(source => {
+      json.decode<List<Text>>(staff("cy").get("/sources/{source}").json_at("origins"))
+    })
+
+    expect Set.of(origins).size == origins.size
+
+    // Only what was found can be published on.
+    _ = set_minimum(counted.count + 1)
+    expect give_verdict(id).text_at("error") == "too_little_support"
+    _ = set_minimum(counted.count)
+    expect give_verdict(id).json_at("sources") == json.encode(counted.sources)
   })
 }
 

@@ -64,3 +64,18 @@ pub fn published_on(sources: [Text]) -> Text {
 pub fn is_published(claim_id: Str) -> Bool {
   staff("cy").get("/claims/{claim_id}").json_at("verdict") != "null"
 }
+
+// 48 independent reports, and 64 round-ups that mislead the search for them. For each three reports
+// there's one that looks like the best start but rules out all three, and three that aren't better.
+pub data Tangle { reports: List<Text> = [], round_ups: List<Text> = [] }
+
+pub fn new_tangle() -> Tangle {
+  var tangle = Tangle {}
+  for _ in 0..16 {
+    (left, right) = (List.filled_by(3, _ => new_source()), List.filled_by(3, _ => new_source()))
+    for at in 0..3 { tangle.reports.push(new_source([left[at], right[at]])) }
+    for cited in [left, right, right, right] { tangle.round_ups.push(new_source(cited)) }
+  }
+
+  tangle
+}

@@ -1,8 +1,8 @@
 import json
 import server/scenarios
 import ./desk {
-  add_evidence, give_verdict, is_published, new_source, published_on, record_citation,
-  record_retraction, set_minimum, staff,
+  Tangle, add_evidence, give_verdict, is_published, new_source, new_tangle, published_on,
+  record_citation, record_retraction, set_minimum, staff,
 }
 import ./main { with_server }
 
@@ -80,5 +80,27 @@ test "a verdict is held to the minimum that it was published under" {
     expect is_published(under_two) and is_published(under_three)
     _ = record_retraction(release)
     expect is_published(under_two) and not is_published(under_three)
+  })
+}
+
+test "evidence that tangles the search doesn't reopen a verdict that has enough" {
+  with_server(() => {
+    Tangle { reports, round_ups } = new_tangle()
+    _ = set_minimum(47)
+    id = published_on(reports)
+    for source in round_ups { _ = add_evidence(id, source) }
+    expect staff("cy").get("/claims/{id}").json_at("support_for.exact") == "false"
+
+    // Two of its 48 reports turn out to be one, which leaves enough.
+    expect record_citation(reports[0], reports[3]).json_at("reopened_claims") == "[]"
+
+    // It loses another, and a new witness makes up for that.
+    witness = new_source()
+    _ = add_evidence(id, witness)
+    expect record_retraction(reports[6]).json_at("reopened_claims") == "[]"
+    expect staff("cy").get("/claims/{id}").text_at("verdict.sources.46") == witness
+
+    expect record_retraction(witness).json_at("reopened_claims") == json.encode([id])
+    expect staff("cy").get("/claims/{id}/history").int_at("items.1.sources_left.size") == 46
   })
 }

@@ -94,7 +94,25 @@ pub fn renew(graph: [Node], backing: [Size], offered: [Size], minimum: Int) -> G
     return Group { members: left, is_largest: false }
   }
 
-  best(graph, offered)
+  found = best(graph, offered)
+  if found.is_largest or found.members.size >= minimum { return found }
+
+  // The search stopped early, and may have missed even what the verdict has left.
+  rebuilt = build_on(graph, left, offered)
+  if rebuilt.size <= found.members.size { return found }
+  Group { members: rebuilt, is_largest: false }
+}
+
+// Keeps as many of `left` as it can, and adds those of `offered` that are independent of them.
+fn build_on(graph: [Node], left: [Size], offered: [Size]) -> List<Size> {
+  claim is_support(graph, result)
+  claim every source in result { left.has(source) or offered.has(source) }
+
+  kept = best(graph, left).members
+  var covered = Set<Size>()
+  for source in kept { covered.add_all(provenance.lineage(graph, source)) }
+  spare = offered.filter(source => not covered.has_any(provenance.lineage(graph, source)))
+  best(graph, kept + spare).members
 }
 
 pub spec fn still_standing(graph: [Node], sources: [Size]) -> [Size] {
