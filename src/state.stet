@@ -179,6 +179,19 @@ fn verdicts_are_backed(before: State, after: State) -> Bool {
   })
 }
 
+// Whether each verdict that a change took down had too little support left, on any of its evidence.
+fn reopenings_are_needed(before: State, after: State) -> Bool {
+  ids = changed_keys(before.verdicts, after.verdicts).filter(id => not after.verdicts.has(id))
+  reopened = before.verdicts.get_all(ids).map(((id, verdict)) => {
+    (verdict, after.sources_offered(id, Stance.backing(verdict.is_true)))
+  })
+
+  traced = Upstream(after, reopened.flat_map(((verdict, offered)) => verdict.backing + offered))
+  reopened.all(((verdict, offered)) => {
+    traced.renew(verdict.backing, offered, verdict.minimum).size < verdict.minimum
+  })
+}
+
 fn changed_keys<V: Copy + Owned + Equal, By: store.Indexes<Text, V>>(
   before: store.Table<Text, V, store.InMemory, By>,
   after: store.Table<Text, V, store.InMemory, By>,
@@ -277,5 +290,9 @@ pub State is saved_state.Stored {
     proved require kept_history_is_fixed
 
     tx.guard_rule("a published verdict has its support", verdicts_are_backed(before, after))
+    tx.guard_rule(
+      "a verdict with enough support stays published",
+      reopenings_are_needed(before, after),
+    )
   }
 }

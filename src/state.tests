@@ -194,3 +194,46 @@ test "a source can't be changed under a verdict that needs it" {
   expect broken_rule(published(), "cy", 0, state => state.sources.put("witness", repeat))
     == support_rule
 }
+
+fn reopen(edit state: State, source: Str) {
+  reopening = Reopening {
+    cause: :retraction,
+    source,
+    reopened_by: "ed",
+    reopened_at: now,
+    sources_left: [],
+  }
+
+  state.verdicts.remove("c")
+  state.add_to_history("c", :reopened(reopening))
+}
+
+// Has Ed retract a source and reopen the verdict, and returns the rule that refuses that.
+fn reopening_breaks(before: State, source: Str) -> Text? {
+  broken_rule(before, "ed", 1, state => {
+    retract(edit state, source)
+    reopen(edit state, source)
+  })
+}
+
+test "a verdict with enough support stays published" {
+  rule = "a verdict with enough support stays published"
+  expect broken_rule(published(), "ed", 1, state => reopen(edit state, "witness")) == rule
+  expect reopening_breaks(published(), each("release", "witness")) is none
+
+  // The press release is evidence too, and can take the article's place.
+  expect reopening_breaks(published(), "article") == rule
+}
+
+test "whether a reopening is needed goes by the verdict's own side and minimum" {
+  var before = published()
+  before.sources.insert("denial", source_citing([]))
+  before.evidence.insert(("c", "denial"), Evidence {
+    ..evidence_by("cy", "denial"),
+    stance: :refutes,
+  })
+
+  before.minimum = each(1, 3)
+  expect reopening_breaks(before, "witness") is none
+  expect reopening_breaks(before, "article") == "a verdict with enough support stays published"
+}

@@ -94,7 +94,8 @@ pub fn renew(graph: [Node], backing: [Size], offered: [Size], minimum: Int) -> G
     return Group { members: left, is_largest: false }
   }
 
-  found = best(graph, offered)
+  // Tracing takes most of the time, so those that were just seen to have fallen are left out.
+  found = best(graph, offered.filter(source => left.has(source) or not backing.has(source)))
   if found.is_largest or found.members.size >= minimum { return found }
 
   // The search stopped early, and may have missed even what the verdict has left.
