@@ -1,6 +1,7 @@
 // Runs generated actions on the server and on a slow, plain model of the desk, and compares the two
 // after each. The model is written from SPEC.md and NOTES.md, and calls none of the server's code.
-import server/scenarios { kill, start }
+import json
+import server/scenarios { Reply, kill, start }
 import ./desk {
   add_evidence, give_verdict, new_claim, new_source, record_citation, record_retraction,
   set_minimum, staff,
@@ -27,11 +28,14 @@ type Actions = List<Action> where it.size <= 24
 data Piece { by: Person, source: Int, is_for: Bool }
 data Ruling { by: Person, is_true: Bool, needed: Int }
 
+// A reopening has the action that caused it, and how many sources were left.
+type Entry = published(Ruling) | reopened(Action, Int)
+
 data Case {
   by: Person,
   evidence: List<Piece> = [],
   ruling: Ruling? = none,
-  events: List<Text> = [],
+  events: List<Entry> = [],
 }
 
 data Model {
@@ -57,23 +61,29 @@ fn Model.counts(self, source: Int, links: Int = source_count) -> Bool {
     and (cited.is_empty() or (links > 0 and cited.any(next => @counts(next, links - 1))))
 }
 
-// Tries every subset of the sources.
-fn Model.support(self, case: Case, is_for: Bool) -> Int {
-  everything = List.filled_by(source_count, at => Int(at))
-  usable = everything.map(source => {
+fn everything() -> List<Int> { List.filled_by(source_count, at => Int(at)) }
+
+fn Model.origins(self, source: Int) -> List<Int> {
+  everything().filter(origin => @comes_from(source, origin) and @cited_by(origin).is_empty())
+}
+
+// Tries every subset of the sources, and returns those that would count for this side.
+fn Model.groups(self, case: Case, is_for: Bool) -> List<List<Int>> {
+  all = everything()
+  usable = all.map(source => {
     @counts(source)
       and case.evidence.any(piece => piece.source == source and piece.is_for == is_for)
   })
 
-  heirs = everything.map(origin => everything.filter(source => @comes_from(source, origin)))
-  var most = 0
-  for bits in 0..(1 << source_count) {
-    group = everything.filter(source => ((bits >> source) & 1) == 1)
-    is_independent = heirs.all(related => related.count(source => group.has(source)) <= 1)
-    if is_independent and group.all(source => usable[source]) { most = max(most, group.size) }
-  }
+  heirs = all.map(origin => all.filter(source => @comes_from(source, origin)))
+  List
+    .filled_by(1 << source_count, bits => all.filter(source => ((bits >> source) & 1) == 1))
+    .filter(group => group.all(source => usable[source]))
+    .filter(group => heirs.all(related => related.count(source => group.has(source)) <= 1))
+}
 
-  most
+fn Model.support(self, case: Case, is_for: Bool) -> Int {
+  @groups(case, is_for).map(group => group.size).max() else panic("the empty group always counts")
 }
 
 // Returns the status that the server should answer with.
@@ -96,8 +106,9 @@ fn Model.apply(edit self, action: Action) -> Int {
       case = @cases[number]
       if by is :cy or case.by == by or case.evidence.any(piece => piece.by == by) { return 403 }
       if case.ruling?.is_true == is_true or @support(case, is_true) < @needed { return 409 }
-      @cases[number].ruling = Ruling { by, is_true, needed: @needed }
-      @cases[number].events.push("published")
+      ruling = Ruling { by, is_true, needed: @needed }
+      @cases[number].ruling = ruling
+      @cases[number].events.push(:published(ruling))
       return 201
     }
     :need(needed) => @needed = needed
@@ -107,47 +118,134 @@ fn Model.apply(edit self, action: Action) -> Int {
   200
 }
 
-fn Model.reopen_what_is_short(edit self) {
+// Returns the numbers of the claims that it reopened.
+fn Model.reopen_what_is_short(edit self, cause: Action) -> List<Int> {
+  var reopened = List<Int>()
   for number in 0..@cases.size {
     ruling = @cases[number].ruling else continue
-    if @support(@cases[number], ruling.is_true) >= ruling.needed { continue }
+    left = @support(@cases[number], ruling.is_true)
+    if left >= ruling.needed { continue }
     @cases[number].ruling = none
-    @cases[number].events.push("reopened")
+    @cases[number].events.push(:reopened(cause, left))
+    reopened.push(number)
   }
+
+  reopened
 }
 
-fn send(action: Action, claims: [Text], sources: [Text]) -> Int {
+// The server's ids for the model's claims and sources, and each claim's history as it was last
+// seen.
+data Server { claims: List<Text>, sources: List<Text>, histories: List<List<Text>> = [[], []] }
+
+fn Server.send(self, action: Action) -> Reply {
   match action {
-    :cite(source, cited) => record_citation(sources[source], sources[cited]).status()
-    :retract(source) => record_retraction(sources[source]).status()
+    :cite(source, cited) => record_citation(@sources[source], @sources[cited])
+    :retract(source) => record_retraction(@sources[source])
     :attach(by, number, source, is_for) => add_evidence(
-      claims[number],
-      sources[source],
+      @claims[number],
+      @sources[source],
       if is_for { "for" } else { "against" },
       by.name,
-    ).status()
-    :publish(by, number, is_true) => give_verdict(claims[number], is_true, by.name).status()
-    :need(needed) => set_minimum(needed).status()
+    )
+    :publish(by, number, is_true) => give_verdict(@claims[number], is_true, by.name)
+    :need(needed) => set_minimum(needed)
     :crash => {
       kill()
       start([])
-      staff("cy").get("/policy").status()
+      staff("cy").get("/policy")
     }
   }
 }
 
-fn expect_agreement(model: Model, case: Case, id: Str) {
-  shown = staff("cy").get("/claims/{id}")
-  expect shown.int_at("support_for.count") == model.support(case, true)
-  expect shown.int_at("support_against.count") == model.support(case, false)
-  expect shown.text_at("status") == (case.events.last() else "open")
-  if case.ruling is some(ruling) {
-    expect shown.json_at("verdict.is_true") == "{ruling.is_true}"
+// Reads a list of sources from a reply, as the model's numbers.
+fn Server.sources_at(self, reply: Reply, path: Str) -> List<Int> {
+  json.decode<List<Text>>(reply.json_at(path)).map(id => @sources.find(id) else panic("no source"))
+}
+
+fn Server.expect_sources(self, model: Model) {
+  for source, id in @sources {
+    shown = staff("cy").get("/sources/{id}")
+    expect shown.json_at("stands") == "{model.counts(source)}"
+    expect @sources_at(shown, "origins") == model.origins(source)
+  }
+}
+
+fn expect_ruling(reply: Reply, path: Str, ruling: Ruling) {
+  expect reply.json_at("{path}.is_true") == "{ruling.is_true}"
+  expect reply.text_at("{path}.published_by") == ruling.by.name
+  expect reply.int_at("{path}.minimum_sources") == ruling.needed
+}
+
+// Where several groups of sources would do, the server may show any of them.
+fn Server.expect_claim(self, model: Model, number: Int) {
+  case = model.cases[number]
+  shown = staff("cy").get("/claims/{@claims[number]}")
+  for (side, is_for) in [("support_for", true), ("support_against", false)] {
+    counted = @sources_at(shown, "{side}.sources")
+    expect shown.int_at("{side}.count") == model.support(case, is_for)
+    expect shown.int_at("{side}.count") == counted.size and shown.json_at("{side}.exact") == "true"
+    expect model.groups(case, is_for).has(counted)
   }
 
-  history = staff("cy").get("/claims/{id}/history")
-  expect List.filled_by(history.int_at("items.size"), at => history.text_at("items.{at}.event"))
-    == case.events
+  if case.ruling is some(ruling) {
+    expect shown.text_at("status") == "published"
+    expect_ruling(shown, "verdict", ruling)
+    backing = @sources_at(shown, "verdict.sources")
+    expect model.groups(case, ruling.is_true).has(backing) and backing.size >= ruling.needed
+  } else {
+    expect shown.text_at("status") == if case.events.is_empty() { "open" } else { "reopened" }
+    expect shown.json_at("verdict") == "null"
+  }
+}
+
+// Each entry is compared with the model when it's new, and has to stay the same from then on.
+fn Server.expect_history(edit self, model: Model, number: Int) {
+  case = model.cases[number]
+  shown = staff("cy").get("/claims/{@claims[number]}/history")
+  entries = List.filled_by(shown.int_at("items.size"), at => shown.json_at("items.{at}"))
+  seen = @histories[number].size
+  expect entries.size == case.events.size and entries.first_items(seen) == @histories[number]
+  for at in seen..entries.size { @expect_entry(model, case, shown, at) }
+  @histories[number] = entries
+}
+
+fn Server.expect_entry(self, model: Model, case: Case, history: Reply, at: Int) {
+  path = "items.{at}"
+  match case.events[at] {
+    :published(ruling) => {
+      expect history.text_at("{path}.event") == "published"
+      expect_ruling(history, path, ruling)
+      backing = @sources_at(history, "{path}.sources")
+      expect model.groups(case, ruling.is_true).has(backing)
+      expect backing.size == model.support(case, ruling.is_true)
+    }
+    :reopened(action, count) => {
+      expect history.text_at("{path}.event") == "reopened"
+      said = ["cause", "source", "reopened_by"].map(field => history.text_at("{path}.{field}"))
+      expect said == match action {
+        :cite(source, _) => ["citation", @sources[source], "cy"]
+        :retract(source) => ["retraction", @sources[source], "eve"]
+        else => panic("nothing else takes support away")
+      }
+
+      :published(ruling) = case.events[at - 1] else panic("only a verdict is reopened")
+      left = @sources_at(history, "{path}.sources_left")
+      expect model.groups(case, ruling.is_true).has(left) and left.size == count
+    }
+  }
+}
+
+// Takes an action in both, and compares its reply and the entries that it added to the histories.
+fn Server.take_step(edit self, edit model: Model, action: Action) {
+  reply = @send(action)
+  expect reply.status() == model.apply(action)
+  reopened = model.reopen_what_is_short(action).map(number => copy @claims[number])
+  if action is :cite(_, _) | :retract(_) and reply.status() == 200 {
+    expect reply.json_at("reopened_claims") == json.encode(reopened)
+    @expect_sources(model)
+  }
+
+  for number in 0..@claims.size { @expect_history(model, number) }
 }
 
 // Every run begins with two published verdicts, so that even a few actions can upset one.
@@ -166,14 +264,15 @@ test "the server agrees with a plain model of the desk" (actions: Actions) with 
   set_time_limit(120s)
   with_server(() => {
     claims = [new_claim("cy"), new_claim("ed")]
-    sources = List.filled_by(source_count, _ => new_source())
+    var server = Server { claims, sources: List.filled_by(source_count, _ => new_source()) }
     var model = Model { cases: [Case { by: :cy }, Case { by: :ed }] }
-    for action in opening { expect send(action, claims, sources) == model.apply(action) }
+    for action in opening { server.take_step(edit model, action) }
 
     for action in actions {
-      expect send(action, claims, sources) == model.apply(action)
-      model.reopen_what_is_short()
-      for number, case in model.cases { expect_agreement(model, case, claims[number]) }
+      server.take_step(edit model, action)
+      for number in 0..claims.size { server.expect_claim(model, number) }
     }
+
+    server.expect_sources(model)
   })
 }

@@ -69,6 +69,26 @@ test "a reopened claim keeps its history, and waits for an editor to publish it 
   })
 }
 
+test "a reopening lists the sources that were left, from all of its side's evidence" {
+  with_server(() => {
+    (release, witness, later) = (new_source(), new_source(), new_source())
+    _ = set_minimum(3)
+    id = published_on([new_source([release]), witness, new_source([new_source([later])])])
+    survey = new_source()
+    _ = [
+      add_evidence(id, release),
+      add_evidence(id, survey),
+      add_evidence(id, new_source(), "against"),
+    ]
+    _ = [record_retraction(later), record_retraction(release)]
+
+    history = staff("cy").get("/claims/{id}/history")
+    expect history.json_at("items.1.sources_left") == json.encode([witness, survey])
+    expect history.text_at("items.1.cause") == "retraction"
+      and history.text_at("items.1.reopened_by") == "eve"
+  })
+}
+
 test "a verdict is held to the minimum that it was published under" {
   with_server(() => {
     release = new_source()
