@@ -4,6 +4,7 @@ import unicode
 import server/saved_state { Tx }
 import server/store
 import ./access
+import ./rows
 import ./upstream { Upstream }
 
 // What people write, such as a claim's wording.
@@ -40,6 +41,8 @@ pub data SourceIndexes { url: store.Index<Text>, cites: store.Index<Text> }
 
 pub SourceIndexes is store.Indexes<Text, Source> {
   fn add_keys(edit self, _id: Text, source: Source) {
+    claim every citation in source.cites { @cites.has(citation.source) }
+
     if source.url is some(url) { @url.add_unique(url) }
     for citation in source.cites { @cites.add(citation.source) }
   }
@@ -92,6 +95,8 @@ pub data VerdictIndexes { backing: store.Index<Text> }
 
 pub VerdictIndexes is store.Indexes<Text, Verdict> {
   fn add_keys(edit self, _claim_id: Text, verdict: Verdict) {
+    claim every source in verdict.backing { @backing.has(source) }
+
     for source in verdict.backing { @backing.add(source) }
   }
 }
@@ -141,17 +146,78 @@ pub fn State.sources_offered(self, claim_id: Str, stance: Stance) -> List<Text> 
     .map(row => copy row.source)
 }
 
-// The published verdicts that rest on one of these sources, or on anything downstream of them.
-pub fn State.verdicts_resting_on(self, sources: [Text]) -> List<(Text, Verdict)> {
-  var downstream = Set.of(sources), claim_ids = Set<Text>(), done = 0
-  while done < downstream.size {
-    source = copy downstream.key_at(done)
-    downstream.extend(@sources.all_with_key(it => it.cites, source).keys())
-    claim_ids.extend(@verdicts.all_with_key(it => it.backing, source).keys())
+// These sources, and all that got their information from them, however long the chain.
+fn State.downstream_of(self, sources: [Text]) -> Set<Text> {
+  claim every source in sources { result.has(source) }
+  claim rows.has_all_citing(@sources, result)
+
+  var found = Set.of(sources), done = 0
+  while done < found.size {
+    invariant every source in sources { found.has(source) }
+    invariant every at in 0..done {
+      every from: Text {
+        if rows.is_link(@sources, :any_source, from, found.key_at(at)) { found.has(from) }
+      }
+    }
+
+    found.extend(@citing(found.key_at(done)))
     done += 1
   }
 
-  @verdicts.get_all(claim_ids.keys().sorted())
+  found
+}
+
+fn State.citing(self, source: Text) -> List<Text> {
+  claim every from: Text {
+    if rows.is_link(@sources, :any_source, from, source) { result.has(from) }
+  }
+
+  @sources.all_with_key(it => it.cites, source).keys()
+}
+
+fn State.claims_backed_by(self, source: Text) -> List<Text> {
+  claim every id: Text {
+    if @verdicts.row(id) is some(verdict) and verdict.backing.has(source) { result.has(id) }
+  }
+
+  @verdicts.all_with_key(it => it.backing, source).keys()
+}
+
+// The published verdicts that rest on one of these sources, or on anything downstream of them.
+pub fn State.verdicts_resting_on(self, sources: [Text]) -> List<(Text, Verdict)> {
+  claim every id: Text {
+    if @verdicts.row(id) is some(verdict) and rows.rests_on(@sources, verdict.backing, sources) {
+      any found in result { found.0 == id }
+    }
+  }
+
+  claim every found in result { @verdicts.row(found.0) == some(found.1) }
+
+  downstream = @downstream_of(sources)
+  proof rows.nothing_enters(@sources, downstream)
+
+  var claim_ids = Set<Text>()
+  for source in downstream {
+    invariant every id: Text {
+      if @verdicts.row(id) is some(verdict) {
+        every backer in verdict.backing {
+          if downstream.has(backer) and not _rest.has(backer) { claim_ids.has(id) }
+        }
+      }
+    }
+
+    claim_ids.extend(@claims_backed_by(source))
+  }
+
+  prove every id: Text {
+    if @verdicts.row(id) is some(verdict) and rows.rests_on(@sources, verdict.backing, sources) {
+      claim_ids.has(id)
+    }
+  }
+
+  in_order = claim_ids.keys().sorted()
+  prove every id: Text { in_order.has(id) == claim_ids.has(id) }
+  @verdicts.get_all(in_order)
 }
 
 // Whether someone submitted a claim or added evidence to it, on either side.
