@@ -21,7 +21,7 @@ fn reassess(state: State, source: Str) -> List<Finding> {
 
   traced = Upstream(state, at_risk.flat_map(((_, _, offered)) => copy offered))
   at_risk.map(((claim_id, verdict, offered)) => {
-    backing = traced.renew(verdict.backing, offered, verdict.minimum)
+    backing = traced.renew(verdict.backing, offered, verdict.minimum).sources
     Finding { claim_id, backing, is_enough: backing.size >= verdict.minimum }
   })
 }

@@ -27,6 +27,37 @@ pub spec fn reaches(sources: Sources, through: Through, from: Text, to: Text) ->
   any length: Length { leads(sources, through, from, to, length.links) }
 }
 
+pub spec fn share_upstream(sources: Sources, one: Text, other: Text) -> Bool {
+  any origin: Text {
+    reaches(sources, :any_source, one, origin) and reaches(sources, :any_source, other, origin)
+  }
+}
+
+// A chain with no retraction on the way leads from this source to one that cites nothing.
+pub spec fn is_standing(sources: Sources, source: Text) -> Bool {
+  any origin: Text {
+    reaches(sources, :unretracted, source, origin)
+      and sources.row(origin) is some(row)
+      and row.cites.size == 0
+      and row.retraction is none
+  }
+}
+
+// Every one of these sources stands, and no two of them share anything upstream.
+pub spec fn is_support(sources: Sources, group: [Text]) -> Bool {
+  (every source in group { is_standing(sources, source) }) and every i in 0..group.size {
+    every j in 0..group.size { i == j or not share_upstream(sources, group[i], group[j]) }
+  }
+}
+
+pub spec fn supports_at_most(sources: Sources, offered: [Text], size: Int) -> Bool {
+  every group: List<Text> {
+    if is_support(sources, group) and (every source in group { offered.has(source) }) {
+      group.size <= size
+    }
+  }
+}
+
 // Whether one of `group` is among `origins`, or got its information from one of them in the end.
 pub spec fn rests_on(sources: Sources, group: [Text], origins: [Text]) -> Bool {
   any source in group {
@@ -71,4 +102,12 @@ pub proof fn nothing_enters(sources: Sources, found: Set<Text>) {
   } by {
     no_chain_enters(sources, found, from, length.links)
   }
+}
+
+pub proof fn order_is_ignored(sources: Sources, one: [Text], other: [Text]) {
+  require is_permutation(one, other)
+  claim is_support(sources, one) == is_support(sources, other)
+
+  permutation_has_same_items(one, other)
+  permutation_all_pairs(one, other, (a, b) => not share_upstream(sources, a, b))
 }

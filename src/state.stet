@@ -137,13 +137,41 @@ pub fn State.add_to_history(edit self, claim_id: Str, take event: Event) {
   @history.insert((claim_id, @history.count_under(claim_id)), event)
 }
 
+pub spec fn State.is_offered(self, claim_id: Text, stance: Stance, source: Text) -> Bool {
+  any id: Text {
+    @evidence.row((claim_id, id)) is some(row) and row.stance == stance and row.source == source
+  }
+}
+
+// No more than `size` sources of a claim's evidence on one side stand and are independent.
+pub spec fn State.has_at_most(self, claim_id: Text, stance: Stance, size: Int) -> Bool {
+  every group: List<Text> {
+    if rows.is_support(@sources, group)
+        and (every source in group { @is_offered(claim_id, stance, source) }) {
+      group.size <= size
+    }
+  }
+}
+
 // The sources of a claim's evidence on one side, whether or not they still stand.
-pub fn State.sources_offered(self, claim_id: Str, stance: Stance) -> List<Text> {
-  @evidence.all()
-    .under(claim_id)
-    .values()
-    .filter(row => row.stance == stance)
-    .map(row => copy row.source)
+pub fn State.sources_offered(self, claim_id: Text, stance: Stance) -> List<Text> {
+  claim every source: Text { result.has(source) == @is_offered(claim_id, stance, source) }
+
+  pieces = @evidence.all().under(claim_id).values()
+  prove every piece in pieces {
+    any key: (Text, Text) { key.0 == claim_id and @evidence.row(key) == some(piece) }
+  }
+
+  prove every key: (Text, Text) {
+    if key.0 == claim_id and @evidence.row(key) is some(row) {
+      @is_offered(claim_id, row.stance, row.source)
+    }
+  } by {
+    prove @evidence.row((claim_id, key.1)) == @evidence.row(key)
+  }
+
+  prove every piece in pieces { @is_offered(claim_id, piece.stance, piece.source) }
+  pieces.filter(row => row.stance == stance).map(row => copy row.source)
 }
 
 // These sources, and all that got their information from them, however long the chain.
@@ -254,7 +282,7 @@ fn reopenings_are_needed(before: State, after: State) -> Bool {
 
   traced = Upstream(after, reopened.flat_map(((verdict, offered)) => verdict.backing + offered))
   reopened.all(((verdict, offered)) => {
-    traced.renew(verdict.backing, offered, verdict.minimum).size < verdict.minimum
+    traced.renew(verdict.backing, offered, verdict.minimum).sources.size < verdict.minimum
   })
 }
 

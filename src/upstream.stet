@@ -1,50 +1,156 @@
 // Copies some stored sources, and everything upstream of them, into a graph for provenance.stet.
 // Each row is read once, however many questions are then asked.
-import ./provenance { Node }
+part proofs/upstream
+
+import ./provenance { Length, Node, Through }
+import ./rows { Sources }
 import ./state { Stance, State }
 import ./support
 
 // A source's position in `ids` is its position in `graph`.
-pub type Upstream { ids: Set<Text>, graph: List<Node> }
+pub type Upstream { ids: Set<Text>, graph: List<Node>, pub readonly sources: ProofOnly<Sources> }
+  claim @graph.size == @ids.size and are_copies(@sources, @ids, @graph)
+
+// Each node has its row's retraction, and all of its citations.
+spec fn are_copies(sources: Sources, ids: Set<Text>, graph: [Node]) -> Bool {
+  graph.size <= ids.size and every at, node in graph {
+    sources.row(ids.key_at(at)) is some(row)
+      and node.is_retracted == (row.retraction is not none)
+      and node.cites.size == row.cites.size
+      and every i, cited in node.cites {
+        cited < ids.size and ids.key_at(cited) == row.cites[i].source
+      }
+  }
+}
 
 pub fn Upstream.new(state: State, sources: [Text]) -> Upstream {
+  claim identical(result.sources, state.sources)
+
   var ids = Set.of(sources), graph = List<Node>()
   while graph.size < ids.size {
+    invariant are_copies(state.sources, ids, graph)
+
     row = state.sources.get(ids.key_at(graph.size)) else panic("a source is never removed")
-    for citation in row.cites { ids.add(citation.source) }
+    spec known = ids
+    for citation in row.cites {
+      invariant known.size <= ids.size
+        and every at in 0..known.size { ids.key_at(at) == known.key_at(at) }
+
+      ids.add(citation.source)
+    }
+
+    prove are_copies(state.sources, ids, graph)
     cites = row.cites.map(citation => position_in(ids, citation.source))
     graph.push(Node { cites, is_retracted: row.retraction is not none })
   }
 
-  Upstream { ids, graph }
+  Upstream { ids, graph, sources: proof_only(state.sources) }
 }
 
 fn position_in(ids: Set<Text>, source: Str) -> Size {
   ids.position(source) else panic("only a source that was loaded is asked about")
 }
 
+spec fn Upstream.are_at(self, positions: [Size], sources: [Text]) -> Bool {
+  positions.size == sources.size
+    and every i, at in positions { at < @ids.size and @ids.key_at(at) == sources[i] }
+}
+
 fn Upstream.positions(self, sources: [Text]) -> List<Size> {
+  claim @are_at(result, sources)
+
   sources.map(source => position_in(@ids, source))
 }
 
 fn Upstream.ids_at(self, positions: [Size]) -> List<Text> {
-  positions.map(at => copy @ids.key_at(at)).sorted()
+  claim result.size == positions.size
+  claim every id: Text {
+    result.has(id) == (@ids.position(id) is some(at) and positions.has(at))
+  }
+
+  claim rows.is_support(@sources, result) == support.is_support(@graph, positions)
+
+  found = positions.map(at => copy @ids.key_at(at))
+  proof @supports_the_same(positions, found)
+  spec unsorted = found
+  in_order = found.sorted()
+  proof rows.order_is_ignored(@sources, in_order, unsorted)
+  prove every id: Text { in_order.has(id) == unsorted.has(id) }
+  in_order
 }
 
-pub fn Upstream.stands(self, source: Str) -> Bool {
-  provenance.stands(@graph, position_in(@ids, source))
+pub fn Upstream.stands(self, source: Text) -> Bool {
+  claim result == rows.is_standing(@sources, source)
+
+  at = position_in(@ids, source)
+  proof @stands_the_same(at)
+  provenance.stands(@graph, at)
 }
 
 // Returns the originals that a source traces back to, oldest first. An original is its own.
-pub fn Upstream.origins(self, source: Str) -> List<Text> {
-  lineage = provenance.lineage(@graph, position_in(@ids, source))
-  @ids_at(lineage.keys().filter(at => @graph[at].cites.is_empty()))
+pub fn Upstream.origins(self, source: Text) -> List<Text> {
+  claim every id: Text {
+    result.has(id)
+      == (rows.reaches(@sources, :any_source, source, id) and @sources.row(id)?.cites.size == 0)
+  }
+
+  start = position_in(@ids, source)
+  proof @reaches_the_same(:any_source, start)
+  lineage = provenance.lineage(@graph, start)
+  originals = lineage.keys().filter(at => @graph[at].cites.is_empty())
+  prove every at in 0..@ids.size {
+    originals.has(at) == (lineage.has(at) and @graph[at].cites.size == 0)
+  }
+
+  prove every at in 0..@ids.size {
+    lineage.has(at) == rows.reaches(@sources, :any_source, source, @ids.key_at(at))
+  }
+
+  prove every at in 0..@ids.size {
+    @sources.row(@ids.key_at(at))?.cites.size == @graph[at].cites.size
+  }
+
+  @ids_at(originals)
 }
 
-pub fn Upstream.holds(self, backing: [Text]) -> Bool { support.holds(@graph, @positions(backing)) }
+pub fn Upstream.holds(self, backing: [Text]) -> Bool {
+  claim result == rows.is_support(@sources, backing)
 
-pub fn Upstream.renew(self, backing: [Text], offered: [Text], minimum: Int) -> List<Text> {
-  @ids_at(support.renew(@graph, @positions(backing), @positions(offered), minimum).members)
+  positions = @positions(backing)
+  proof @supports_the_same(positions, backing)
+  support.holds(@graph, positions)
+}
+
+pub fn Upstream.renew(self, backing: [Text], offered: [Text], minimum: Int) -> Support {
+  claim rows.is_support(@sources, result.sources)
+  claim every source in result.sources { backing.has(source) or offered.has(source) }
+  claim if result.is_exact {
+    rows.supports_at_most(@sources, offered, result.sources.size)
+  }
+
+  positions = @positions(offered)
+  group = support.renew(@graph, @positions(backing), positions, minimum)
+  prove if group.is_largest { rows.supports_at_most(@sources, offered, group.members.size) } by {
+    @bounds_the_same(positions, offered, group.members.size)
+  }
+
+  Support { sources: @ids_at(group.members), is_exact: group.is_largest }
+}
+
+fn Upstream.best(self, offered: [Text]) -> Support {
+  claim rows.is_support(@sources, result.sources)
+  claim every source in result.sources { offered.has(source) }
+  claim if result.is_exact {
+    rows.supports_at_most(@sources, offered, result.sources.size)
+  }
+
+  positions = @positions(offered)
+  group = support.best(@graph, positions)
+  prove if group.is_largest { rows.supports_at_most(@sources, offered, group.members.size) } by {
+    @bounds_the_same(positions, offered, group.members.size)
+  }
+
+  Support { sources: @ids_at(group.members), is_exact: group.is_largest }
 }
 
 // Independent sources that stand, oldest first. `is_exact` is false if there might be a larger
@@ -52,9 +158,11 @@ pub fn Upstream.renew(self, backing: [Text], offered: [Text], minimum: Int) -> L
 pub data Support { sources: List<Text>, is_exact: Bool }
 
 // The support that a claim's evidence gives to one side.
-pub fn support_for(state: State, claim_id: Str, stance: Stance) -> Support {
+pub fn support_for(state: State, claim_id: Text, stance: Stance) -> Support {
+  claim rows.is_support(state.sources, result.sources)
+  claim every source in result.sources { state.is_offered(claim_id, stance, source) }
+  claim if result.is_exact { state.has_at_most(claim_id, stance, result.sources.size) }
+
   offered = state.sources_offered(claim_id, stance)
-  traced = Upstream(state, offered)
-  group = support.best(traced.graph, traced.positions(offered))
-  Support { sources: traced.ids_at(group.members), is_exact: group.is_largest }
+  Upstream(state, offered).best(offered)
 }
