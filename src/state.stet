@@ -343,6 +343,21 @@ pub State is saved_state.Stored {
       tx.keeps_rule("evidence names who added it, and is never changed", evidence_is_fixed)
     proved require kept_evidence_is_fixed
 
+    // Tracing panics at a source that's missing, which would block every retraction that led there.
+    cited_sources_exist = sources.all_changes(before.sources, (_, old_row, new_row) => {
+      source = new_row else return true
+      source.cites.all(citation => {
+        sources.has(citation.source) or (old_row is some(was) and was.cites.has(citation))
+      })
+    })
+
+    sources_exist = cited_sources_exist
+      and evidence.all_new_values(before.evidence, row => copy row.source, id => sources.has(id))
+
+    kept_sources_exist =
+      tx.keeps_rule("citations and evidence name sources that exist", sources_exist)
+    proved require kept_sources_exist
+
     by_an_editor = verdicts.all_changes(before.verdicts, (_, old_row, new_row) => {
       verdict = new_row else return true
       if verdict.continues(old_row) { return true }

@@ -94,6 +94,18 @@ test "evidence names who added it, and is never changed" {
   expect broken_rule(before, "ed", 1, state => state.evidence.remove(("c", "1"))) == rule
 }
 
+test "citations and evidence name sources that exist" {
+  rule = "citations and evidence name sources that exist"
+  (id, cites) = (each("article", "blog"), source_citing(["release", "rumor"]))
+  expect broken_rule(desk(), "cy", 0, state => state.sources.put(id, cites)) == rule
+  expect broken_rule(
+    desk(),
+    "cy",
+    0,
+    state => state.evidence.put(("c", "1"), evidence_by("cy", "rumor")),
+  ) == rule
+}
+
 test "only a chief sets the minimum" {
   expect broken_rule(desk(), "chief", 2, state => state.minimum = 1) is none
   expect broken_rule(desk(), "ed", 1, state => state.minimum = 1) == "only a chief sets the minimum"
