@@ -1,5 +1,7 @@
 // What it means for stored sources to support a verdict. These definitions read only the rows, and
 // no index or graph, so they're what the code that uses those is held to.
+part proofs/rows
+
 import server/store
 import ./provenance { Length, Through }
 import ./state { Source, SourceIndexes }
@@ -73,41 +75,6 @@ pub spec fn has_all_citing(sources: Sources, found: Set<Text>) -> Bool {
   }
 }
 
-proof fn no_chain_enters(sources: Sources, found: Set<Text>, from: Text, links: Int) {
-  require has_all_citing(sources, found)
-  claim every to: Text {
-    if found.has(to) and leads(sources, :any_source, from, to, links) { found.has(from) }
-  }
-
-  decreases links
-
-  if links > 0 { no_chain_enters(sources, found, from, links - 1) }
-}
-
-// A set that has whatever cites its members has everything downstream of them.
-pub proof fn nothing_enters(sources: Sources, found: Set<Text>) {
-  require has_all_citing(sources, found)
-  claim every from: Text {
-    every to: Text {
-      if found.has(to) and reaches(sources, :any_source, from, to) { found.has(from) }
-    }
-  }
-
-  prove every length: Length {
-    every from: Text {
-      every to: Text {
-        if found.has(to) and leads(sources, :any_source, from, to, length.links) { found.has(from) }
-      }
-    }
-  } by {
-    no_chain_enters(sources, found, from, length.links)
-  }
-}
-
-pub proof fn order_is_ignored(sources: Sources, one: [Text], other: [Text]) {
-  require is_permutation(one, other)
-  claim is_support(sources, one) == is_support(sources, other)
-
-  permutation_has_same_items(one, other)
-  permutation_all_pairs(one, other, (a, b) => not share_upstream(sources, a, b))
+pub spec fn differ_only_at(one: Sources, other: Sources, edited: [Text]) -> Bool {
+  every id: Text { edited.has(id) or one.row(id) == other.row(id) }
 }

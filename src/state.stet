@@ -4,8 +4,8 @@ import unicode
 import server/saved_state { Tx }
 import server/store
 import ./access
+import ./backing { reopenings_are_needed, verdicts_are_backed }
 import ./rows
-import ./upstream { Upstream }
 
 // What people write, such as a claim's wording.
 pub type Prose = Text where is_prose(it), "must have 1 to 4,000 characters, and can't be blank"
@@ -258,45 +258,6 @@ pub fn State.is_involved(self, name: Str, claim_id: Str) -> Bool {
 
   @claims.get(claim_id)?.submitted_by == name
     or @evidence.count_by(it => it.author, (claim_id, name)) > 0
-}
-
-// Whether the verdicts that a change edited, or that rest on a source that it edited, are still
-// backed by their claims' own evidence, from sources that stand and are independent.
-fn verdicts_are_backed(before: State, after: State) -> Bool {
-  edited_sources = changed_keys(before.sources, after.sources)
-  edited_verdicts = after.verdicts.get_all(changed_keys(before.verdicts, after.verdicts))
-  touched = Map.of_pairs(edited_verdicts + after.verdicts_resting_on(edited_sources))
-  traced = Upstream(after, touched.values().flat_map(verdict => copy verdict.backing))
-  touched.all((id, verdict) => {
-    offered = Set.of(after.sources_offered(id, Stance.backing(verdict.is_true)))
-    verdict.backing.all(source => offered.has(source)) and traced.holds(verdict.backing)
-  })
-}
-
-// Whether each verdict that a change took down had too little support left, on any of its evidence.
-fn reopenings_are_needed(before: State, after: State) -> Bool {
-  ids = changed_keys(before.verdicts, after.verdicts).filter(id => not after.verdicts.has(id))
-  reopened = before.verdicts.get_all(ids).map(((id, verdict)) => {
-    (verdict, after.sources_offered(id, Stance.backing(verdict.is_true)))
-  })
-
-  traced = Upstream(after, reopened.flat_map(((verdict, offered)) => verdict.backing + offered))
-  reopened.all(((verdict, offered)) => {
-    traced.renew(verdict.backing, offered, verdict.minimum).sources.size < verdict.minimum
-  })
-}
-
-fn changed_keys<V: Copy + Owned + Equal, By: store.Indexes<Text, V>>(
-  before: store.Table<Text, V, store.InMemory, By>,
-  after: store.Table<Text, V, store.InMemory, By>,
-) -> List<Text> {
-  var keys = List<Text>()
-  _ = after.all_changes(before, (key, _, _) => {
-    keys.push(key)
-    true
-  })
-
-  keys
 }
 
 pub const database = saved_state.Database<State>.new()

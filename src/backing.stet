@@ -1,0 +1,111 @@
+// The checks that `State.rules` makes of the verdicts after every change: that those which are
+// published have their support, and that those which were reopened didn't.
+import server/store
+import ./rows
+import ./state { Stance, State, Verdict }
+import ./upstream { Upstream }
+
+// The verdict's sources are all in its claim's evidence, on its own side.
+pub spec fn is_from_evidence(state: State, id: Text, verdict: Verdict) -> Bool {
+  every source in verdict.backing {
+    state.is_offered(id, Stance.backing(verdict.is_true), source)
+  }
+}
+
+// A verdict's type says that it has its minimum of sources, so this says that they all count.
+pub spec fn all_are_backed(state: State) -> Bool {
+  every id: Text {
+    if state.verdicts.row(id) is some(verdict) {
+      is_from_evidence(state, id, verdict) and rows.is_support(state.sources, verdict.backing)
+    }
+  }
+}
+
+spec fn keeps_evidence(before: State, after: State) -> Bool {
+  every key: (Text, Text) {
+    if before.evidence.row(key) is some(row) { after.evidence.row(key) == some(row) }
+  }
+}
+
+// Whether the verdicts that a change edited, or that rest on a source that it edited, are still
+// backed by their claims' own evidence, from sources that stand and are independent.
+pub fn verdicts_are_backed(before: State, after: State) -> Bool {
+  // Looking at just those is enough.
+  claim if result
+      and after.sources.has_same_origin(before.sources)
+      and after.verdicts.has_same_origin(before.verdicts)
+      and keeps_evidence(before, after)
+      and all_are_backed(before) {
+    all_are_backed(after)
+  }
+
+  edited_sources = changed_keys(before.sources, after.sources).keys()
+  edited_ids = changed_keys(before.verdicts, after.verdicts).keys()
+  edited = after.verdicts.get_all(edited_ids)
+  resting = after.verdicts_resting_on(edited_sources)
+  touched = Map.of_pairs(edited + resting)
+  prove every id: Text {
+    if after.verdicts.row(id) is some(verdict)
+        and (edited_ids.has(id) or rows.rests_on(after.sources, verdict.backing, edited_sources)) {
+      touched.get(id) == some(verdict)
+    }
+  }
+
+  prove every id: Text {
+    if after.verdicts.row(id) is some(verdict)
+        and rows.differ_only_at(after.sources, before.sources, edited_sources)
+        and not rows.rests_on(after.sources, verdict.backing, edited_sources) {
+      rows.is_support(after.sources, verdict.backing)
+        == rows.is_support(before.sources, verdict.backing)
+    }
+  } by {
+    if after.verdicts.row(id) is some(row) {
+      rows.is_unaffected(after.sources, before.sources, edited_sources, row.backing)
+    }
+  }
+
+  traced = Upstream(after, touched.values().flat_map(verdict => copy verdict.backing))
+  touched.all((id, verdict) => is_backed(after, traced, id, verdict))
+}
+
+fn is_backed(state: State, traced: Upstream, id: Text, verdict: Verdict) -> Bool {
+  claim result
+    == (is_from_evidence(state, id, verdict) and rows.is_support(traced.sources, verdict.backing))
+
+  offered = Set.of(state.sources_offered(id, Stance.backing(verdict.is_true)))
+  verdict.backing.all(source => offered.has(source)) and traced.holds(verdict.backing)
+}
+
+// Whether each verdict that a change took down had too little support left, on any of its evidence.
+pub fn reopenings_are_needed(before: State, after: State) -> Bool {
+  ids = changed_keys(before.verdicts, after.verdicts)
+    .keys()
+    .filter(id => not after.verdicts.has(id))
+  reopened = before.verdicts.get_all(ids).map(((id, verdict)) => {
+    (verdict, after.sources_offered(id, Stance.backing(verdict.is_true)))
+  })
+
+  traced = Upstream(after, reopened.flat_map(((verdict, offered)) => verdict.backing + offered))
+  reopened.all(((verdict, offered)) => {
+    traced.renew(verdict.backing, offered, verdict.minimum).sources.size < verdict.minimum
+  })
+}
+
+fn changed_keys<V: Copy + Owned + Equal, By: store.Indexes<Text, V>>(
+  before: store.Table<Text, V, store.InMemory, By>,
+  after: store.Table<Text, V, store.InMemory, By>,
+) -> Set<Text> {
+  claim if after.has_same_origin(before) {
+    every key: Text { result.has(key) or after.row(key) == before.row(key) }
+  }
+
+  var keys = Set<Text>()
+  _ = after.all_changes(before, (key, _, _) => {
+    keys.add(key)
+    true
+  })
+
+  // A proof knows what `all_changes` answers, but not which rows it visits.
+  if not after.all_changes(before, (key, _, _) => keys.has(key)) { panic("an edit was missed") }
+  keys
+}

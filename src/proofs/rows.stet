@@ -1,0 +1,132 @@
+// Lemmas about chains of stored citations.
+part of rows
+
+proof fn no_chain_enters(sources: Sources, found: Set<Text>, from: Text, links: Int) {
+  require has_all_citing(sources, found)
+  claim every to: Text {
+    if found.has(to) and leads(sources, :any_source, from, to, links) { found.has(from) }
+  }
+
+  decreases links
+
+  if links > 0 { no_chain_enters(sources, found, from, links - 1) }
+}
+
+// A set that has whatever cites its members has everything downstream of them.
+pub proof fn nothing_enters(sources: Sources, found: Set<Text>) {
+  require has_all_citing(sources, found)
+  claim every from: Text {
+    every to: Text {
+      if found.has(to) and reaches(sources, :any_source, from, to) { found.has(from) }
+    }
+  }
+
+  prove every length: Length {
+    every from: Text {
+      every to: Text {
+        if found.has(to) and leads(sources, :any_source, from, to, length.links) { found.has(from) }
+      }
+    }
+  } by {
+    no_chain_enters(sources, found, from, length.links)
+  }
+}
+
+pub proof fn order_is_ignored(sources: Sources, one: [Text], other: [Text]) {
+  require is_permutation(one, other)
+  claim is_support(sources, one) == is_support(sources, other)
+
+  permutation_has_same_items(one, other)
+  permutation_all_pairs(one, other, (a, b) => not share_upstream(sources, a, b))
+}
+
+spec fn avoids(sources: Sources, from: Text, edited: [Text]) -> Bool {
+  every id in edited { not reaches(sources, :any_source, from, id) }
+}
+
+proof fn is_a_chain(sources: Sources, through: Through, from: Text, links: Int) {
+  claim every to: Text {
+    if leads(sources, through, from, to, links) { leads(sources, :any_source, from, to, links) }
+  }
+
+  decreases links
+
+  if links > 0 { is_a_chain(sources, through, from, links - 1) }
+}
+
+proof fn chain_reaches(sources: Sources, through: Through, from: Text, length: Length) {
+  claim every to: Text {
+    if leads(sources, through, from, to, length.links) { reaches(sources, :any_source, from, to) }
+  }
+
+  is_a_chain(sources, through, from, length.links)
+}
+
+proof fn chains_are_unaffected(
+  one: Sources,
+  other: Sources,
+  edited: [Text],
+  through: Through,
+  from: Text,
+  links: Int,
+) {
+  require differ_only_at(one, other, edited), avoids(one, from, edited)
+  claim every to: Text {
+    leads(one, through, from, to, links) == leads(other, through, from, to, links)
+  }
+
+  decreases links
+
+  if links <= 0 { return }
+  chains_are_unaffected(one, other, edited, through, from, links - 1)
+  chain_reaches(one, through, from, Length { links: links - 1 })
+  prove every via: Text {
+    if leads(one, through, from, via, links - 1) { one.row(via) == other.row(via) }
+  }
+}
+
+proof fn reach_is_unaffected(
+  one: Sources,
+  other: Sources,
+  edited: [Text],
+  through: Through,
+  from: Text,
+) {
+  require differ_only_at(one, other, edited), avoids(one, from, edited)
+  claim every to: Text {
+    reaches(one, through, from, to) == reaches(other, through, from, to)
+  }
+
+  claim every to: Text {
+    if reaches(one, through, from, to) { one.row(to) == other.row(to) }
+  }
+
+  prove every length: Length {
+    every to: Text {
+      leads(one, through, from, to, length.links) == leads(other, through, from, to, length.links)
+        and if leads(one, through, from, to, length.links) { one.row(to) == other.row(to) }
+    }
+  } by {
+    chains_are_unaffected(one, other, edited, through, from, length.links)
+    chain_reaches(one, through, from, length)
+  }
+}
+
+// Editing sources can't change whether a group is support, unless it rests on one of them.
+pub proof fn is_unaffected(one: Sources, other: Sources, edited: [Text], group: [Text]) {
+  require differ_only_at(one, other, edited), not rests_on(one, group, edited)
+  claim is_support(one, group) == is_support(other, group)
+
+  prove every source in group { is_standing(one, source) == is_standing(other, source) } by {
+    reach_is_unaffected(one, other, edited, :unretracted, source)
+  }
+
+  prove every i in 0..group.size {
+    every j in 0..group.size {
+      share_upstream(one, group[i], group[j]) == share_upstream(other, group[i], group[j])
+    }
+  } by {
+    reach_is_unaffected(one, other, edited, :any_source, group[i])
+    reach_is_unaffected(one, other, edited, :any_source, group[j])
+  }
+}
