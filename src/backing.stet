@@ -21,6 +21,17 @@ pub spec fn all_are_backed(state: State) -> Bool {
   }
 }
 
+// The same, but for the verdicts that rest on `source`, which has just been edited.
+pub spec fn others_are_backed(state: State, source: Text) -> Bool {
+  every id: Text {
+    if state.verdicts.row(id) is some(verdict) {
+      is_from_evidence(state, id, verdict)
+        and (rows.rests_on(state.sources, verdict.backing, [source])
+          or rows.is_support(state.sources, verdict.backing))
+    }
+  }
+}
+
 spec fn keeps_evidence(before: State, after: State) -> Bool {
   every key: (Text, Text) {
     if before.evidence.row(key) is some(row) { after.evidence.row(key) == some(row) }

@@ -1,32 +1,98 @@
 // Reopens the verdicts that a change to a source has left short of support. This is part of that
 // change, so nobody ever sees a retracted source beside a verdict that needed it.
 import server/saved_state { Tx }
-import ./state { Cause, Reopening, Stance, State }
-import ./upstream { Upstream }
+import ./backing { all_are_backed, others_are_backed }
+import ./rows
+import ./state { Cause, Reopening, Stance, State, Verdict }
+import ./upstream { Support, Upstream }
 
 // What a claim's verdict can rest on now, and whether that's enough.
-data Finding { claim_id: Text, backing: List<Text>, is_enough: Bool }
+data Finding { claim_id: Text, support: Support, is_enough: Bool }
 
 // Call this after editing `source`. Returns the ids of the claims that were reopened.
-pub fn review(edit state: State, tx: Tx, source: Str, cause: Cause) -> List<Text> {
+pub fn review(edit state: State, tx: Tx, source: Text, cause: Cause) -> List<Text> {
+  claim if others_are_backed(old state, source) { all_are_backed(state) }
+  claim every id: Text {
+    if (old state).verdicts.row(id) is some(verdict)
+        and rows.has_enough_left(state.sources, verdict.backing, verdict.minimum) {
+      state.verdicts.has(id)
+    }
+  }
+
   findings = reassess(state, source)
   record(edit state, tx, findings, source, cause)
   findings.filter(finding => not finding.is_enough).map(finding => copy finding.claim_id)
 }
 
-fn reassess(state: State, source: Str) -> List<Finding> {
-  at_risk = state.verdicts_resting_on([source]).map(((id, verdict)) => {
-    (id, verdict, state.sources_offered(id, Stance.backing(verdict.is_true)))
-  })
+fn reassess(state: State, source: Text) -> List<Finding> {
+  claim every finding in result { is_right(state, finding) }
+  claim every id: Text {
+    if state.verdicts.row(id) is some(verdict)
+        and rows.rests_on(state.sources, verdict.backing, [source]) {
+      any finding in result { finding.claim_id == id }
+    }
+  }
 
-  traced = Upstream(state, at_risk.flat_map(((_, _, offered)) => copy offered))
-  at_risk.map(((claim_id, verdict, offered)) => {
-    backing = traced.renew(verdict.backing, offered, verdict.minimum).sources
-    Finding { claim_id, backing, is_enough: backing.size >= verdict.minimum }
-  })
+  resting = state.verdicts_resting_on([source])
+  offers =
+    resting.map(((id, verdict)) => state.sources_offered(id, Stance.backing(verdict.is_true)))
+  traced = Upstream(state, offers.flat_map(offered => copy offered))
+  List.filled_by(
+    resting.size,
+    at => assess(state, traced, resting[at].0, resting[at].1, offers[at]),
+  )
+}
+
+fn assess(
+  state: State,
+  traced: Upstream,
+  claim_id: Text,
+  verdict: Verdict,
+  offered: [Text],
+) -> Finding {
+  proved require identical(traced.sources, state.sources),
+    state.verdicts.row(claim_id) == some(verdict)
+  proved require every source: Text {
+    offered.has(source) == state.is_offered(claim_id, Stance.backing(verdict.is_true), source)
+  }
+
+  claim result.claim_id == claim_id and is_right(state, result)
+
+  support = traced.renew(verdict.backing, offered, verdict.minimum)
+  Finding { claim_id, is_enough: support.sources.size >= verdict.minimum, support }
+}
+
+// A finding's sources count, and it only says that a verdict is short if its own sources are.
+// Unless the search stopped early, nothing else in its claim's evidence would be enough either.
+spec fn is_right(state: State, finding: Finding) -> Bool {
+  Finding { claim_id, support, is_enough } = finding
+  verdict = state.verdicts.row(claim_id) else return false
+  stance = Stance.backing(verdict.is_true)
+  rows.is_support(state.sources, support.sources)
+    and (every source in support.sources {
+      verdict.backing.has(source) or state.is_offered(claim_id, stance, source)
+    })
+    and (is_enough or not rows.has_enough_left(state.sources, verdict.backing, verdict.minimum))
+    and (is_enough
+      or not support.is_exact
+      or state.has_at_most(claim_id, stance, verdict.minimum - 1))
+}
+
+// A claim's verdict is as it was, unless a finding moved it to other sources or reopened it.
+spec fn follows(before: State, after: State, findings: [Finding], id: Text) -> Bool {
+  match after.verdicts.row(id) {
+    some(verdict) => (any finding in findings {
+      finding.claim_id == id and finding.support.sources == verdict.backing
+    })
+      or (before.verdicts.row(id) == some(verdict)
+        and every finding in findings { finding.claim_id != id })
+    none => not before.verdicts.has(id)
+      or any finding in findings { finding.claim_id == id and not finding.is_enough }
+  }
 }
 
 fn record(edit state: State, tx: Tx, findings: [Finding], source: Str, cause: Cause) {
+  claim every id: Text { follows(old state, state, findings, id) }
   claim every id: Text { is_kept_or_reopened(old state, state, id) }
   claim every key: (Text, Int) {
     if (old state).history.row(key) is some(event) { state.history.row(key) == some(event) }
@@ -34,18 +100,19 @@ fn record(edit state: State, tx: Tx, findings: [Finding], source: Str, cause: Ca
 
   claim identical(state, State { ..old state, verdicts: state.verdicts, history: state.history })
 
-  for Finding { claim_id, backing, is_enough } in findings {
+  for done, Finding { claim_id, support, is_enough } in findings {
+    invariant every id: Text { follows(old state, state, findings[..done], id) }
     invariant every id: Text { is_kept_or_reopened(old state, state, id) }
 
     if is_enough {
-      _ = state.verdicts.update(claim_id, verdict => { verdict.backing = backing })
+      _ = state.verdicts.update(claim_id, verdict => { verdict.backing = support.sources })
     } else {
       reopening = Reopening {
         cause,
         source,
         reopened_by: tx.user_id,
         reopened_at: tx.now,
-        sources_left: backing,
+        sources_left: support.sources,
       }
 
       state.verdicts.remove(claim_id)

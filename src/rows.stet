@@ -60,6 +60,16 @@ pub spec fn supports_at_most(sources: Sources, offered: [Text], size: Int) -> Bo
   }
 }
 
+pub spec fn still_standing(sources: Sources, group: [Text]) -> [Text] {
+  group.filter(source => is_standing(sources, source))
+}
+
+// Those of `group` that still stand are independent, and there are at least `minimum` of them.
+pub spec fn has_enough_left(sources: Sources, group: [Text], minimum: Int) -> Bool {
+  left = still_standing(sources, group)
+  is_support(sources, left) and left.size >= minimum
+}
+
 // Whether one of `group` is among `origins`, or got its information from one of them in the end.
 pub spec fn rests_on(sources: Sources, group: [Text], origins: [Text]) -> Bool {
   any source in group {

@@ -128,8 +128,15 @@ pub fn Upstream.renew(self, backing: [Text], offered: [Text], minimum: Int) -> S
     rows.supports_at_most(@sources, offered, result.sources.size)
   }
 
-  positions = @positions(offered)
-  group = support.renew(@graph, @positions(backing), positions, minimum)
+  claim if rows.has_enough_left(@sources, backing, minimum) { result.sources.size >= minimum }
+
+  (own, positions) = (@positions(backing), @positions(offered))
+  proof @leaves_the_same(own, backing)
+  proof @supports_the_same(
+    support.still_standing(@graph, own),
+    rows.still_standing(@sources, backing),
+  )
+  group = support.renew(@graph, own, positions, minimum)
   prove if group.is_largest { rows.supports_at_most(@sources, offered, group.members.size) } by {
     @bounds_the_same(positions, offered, group.members.size)
   }

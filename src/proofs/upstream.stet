@@ -143,3 +143,14 @@ proof fn Upstream.bounds_the_same(self, positions: [Size], offered: [Text], size
     @supports_the_same(members, group)
   }
 }
+
+proof fn Upstream.leaves_the_same(self, positions: [Size], group: [Text]) {
+  require @are_at(positions, group)
+  claim @are_at(support.still_standing(@graph, positions), rows.still_standing(@sources, group))
+  decreases group.size
+
+  if group.size == 0 { return }
+  last = group.size - 1
+  @leaves_the_same(positions[..last], group[..last])
+  @stands_the_same(positions[last])
+}
