@@ -6,3 +6,5 @@ limits src/main.stet
   may read $BACKUP_SENT, $STAFF, staff.txt
   // `including` lets an operator link a subfolder to another disk, which they name in MORE_DATA.
   may edit ($DATA or data) including $MORE_DATA
+  // The proofs in State.rules would leave out a change that did.
+  nobody may use saved_state.Tx.skip_proof

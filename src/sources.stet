@@ -7,9 +7,10 @@ import server/http { Created, Reply, Request, Response }
 import server/saved_state { Tx }
 import server/verbs { Verbs }
 import ./access { Checker, Editor }
+import ./backing
 import ./paging { Listing, Wanted }
 import ./reopening
-import ./state { Citation, Prose, Retraction, Source, State, database, max_citations }
+import ./state { Cause, Citation, Prose, Retraction, Source, State, database, max_citations }
 import ./upstream { Upstream }
 
 pub fn add_routes(edit router: http.Router<Text>) {
@@ -96,7 +97,9 @@ fn register(caller: Checker, request: Request, new: NewSource) -> Response {
     }
 
     for cited in new.cites { cite(state, tx, id, edit row, cited) }
+    spec before = state
     state.sources.insert(id, row)
+    proof backing.new_source_spares_all(before, state, id)
     Created(view(id, row)).respond()
   })
 }
@@ -128,6 +131,15 @@ fn show(_: Checker, request: Request, id: Str) -> TracedSource {
   })
 }
 
+// Saves an edited source. Returns the ids of the claims that this reopened.
+fn save_edit(edit state: State, tx: Tx, id: Text, row: Source, cause: Cause) -> List<Text> {
+  claim if backing.all_are_backed(old state) { backing.all_are_backed(state) }
+
+  state.sources.put(id, row)
+  proof backing.edit_spares_the_others(old state, state, id)
+  reopening.review(edit state, tx, id, cause)
+}
+
 data ChangedSource is Json { source: format.Flat<SourceView>, reopened_claims: List<Text> }
 
 data NewCitation is Json { source: Text }
@@ -136,8 +148,7 @@ fn add_citation(caller: Checker, request: Request, id: Str, new: NewCitation) ->
   database.write(request, caller, (state, tx) => {
     var row = error.found(state.sources.get(id))
     cite(state, tx, id, edit row, new.source)
-    state.sources.put(id, row)
-    reopened_claims = reopening.review(edit state, tx, id, :citation)
+    reopened_claims = save_edit(edit state, tx, id, row, :citation)
     http.json_of(200, ChangedSource { source: format.Flat(view(id, row)), reopened_claims })
   })
 }
@@ -157,8 +168,7 @@ fn retract(editor: Editor, request: Request, id: Str, new: NewRetraction) -> Res
       retracted_at: tx.now,
     }
 
-    state.sources.put(id, row)
-    reopened_claims = reopening.review(edit state, tx, id, :retraction)
+    reopened_claims = save_edit(edit state, tx, id, row, :retraction)
     http.json_of(200, ChangedSource { source: format.Flat(view(id, row)), reopened_claims })
   })
 }

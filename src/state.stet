@@ -4,7 +4,7 @@ import unicode
 import server/saved_state { Tx }
 import server/store
 import ./access
-import ./backing { reopenings_are_needed, verdicts_are_backed }
+import ./backing { all_are_backed, reopenings_are_needed, verdicts_are_backed }
 import ./rows
 
 // What people write, such as a claim's wording.
@@ -260,6 +260,23 @@ pub fn State.is_involved(self, name: Str, claim_id: Str) -> Bool {
     or @evidence.count_by(it => it.author, (claim_id, name)) > 0
 }
 
+// What's true of all the rows after every change: each source that they name exists, and each
+// published verdict has its support.
+pub spec fn State.is_valid(self) -> Bool { @names_known_sources() and all_are_backed(self) }
+
+pub spec fn State.names_known_sources(self) -> Bool {
+  (every id: Text {
+    if @sources.row(id) is some(row) {
+      every citation in row.cites { @sources.has(citation.source) }
+    }
+  })
+    and every key: (Text, Text) {
+      if @evidence.row(key) is some(row) { @sources.has(row.source) }
+    }
+}
+
+pub proof fn new_state_is_valid() { claim State {}.is_valid() }
+
 pub const database = saved_state.Database<State>.new()
 
 pub State is saved_state.Stored {
@@ -364,5 +381,10 @@ pub State is saved_state.Stored {
       "a verdict with enough support stays published",
       reopenings_are_needed(before, after),
     )
+
+    // No route needs the check on support, since each of them keeps every verdict backed.
+    if not tx.skips_proof {
+      proved require if before.is_valid() { after.is_valid() }
+    }
   }
 }
