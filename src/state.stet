@@ -181,7 +181,6 @@ fn State.downstream_of(self, sources: [Text]) -> Set<Text> {
 
   var found = Set.of(sources), done = 0
   while done < found.size {
-    invariant every source in sources { found.has(source) }
     invariant every at in 0..done {
       every from: Text {
         if rows.is_link(@sources, :any_source, from, found.key_at(at)) { found.has(from) }

@@ -72,11 +72,7 @@ fn Upstream.ids_at(self, positions: [Size]) -> List<Text> {
 
   found = positions.map(at => copy @ids.key_at(at))
   proof @supports_the_same(positions, found)
-  spec unsorted = found
-  in_order = found.sorted()
-  proof rows.order_is_ignored(@sources, in_order, unsorted)
-  prove every id: Text { in_order.has(id) == unsorted.has(id) }
-  in_order
+  found.sorted()
 }
 
 pub fn Upstream.stands(self, source: Text) -> Bool {
@@ -100,14 +96,6 @@ pub fn Upstream.origins(self, source: Text) -> List<Text> {
   originals = lineage.keys().filter(at => @graph[at].cites.is_empty())
   prove every at in 0..@ids.size {
     originals.has(at) == (lineage.has(at) and @graph[at].cites.size == 0)
-  }
-
-  prove every at in 0..@ids.size {
-    lineage.has(at) == rows.reaches(@sources, :any_source, source, @ids.key_at(at))
-  }
-
-  prove every at in 0..@ids.size {
-    @sources.row(@ids.key_at(at))?.cites.size == @graph[at].cites.size
   }
 
   @ids_at(originals)

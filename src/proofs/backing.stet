@@ -29,16 +29,13 @@ pub proof fn new_source_spares_all(before: State, after: State, source: Text) {
   claim if before.is_valid() { all_are_backed(after) }
 
   if not before.is_valid() { return }
-  prove every from: Text { not rows.is_link(before.sources, :any_source, from, source) }
-  prove every from: Text {
-    from == source or not rows.reaches(before.sources, :any_source, from, source)
-  }
 
+  // No citation named it, since citations only name sources that exist. Nor did any evidence.
+  prove every from: Text { not rows.is_link(before.sources, :any_source, from, source) }
   prove every id: Text {
     if after.verdicts.row(id) is some(verdict) { rows.is_support(after.sources, verdict.backing) }
   } by {
     if after.verdicts.row(id) is some(row) {
-      prove every backer in row.backing { before.sources.has(backer) }
       rows.is_unaffected(before.sources, after.sources, [source], row.backing)
     }
   }

@@ -32,14 +32,6 @@ pub proof fn nothing_enters(sources: Sources, found: Set<Text>) {
   }
 }
 
-pub proof fn order_is_ignored(sources: Sources, one: [Text], other: [Text]) {
-  require is_permutation(one, other)
-  claim is_support(sources, one) == is_support(sources, other)
-
-  permutation_has_same_items(one, other)
-  permutation_all_pairs(one, other, (a, b) => not share_upstream(sources, a, b))
-}
-
 spec fn avoids(sources: Sources, from: Text, edited: [Text]) -> Bool {
   every id in edited { not reaches(sources, :any_source, from, id) }
 }
@@ -80,9 +72,6 @@ proof fn chains_are_unaffected(
   if links <= 0 { return }
   chains_are_unaffected(one, other, edited, through, from, links - 1)
   chain_reaches(one, through, from, Length { links: links - 1 })
-  prove every via: Text {
-    if leads(one, through, from, via, links - 1) { one.row(via) == other.row(via) }
-  }
 }
 
 proof fn reach_is_unaffected(

@@ -1,16 +1,6 @@
 // Why an answer about the graph is also true of the stored sources that it was copied from.
 part of upstream
 
-proof fn Upstream.link_is_stored(self, through: Through, from: Size, to: Size) {
-  require provenance.is_link(@graph, through, from, to)
-  claim to < @ids.size and rows.is_link(@sources, through, @ids.key_at(from), @ids.key_at(to))
-}
-
-proof fn Upstream.link_is_copied(self, through: Through, from: Size, to: Text) {
-  require from < @ids.size, rows.is_link(@sources, through, @ids.key_at(from), to)
-  claim @ids.position(to) is some(at) and provenance.is_link(@graph, through, from, at)
-}
-
 proof fn Upstream.chain_is_stored(self, through: Through, from: Size, links: Int) {
   require from < @ids.size
   claim every to: Size {
@@ -23,15 +13,6 @@ proof fn Upstream.chain_is_stored(self, through: Through, from: Size, links: Int
 
   if links <= 0 { return }
   @chain_is_stored(through, from, links - 1)
-  prove every via: Size {
-    every to: Size {
-      if provenance.is_link(@graph, through, via, to) {
-        to < @ids.size and rows.is_link(@sources, through, @ids.key_at(via), @ids.key_at(to))
-      }
-    }
-  } by {
-    @link_is_stored(through, via, to)
-  }
 }
 
 proof fn Upstream.chain_is_copied(self, through: Through, from: Size, links: Int) {
@@ -46,15 +27,6 @@ proof fn Upstream.chain_is_copied(self, through: Through, from: Size, links: Int
 
   if links <= 0 { return }
   @chain_is_copied(through, from, links - 1)
-  prove every via: Size {
-    every to: Text {
-      if via < @ids.size and rows.is_link(@sources, through, @ids.key_at(via), to) {
-        @ids.position(to) is some(at) and provenance.is_link(@graph, through, via, at)
-      }
-    }
-  } by {
-    @link_is_copied(through, via, to)
-  }
 }
 
 proof fn Upstream.reaches_the_same(self, through: Through, from: Size) {
@@ -138,8 +110,6 @@ proof fn Upstream.bounds_the_same(self, positions: [Size], offered: [Text], size
     }
   } by {
     spec members = group.map(source => Size(@ids.position(source) else 0))
-    prove @are_at(members, group)
-    prove every member in members { positions.has(member) }
     @supports_the_same(members, group)
   }
 }
