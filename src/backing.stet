@@ -52,6 +52,9 @@ pub fn verdicts_are_backed(before: State, after: State) -> Bool {
     all_are_backed(after)
   }
 
+  // It never refuses a change that leaves every verdict backed.
+  claim if all_are_backed(after) { result }
+
   edited_sources = changed_keys(before.sources, after.sources).keys()
   edited_ids = changed_keys(before.verdicts, after.verdicts).keys()
   edited = after.verdicts.get_all(edited_ids)

@@ -57,6 +57,8 @@ pub Stance is Json {
 
 // The side whose evidence backs a verdict of true or of false.
 pub fn Stance.backing(is_true: Bool) -> Stance {
+  claim (result is :supports) == is_true
+
   if is_true { :supports } else { :refutes }
 }
 
