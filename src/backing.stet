@@ -94,11 +94,13 @@ fn is_backed(state: State, traced: Upstream, id: Text, verdict: Verdict) -> Bool
 
 // Whether each verdict that a change took down had too little support left, on any of its evidence.
 pub fn reopenings_are_needed(before: State, after: State) -> Bool {
-  ids = changed_keys(before.verdicts, after.verdicts)
-    .keys()
-    .filter(id => not after.verdicts.has(id))
-  reopened = before.verdicts.get_all(ids).map(((id, verdict)) => {
-    (verdict, after.sources_offered(id, Stance.backing(verdict.is_true)))
+  var reopened = List<(Verdict, List<Text>)>()
+  _ = after.verdicts.all_changes(before.verdicts, (id, old_row, new_row) => {
+    if old_row is some(verdict) and new_row is none {
+      reopened.push((verdict, after.sources_offered(id, Stance.backing(verdict.is_true))))
+    }
+
+    true
   })
 
   traced = Upstream(after, reopened.flat_map(((verdict, offered)) => verdict.backing + offered))
