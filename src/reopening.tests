@@ -1,5 +1,5 @@
 import json
-import server/scenarios
+import server/scenarios { kill, start }
 import ./desk {
   Tangle, add_evidence, give_verdict, is_published, new_source, new_tangle, published_on,
   record_citation, record_retraction, set_minimum, staff,
@@ -122,5 +122,21 @@ test "evidence that tangles the search doesn't reopen a verdict that has enough"
 
     expect record_retraction(witness).json_at("reopened_claims") == json.encode([id])
     expect staff("cy").get("/claims/{id}/history").int_at("items.1.sources_left.size") == 46
+  })
+}
+
+test "a retraction that's retried with its key gets the first reply, even after a crash" {
+  with_server(() => {
+    release = new_source()
+    id = published_on([release, new_source()])
+    eve = staff("eve").with_header("idempotency-key", "retraction-1")
+    for _ in 0..2 {
+      reply = eve.post("/sources/{release}/retraction", `{"reason":"Withdrawn"}`)
+      expect reply.json_at("reopened_claims") == json.encode([id])
+      kill()
+      start([])
+    }
+
+    expect staff("cy").get("/claims/{id}/history").int_at("items.size") == 2
   })
 }
