@@ -9,6 +9,10 @@
 - **Who may read a published verdict?** Here it's only the desk's staff. Nothing is public.
 - **Can a mistake be taken back?** The spec has no way to, so evidence, citations and retractions
   are permanent. Removing a citation would let one source be counted twice.
+- **What if the desk can't tell in time whether a verdict has enough?** On very tangled evidence the
+  search stops early, and rules 1 and 5 conflict. Here rule 1 wins, and the verdict is reopened.
+- **What if a retraction is too large for one change?** Here it's refused with 422, so that nobody
+  sees half of it. There's then no way to record it, and its verdicts stay published.
 
 ## Rules that must always hold
 1. No verdict is published, or stays published, without enough independent sources behind it.
@@ -18,6 +22,8 @@
 4. A retracted source counts for nothing, and nor does whatever relied solely on it.
 5. A verdict that still has enough support stays published.
 6. A claim's history has every verdict and every reopening, and is never rewritten.
+7. Only an editor retracts a source, and the retraction names them.
+8. Citations and evidence only name sources that exist.
 
 ## Other rules
 - Editors and chiefs may submit claims and add evidence too, and are then involved in those claims.

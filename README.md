@@ -65,32 +65,53 @@ oldest first, and takes `?limit=` (up to 200) and `?from=` with the last page's 
   upstream in common, even something retracted. So two separate reports and a round-up of both are 2.
 - If many sources have several overlapping origins, the search for that group may stop early. The
   claim then shows `"exact": false`, and its count may be too low, but never too high. A
-  verdict is then refused, or reopened, unless a large enough group was found.
+  verdict is then refused unless a large enough group was found. Before a published one is reopened,
+  there's a second search, which starts from the sources that it has left.
 
 ## What's proved, and what isn't
-Proved about the counting, for any graph of citations, with circles and chains of any length:
-- The sources that are counted all stand, and no two share anything upstream. A retracted source
-  never stands, and nor does one whose cited sources have all fallen.
-- When the count says that it's exact, no larger group exists.
-- A verdict whose own remaining sources are still enough, and still independent, keeps enough.
+The proofs take the store's library on trust. They end at the rows and the counts, so the JSON that's
+sent is only tested. src/rows.stet defines "stands" and "independent" from the stored rows alone.
 
-Proved about every route, trusting the store's library:
+Proved about every route, from an empty store on:
+- Every published verdict has its minimum of sources, from its own side of its claim's evidence. They
+  all stand, and no two share anything upstream. So no retraction or citation misses a verdict.
 - No verdict is saved in the name of an editor who submitted the claim or added evidence to it, and
   no evidence is added in the name of the editor whose verdict is out.
 - Each verdict and each reopening is added to the claim's history, which is never rewritten.
 - Claims and evidence name who added them and never change. No citation or retraction is undone.
+  Citations and evidence only name sources that exist.
 
-Checked on every change, which isn't saved if the check fails: a verdict names the editor who sent
-it, and only a chief sets the minimum. Each verdict that the change reaches has its minimum of
-standing, independent sources from its own evidence.
+Proved about the counting, for any stored sources, with circles and chains of any length:
+- Whether a source stands, and its origins, are as described above. A retracted source never stands,
+  and nor does one whose cited sources have all fallen.
+- The sources that are counted for a side are in its evidence, stand, and share nothing upstream.
+- When the count says that it's exact, no larger group exists.
+- The review after a retraction or a citation never reopens a verdict whose own standing sources are
+  still enough, and still independent. Unless the search stops early, it only finds a verdict short
+  if no group in its side's evidence is enough. If it does stop early, **a verdict that has enough can
+  still be reopened.**
 
-Only tested: loading the stored sources into the graph, finding the verdicts that a retraction or a
-citation reaches, reopening just those that fall short, that sources with one origin each are always
-counted exactly, sign-in, and the replies. The tests compare the server with a plain model, and
-include races, crashes and disk faults.
+Checked on every change, which isn't saved if a check fails:
+- Only an editor publishes or retracts, and in their own name. A verdict is published under the
+  desk's minimum, which only a chief sets.
+- A verdict is only reopened if a recount finds it short. That's the same search, so it can stop early
+  in the same way.
+- Each verdict that the change reaches has its support. It's proved that this overlooks no verdict
+  that the change could have left short. Rows that it doesn't reach aren't read again.
+
+Only tested:
+- That valid requests are accepted, sign-in, and the replies, including `reopened_claims`.
+- What a reopening says in the history, and that the history has no entry for what didn't happen.
+- That the search doesn't stop early on sources with one origin each or on small claims, and what the
+  second search recovers when it does.
+- That a change past the limit on time saves nothing. test/run.stet tries that on the built server.
+
+The tests compare the server with a plain model, break each rule on purpose, and include races,
+crashes and disk faults.
 
 ## Size
 A retraction or a citation is saved together with its reopenings, and gets about a second of CPU
 time. Past that it's refused with 422, and nothing is saved. A retraction that reached 10,000 verdicts
-took 0.2 s, and one that reached 40,000 took 0.9 s. A citation above 1,000 verdicts that each hung on
-a chain of 10,000 sources was refused.
+took 0.2 s, and one that reached 40,000 took about 1 s, which is near the limit. A citation above
+1,000 verdicts that each hung on a chain of 10,000 sources was refused. So was a retraction under 30
+verdicts that each had 200 sources with 200,000 citations upstream.
