@@ -1,0 +1,67 @@
+// What the scripts share. Each runs in an empty folder, with the built program's path in PROGRAM
+// and its address in URL.
+import exec
+import io
+import json { Json }
+import settings
+import web
+
+data Created is Json { id: Text }
+data Published is Json { sources: List<Text> }
+data Changed is Json { reopened_claims: List<Text> }
+
+const checker_token = "token-of-cy-0123456789"
+const editor_token = "token-of-ed-0123456789"
+
+pub data Desk { checker: web.Client, editor: web.Client }
+
+pub fn Desk.new() -> Desk {
+  Desk { checker: client(checker_token), editor: client(editor_token) }
+}
+
+pub fn Desk.source(self, cites: [Text] = []) -> Text {
+  body = json.object().put("title", "A source").put("cites", cites).finish()
+  @checker.post_json<Created>("/sources", body).id
+}
+
+pub fn Desk.attach(self, claim_id: Str, sources: [Text]) {
+  for source in sources {
+    body = json.object().put("source", source).put("stance", "for").finish()
+    _ = @checker.post_json<Created>("/claims/{claim_id}/evidence", body)
+  }
+}
+
+// Publishes the longest claim on these sources. Returns its id, and how many of them counted.
+pub fn Desk.publish(self, sources: [Text]) -> (Text, Int) {
+  text = json.object().put("text", "🌉".repeat(4_000)).finish()
+  id = @checker.post_json<Created>("/claims", text).id
+  @attach(id, sources)
+  (id, @editor.post_json<Published>("/claims/{id}/verdicts", `{"is_true":true}`).sources.size)
+}
+
+// Returns the claims that it reopened.
+pub fn Desk.retract(self, source: Str) -> List<Text> {
+  @editor.post_json<Changed>("/sources/{source}/retraction", `{"reason":"No"}`).reopened_claims
+}
+
+// Returns 200 papers. Tracing one of them follows 200,000 citations, back to a single original.
+pub fn Desk.papers(self) -> List<Text> {
+  var papers = List<Text>()
+  for _ in 0..1_200 { papers.push(@source(papers.last_items(200))) }
+  papers.last_items(200)
+}
+
+// Starts the server, and waits until it says that it's ready.
+pub fn start() -> exec.Child {
+  io.save("staff.txt", "cy 0 {checker_token}\ned 1 {editor_token}\n")
+  program = settings.program("PROGRAM") else panic("PROGRAM isn't set")
+  options = exec.Start { output: :pipe, overrides: exec.any_environment() }
+  :started(server) = exec.start(program, options) else panic("the server didn't start")
+  if Exec.stream(server, :output)?.next() is none { panic("the server didn't start") }
+  server
+}
+
+fn client(token: Str) -> web.Client {
+  url = settings.url("URL") else panic("URL isn't set")
+  web.Client { site: web.site(url), auth: web.bearer_from_secret(copy token, url) }
+}
