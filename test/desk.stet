@@ -39,9 +39,14 @@ pub fn Desk.publish(self, sources: [Text]) -> (Text, Int) {
   (id, @editor.post_json<Published>("/claims/{id}/verdicts", `{"is_true":true}`).sources.size)
 }
 
-// Returns the claims that it reopened.
+// This and `cite` return the claims that they reopened.
 pub fn Desk.retract(self, source: Str) -> List<Text> {
   @editor.post_json<Changed>("/sources/{source}/retraction", `{"reason":"No"}`).reopened_claims
+}
+
+pub fn Desk.cite(self, source: Str, cited: Str) -> List<Text> {
+  body = json.object().put("source", cited).finish()
+  @checker.post_json<Changed>("/sources/{source}/citations", body).reopened_claims
 }
 
 // Returns 200 papers. Tracing one of them follows 200,000 citations, back to a single original.

@@ -1,6 +1,11 @@
 // Tries the built server on requests that take it seconds, which still have to get their answers.
 import exec
+import json { Json }
+import tasks
 import ./desk { Desk, start }
+
+data Counted is Json { count: Int }
+data Shown is Json { support_for: Counted }
 
 // Each verdict that the retraction reaches has many papers to try in place of the press release.
 fn retract_under(desk: Desk, papers: [Text]) {
@@ -10,9 +15,35 @@ fn retract_under(desk: Desk, papers: [Text]) {
   if desk.retract(release) != [ids[0]] { panic("a retraction reopened the wrong verdicts") }
 }
 
+// Returns a source that has 30,000 others upstream, in long chains from one original.
+fn end_of_chains(desk: Desk) -> Text {
+  original = desk.source()
+  desk.source(tasks.map_index(30, _ => {
+    var repeat = copy original
+    for _ in 0..1_000 { repeat = desk.source([repeat]) }
+    repeat
+  }))
+}
+
+// Takes a full claim, nearly all of it repeats of `upstream`, through each route that counts it.
+fn count_everywhere(desk: Desk, upstream: Text) {
+  (witness, other) = (desk.source(), desk.source())
+  (id, count) = desk.publish(List.filled_by(498, _ => desk.source([upstream])) + [witness, other])
+  shown = desk.checker.get_json<Shown>("/claims/{id}")
+  if count != 3 or shown.support_for.count != 3 { panic("repeats didn't count once") }
+
+  if desk.cite(other, upstream) != [] { panic("a verdict that had enough was reopened") }
+  if desk.retract(witness) != [id] { panic("a verdict that was short wasn't reopened") }
+}
+
 fn main() {
   server = start()
   desk = Desk()
-  retract_under(desk, desk.papers())
+  papers = desk.papers()
+  retract_under(desk, papers)
+
+  // The first of these takes the most time, and the second the most memory.
+  count_everywhere(desk, desk.source(papers))
+  count_everywhere(desk, end_of_chains(desk))
   if exec.stop(server, :term, 10s) is not :exited(0) { panic("the server didn't stop cleanly") }
 }
