@@ -11,8 +11,10 @@
   are permanent. Removing a citation would let one source be counted twice.
 - **What if the desk can't tell in time whether a verdict has enough?** On very tangled evidence the
   search stops early, and rules 1 and 5 conflict. Here rule 1 wins, and the verdict is reopened.
-- **What if a retraction is too large for one change?** Here it's refused with 422, so that nobody
-  sees half of it. There's then no way to record it, and its verdicts stay published.
+- **How long may one change hold up the others?** A retraction or a citation is saved whole, and
+  other writes wait for it. Here that's up to `TIME_LIMIT`, 5 minutes unless it's set, so a checker who
+  builds dense citations on purpose can stall the desk. Past it, nothing is saved and the verdicts
+  stay published. The alternative is to save at once and reopen afterward, which bends rule 1.
 
 ## Rules that must always hold
 1. No verdict is published, or stays published, without enough independent sources behind it.

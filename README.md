@@ -15,8 +15,8 @@ stet build
 tmp/main &
 ```
 
-The settings are `STAFF` (staff.txt), `DATA` (the folder data), `HOST` (127.0.0.1) and `PORT` (8080).
-Once it's listening:
+The settings are `STAFF` (staff.txt), `DATA` (the folder data), `HOST` (127.0.0.1), `PORT` (8080) and
+`TIME_LIMIT` (5m, and from 1s to 40m). Once it's listening:
 
 ```sh
 post() { curl -s "127.0.0.1:8080$2" -H "Authorization: Bearer $1" --json "$3"; echo; }
@@ -110,8 +110,15 @@ The tests compare the server with a plain model, break each rule on purpose, and
 crashes and disk faults.
 
 ## Size
-A retraction or a citation is saved together with its reopenings, and gets about a second of CPU
-time. Past that it's refused with 422, and nothing is saved. A retraction that reached 10,000 verdicts
-took 0.2 s, and one that reached 40,000 took about 1 s, which is near the limit. A citation above
-1,000 verdicts that each hung on a chain of 10,000 sources was refused. So was a retraction under 30
-verdicts that each had 200 sources with 200,000 citations upstream.
+A retraction or a citation is saved together with its reopenings. Reads go on while it runs, but other
+writes wait. A request that runs past `TIME_LIMIT` is refused with 503, and nothing is saved, so raise
+that and send it again. A request may use 4 GiB of memory, and save 64 MiB.
+
+The work grows with the number of sources traced, times the citations upstream of each. These are
+the times of some retractions:
+
+| It reached | Time |
+|-|-|
+| 100,000 verdicts on originals | 2 s |
+| 1,000 verdicts on 5,000 papers that each cite 20 others | 2.5 s |
+| 30 verdicts that each have 200 sources with 200,000 citations upstream | 20 s |

@@ -57,10 +57,10 @@ pub fn Desk.papers(self) -> List<Text> {
 }
 
 // Starts the server, and waits until it says that it's ready.
-pub fn start() -> exec.Child {
+pub fn start(variables: [exec.EnvVar] = []) -> exec.Child {
   io.save("staff.txt", "cy 0 {checker_token}\ned 1 {editor_token}\n")
   program = settings.program("PROGRAM") else panic("PROGRAM isn't set")
-  options = exec.Start { output: :pipe, overrides: exec.any_environment() }
+  options = exec.Start { output: :pipe, settings: variables, overrides: exec.any_environment() }
   :started(server) = exec.start(program, options) else panic("the server didn't start")
   if Exec.stream(server, :output)?.next() is none { panic("the server didn't start") }
   server

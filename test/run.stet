@@ -14,12 +14,12 @@ fn pages(desk: Desk, paths: [Url]) -> List<List<u8>> {
 fn expect_too_slow(desk: Desk, path: Url, body: Str) {
   call = web.Request { method: "POST", body: :bytes("application/json", body.bytes) }
   :response(response) = desk.editor.send(path, call) else panic("a slow change got no reply")
-  if response.status != 422 { panic("a slow change got {response.status}") }
+  if response.status != 503 { panic("a slow change got {response.status}") }
 }
 
-// Sends a retraction and a citation that each need many times the limit on a change's CPU time, and
-// checks that neither leaves a trace. Returns the pages that would show one.
-fn go_past_the_limit(desk: Desk) -> List<Url> {
+// Sends a retraction and a citation that each need many times the shortest time limit, and checks
+// that neither leaves a trace. Returns the pages that would show one.
+fn go_past_the_limit(desk: Desk, edit server: exec.Child) -> List<Url> {
   papers = desk.papers()
 
   // The first verdict is reopened at once, and each of the others has all those papers to try.
@@ -30,6 +30,9 @@ fn go_past_the_limit(desk: Desk) -> List<Url> {
   var paths: List<Url> = ["/sources/{release}", "/claims/{ids[0]}"]
   for id in ids { paths.push("/claims/{id}/history") }
   before = pages(desk, paths)
+
+  _ = exec.stop(server, :kill, 0s)
+  server = start([exec.EnvVar { name: "TIME_LIMIT", value: "1s" }])
   expect_too_slow(desk, "/sources/{release}/retraction", `{"reason":"No"}`)
   expect_too_slow(
     desk,
@@ -69,7 +72,7 @@ fn main() {
 
   if desk.retract(release) != short { panic("the wrong verdicts were reopened") }
 
-  untouched = go_past_the_limit(desk)
+  untouched = go_past_the_limit(desk, edit server)
   before = pages(desk, untouched)
   _ = desk.source()  // The store still takes changes.
 
