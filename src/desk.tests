@@ -79,3 +79,17 @@ pub fn new_tangle() -> Tangle {
 
   tangle
 }
+
+// Three independent reports, and 480 round-ups that each have something in common with all three.
+// The round-ups overlap in a ring of five, so the first and third are independent, but no three
+// are.
+pub fn new_ring() -> Tangle {
+  links = List.filled_by(5, _ => new_source())
+  shared_with_reports = List.filled_by(5, _ => List.filled_by(3, _ => new_source()))
+  Tangle {
+    reports: List.filled_by(3, at => new_source(shared_with_reports.map(row => copy row[at]))),
+    round_ups: List.filled_by(480, at => {
+      new_source(shared_with_reports[at % 5] + [links[at % 5], links[(at + 1) % 5]])
+    }),
+  }
+}

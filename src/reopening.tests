@@ -1,7 +1,7 @@
 import json
 import server/scenarios { kill, start }
 import ./desk {
-  Tangle, add_evidence, give_verdict, is_published, new_source, new_tangle, published_on,
+  Tangle, add_evidence, give_verdict, is_published, new_ring, new_source, new_tangle, published_on,
   record_citation, record_retraction, set_minimum, staff,
 }
 import ./main { with_server }
@@ -122,6 +122,20 @@ test "evidence that tangles the search doesn't reopen a verdict that has enough"
 
     expect record_retraction(witness).json_at("reopened_claims") == json.encode([id])
     expect staff("cy").get("/claims/{id}/history").int_at("items.1.sources_left.size") == 46
+  })
+}
+
+test "a verdict that needs three sources isn't reopened while three are hidden in its evidence" {
+  set_time_limit(120s)
+  with_server(() => {
+    Tangle { reports, round_ups } = new_ring()
+    witness = new_source()
+    _ = set_minimum(3)
+    id = published_on([round_ups[0], round_ups[2], witness])
+    for source in round_ups + reports { _ = add_evidence(id, source) }
+
+    expect record_retraction(witness).json_at("reopened_claims") == "[]"
+    expect staff("cy").get("/claims/{id}").json_at("verdict.sources") == json.encode(reports)
   })
 }
 
