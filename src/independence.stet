@@ -9,6 +9,9 @@ part proofs/independence
 // the search settles for the best group that it has.
 const default_steps = 5_000_000
 
+// The search never settles for fewer than this, so a count that's below it is exact.
+pub const sure_count = 4
+
 // `members` are positions in the list of lineages. `is_largest` is false if the search settled.
 pub data Group { members: List<Size>, is_largest: Bool }
 
@@ -22,6 +25,7 @@ pub spec fn is_independent(lineages: [Set<Size>], group: [Size]) -> Bool {
 pub fn largest_group(lineages: [Set<Size>], steps: Int = default_steps) -> Group {
   proved require every lineage in lineages { lineage.has_any(lineage) }
   claim is_independent(lineages, result.members)
+  claim result.is_largest or result.members.size >= sure_count
   claim if result.is_largest {
     every group: List<Size> {
       if is_independent(lineages, group) { group.size <= result.members.size }

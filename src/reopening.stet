@@ -2,6 +2,7 @@
 // change, so nobody ever sees a retracted source beside a verdict that needed it.
 import server/saved_state { Tx }
 import ./backing { all_are_backed, others_are_backed }
+import ./independence { sure_count }
 import ./rows
 import ./state { Cause, Reopening, Stance, State, Verdict }
 import ./upstream { Support, Upstream }
@@ -16,6 +17,14 @@ pub fn review(edit state: State, tx: Tx, source: Text, cause: Cause) -> List<Tex
     if (old state).verdicts.row(id) is some(verdict)
         and rows.has_enough_left(state.sources, verdict.backing, verdict.minimum) {
       state.verdicts.has(id)
+    }
+  }
+
+  // However tangled its evidence is, a verdict that needs up to four sources stays if it has them.
+  claim every id: Text {
+    if (old state).verdicts.row(id) is some(verdict) and verdict.minimum <= 4 {
+      state.verdicts.has(id)
+        or (old state).has_at_most(id, Stance.backing(verdict.is_true), verdict.minimum - 1)
     }
   }
 
@@ -74,7 +83,7 @@ spec fn is_right(state: State, finding: Finding) -> Bool {
     })
     and (is_enough or not rows.has_enough_left(state.sources, verdict.backing, verdict.minimum))
     and (is_enough
-      or not support.is_exact
+      or (not support.is_exact and verdict.minimum > sure_count)
       or state.has_at_most(claim_id, stance, verdict.minimum - 1))
 }
 

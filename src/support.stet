@@ -1,5 +1,5 @@
 // How much support some sources give: which of them stand, and are independent of each other.
-import ./independence { Group }
+import ./independence { Group, sure_count }
 import ./provenance { Node, is_standing, share_upstream }
 
 // Every one of these sources stands, and no two of them share anything upstream.
@@ -21,6 +21,7 @@ pub spec fn supports_at_most(graph: [Node], offered: [Size], size: Int) -> Bool 
 pub fn best(graph: [Node], offered: [Size]) -> Group {
   claim is_support(graph, result.members) and every source in result.members { offered.has(source) }
   claim if result.is_largest { supports_at_most(graph, offered, result.members.size) }
+  claim result.is_largest or result.members.size >= sure_count
 
   standing = offered.filter(source => provenance.stands(graph, source))
   prove every source: Size {
@@ -84,6 +85,7 @@ pub fn renew(graph: [Node], backing: [Size], offered: [Size], minimum: Int) -> G
   claim is_support(graph, result.members)
   claim every source in result.members { backing.has(source) or offered.has(source) }
   claim if result.is_largest { supports_at_most(graph, offered, result.members.size) }
+  claim result.is_largest or result.members.size >= min(minimum, sure_count)
   claim if is_support(graph, still_standing(graph, backing))
       and still_standing(graph, backing).size >= minimum {
     result.members.size >= minimum

@@ -2,6 +2,7 @@
 // Each row is read once, however many questions are then asked.
 part proofs/upstream
 
+import ./independence { sure_count }
 import ./provenance { Length, Node, Through }
 import ./rows { Sources }
 import ./state { Stance, State }
@@ -116,6 +117,7 @@ pub fn Upstream.renew(self, backing: [Text], offered: [Text], minimum: Int) -> S
     rows.supports_at_most(@sources, offered, result.sources.size)
   }
 
+  claim result.is_exact or result.sources.size >= min(minimum, sure_count)
   claim if rows.has_enough_left(@sources, backing, minimum) { result.sources.size >= minimum }
 
   (own, positions) = (@positions(backing), @positions(offered))
@@ -139,6 +141,8 @@ fn Upstream.best(self, offered: [Text]) -> Support {
     rows.supports_at_most(@sources, offered, result.sources.size)
   }
 
+  claim result.is_exact or result.sources.size >= sure_count
+
   positions = @positions(offered)
   group = support.best(@graph, positions)
   prove if group.is_largest { rows.supports_at_most(@sources, offered, group.members.size) } by {
@@ -157,6 +161,7 @@ pub fn support_for(state: State, claim_id: Text, stance: Stance) -> Support {
   claim rows.is_support(state.sources, result.sources)
   claim every source in result.sources { state.is_offered(claim_id, stance, source) }
   claim if result.is_exact { state.has_at_most(claim_id, stance, result.sources.size) }
+  claim result.is_exact or result.sources.size >= 4
 
   offered = state.sources_offered(claim_id, stance)
   Upstream(state, offered).best(offered)
