@@ -9,8 +9,10 @@
 - **Who may read a published verdict?** Here it's only the desk's staff. Nothing is public.
 - **Can a mistake be taken back?** The spec has no way to, so evidence, citations and retractions
   are permanent. Removing a citation would let one source be counted twice.
-- **What if the desk can't tell in time whether a verdict has enough?** On very tangled evidence the
-  search stops early, and rules 1 and 5 conflict. Here rule 1 wins, and the verdict is reopened.
+- **What if the desk can't tell in time whether a verdict has enough?** That takes a minimum of 5 or
+  more, and very tangled evidence. The search then stops early, and rules 1 and 5 conflict. Here rule 1
+  wins: the verdict is reopened, and may not be publishable again. Editors could be allowed to name its
+  sources, or the minimum could be capped at 4.
 - **How long may one change hold up the others?** A retraction or a citation is saved whole, and
   other writes wait for it. Here that's up to `TIME_LIMIT`, 5 minutes unless it's set, so a checker who
   builds dense citations on purpose can stall the desk. Past it, nothing is saved and the verdicts

@@ -63,10 +63,10 @@ oldest first, and takes `?limit=` (up to 200) and `?from=` with the last page's 
   sources that only cite each other in a circle count for nothing.
 - A side's support is the largest group of its standing sources in which no two have anything
   upstream in common, even something retracted. So two separate reports and a round-up of both are 2.
-- If many sources have several overlapping origins, the search for that group may stop early. The
-  claim then shows `"exact": false`, and its count may be too low, but never too high. A
-  verdict is then refused unless a large enough group was found. Before a published one is reopened,
-  there's a second search, which starts from the sources that it has left.
+- If many sources have several overlapping origins, the search for that group may stop early, once it
+  has found at least four. The claim then shows `"exact": false`, and its count may be too low, but
+  never too high. A verdict is then refused unless a large enough group was found. Before a published
+  one is reopened, there's a second search, which starts from the sources that it has left.
 
 ## What's proved, and what isn't
 The proofs take the store's library on trust. They end at the rows and the counts, so the JSON that's
@@ -85,11 +85,11 @@ Proved about the counting, for any stored sources, with circles and chains of an
 - Whether a source stands, and its origins, are as described above. A retracted source never stands,
   and nor does one whose cited sources have all fallen.
 - The sources that are counted for a side are in its evidence, stand, and share nothing upstream.
-- When the count says that it's exact, no larger group exists.
-- The review after a retraction or a citation never reopens a verdict whose own standing sources are
-  still enough, and still independent. Unless the search stops early, it only finds a verdict short
-  if no group in its side's evidence is enough. If it does stop early, **a verdict that has enough can
-  still be reopened.**
+- When the count says that it's exact, no larger group exists. A count under 4 is always exact.
+- A verdict whose minimum is 4 or less is never reopened while its side's evidence has enough.
+- Under a higher minimum, a verdict is never reopened while its own standing sources are enough, and
+  still independent. Its other evidence is fully tried unless the search stops early. If it does,
+  **a verdict that needs 5 or more can be reopened though it has enough.**
 
 Checked on every change, which isn't saved if a check fails:
 - Only an editor publishes or retracts, and in their own name. A verdict is published under the

@@ -9,7 +9,8 @@ part proofs/independence
 // the search settles for the best group that it has.
 const default_steps = 5_000_000
 
-// The search never settles for fewer than this, so a count that's below it is exact.
+// The search never settles for fewer than this, so a count that's below it is exact. Being sure of
+// four among 500 takes about a tenth of a second, and each one more takes many times as long.
 pub const sure_count = 4
 
 // `members` are positions in the list of lineages. `is_largest` is false if the search settled.
@@ -40,14 +41,16 @@ pub fn largest_group(lineages: [Set<Size>], steps: Int = default_steps) -> Group
   prove every at in 0..lineages.size { candidates.has(at) }
 
   var steps_left = steps
-  search(overlaps, candidates, edit steps_left)
+  search(overlaps, candidates, sure_count, edit steps_left)
 }
 
-// Compares the largest group that has the first candidate with the largest that doesn't.
-fn search(overlaps: [List<Bool>], candidates: [Size], edit steps_left: Int) -> Group {
+// Compares the largest group that has the first candidate with the largest that doesn't. It
+// goes on when it's out of steps, until it has `wanted` members or knows that no group does.
+fn search(overlaps: [List<Bool>], candidates: [Size], wanted: Int, edit steps_left: Int) -> Group {
   proved require is_overlap_table(overlaps), every each in candidates { each < overlaps.size }
   claim is_group_of(overlaps, candidates, result.members)
   claim if result.is_largest { none_is_larger(overlaps, candidates, result.members.size) }
+  claim result.is_largest or result.members.size >= wanted
   claim terminates
 
   first = candidates.first() else return Group { members: [], is_largest: true }
@@ -58,7 +61,7 @@ fn search(overlaps: [List<Bool>], candidates: [Size], edit steps_left: Int) -> G
 
   // allow(deep-input): there's one level for each candidate, and evidence is limited to 500.
   Group { members: others, is_largest: others_are_most } =
-    search(overlaps, compatible, edit steps_left)
+    search(overlaps, compatible, wanted - 1, edit steps_left)
   with_first = others + [first]
 
   // If a group can hold only one of its rivals, nothing is gained by leaving it out. That's always
@@ -72,9 +75,10 @@ fn search(overlaps: [List<Bool>], candidates: [Size], edit steps_left: Int) -> G
     return Group { members: with_first, is_largest: others_are_most }
   }
 
-  if steps_left <= 0 { return Group { members: with_first, is_largest: false } }
+  has_enough = with_first.size >= wanted
+  if steps_left <= 0 and has_enough { return Group { members: with_first, is_largest: false } }
 
-  without = search(overlaps, rest, edit steps_left)
+  without = search(overlaps, rest, if has_enough { 0 } else { wanted }, edit steps_left)
   is_largest = others_are_most and without.is_largest
   members = if without.members.size > with_first.size { without.members } else { with_first }
   prove if is_largest { none_is_larger(overlaps, candidates, members.size) } by {

@@ -27,8 +27,14 @@ test "the largest group is found when the likeliest source isn't in it" {
 }
 
 test "a search that runs out of steps says so, and still gives an independent group" {
-  group = largest_group(misleading().map(lineage => Set.of(lineage)), steps: 0)
-  expect group == Group { members: [4, 0], is_largest: false }
+  group = largest_group((misleading() + [[6], [7]]).map(lineage => Set.of(lineage)), steps: 0)
+  expect group == Group { members: [4, 0, 8, 7], is_largest: false }
+}
+
+test "a search that runs out of steps goes on until it has four, or there aren't four" {
+  lineages = misleading() + List.filled(each(0, 1), [Size(6)])
+  group = largest_group(lineages.map(lineage => Set.of(lineage)), steps: 0)
+  expect group.members.size == lineages.size - 4
 }
 
 test "500 sources with one origin each are counted exactly, even with no steps to spare" {
