@@ -2,6 +2,10 @@ import server/scenarios
 import ./desk { new_source, record_citation, record_retraction, staff }
 import ./main { with_server }
 
+fn register_url(address: Str) -> scenarios.Reply {
+  staff("cy").post("/sources", json.object().put("title", "A page").put("url", address).finish())
+}
+
 test "one page has one spelling" {
   expect normalize("HTTPS://News.Example.#top") == "https://news.example/"
   expect normalize("https://news.example/A?id=1") == "https://news.example/A?id=1"
@@ -28,6 +32,13 @@ test "a page is registered once, and can be found by its URL" with scenarios {
 
     expect cy.get("/sources?url=https://City.example/a").text_at("items.0.id") == id
     expect cy.get("/sources?url=https://city.example/b").int_at("items.size") == 0
+  })
+}
+
+test "a page can't be made two sources by naming its default port" with scenarios {
+  with_server(() => {
+    expect register_url("https://city.example/a").status() == 201
+    expect register_url("https://city.example:443/a").status() == 409
   })
 }
 
