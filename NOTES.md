@@ -43,8 +43,10 @@
   reporting, register that (the interview, say) as a source, and have the article cite it too.
 - A source can't cite itself. Repeating a citation changes nothing, and repeating a retraction gets 409.
 - A retracted or discounted source can be cited or attached, and counts for nothing.
-- A URL is http or https, and belongs to one source. Its fragment and its host's case are ignored.
+- A URL is http or https, and belongs to one source. Its fragment, user name, default port, `.` and
+  `..` segments, needless escapes and its host's case are ignored. Two sources that were already saved
+  for one page count apart until someone records that one cites the other.
 - A person is their name in the staff file, so a new token under the same name keeps their
   involvement. The file is read at startup, so a change to it takes a restart.
 - A claim has at most 500 pieces of evidence, so the minimum is 1 to 500. A source cites at most 200
-  others. A text has at most 4,000 characters, and a URL 4,000 bytes.
+  others. A text has at most 4,000 characters, and a URL 4,000 bytes once it's escaped.

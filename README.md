@@ -94,6 +94,7 @@ Proved about the counting, for any stored sources, with circles and chains of an
 Checked on every change, which isn't saved if a check fails:
 - Only an editor publishes or retracts, and in their own name. A verdict is published under the
   desk's minimum, which only a chief sets.
+- No source is registered with a URL that another has. Which spellings are one URL is only tested.
 - A verdict is only reopened if a recount finds it short. That's the same search, so it can stop early
   in the same way.
 - Each verdict that the change reaches has its support. It's proved that this overlooks no verdict

@@ -2,11 +2,11 @@
 import error
 import format
 import json { Json }
-import url
 import server/http { Created, Reply, Request, Response }
 import server/saved_state { Tx }
 import server/verbs { Verbs }
 import ./access { Checker, Editor }
+import ./address { normalize }
 import ./backing
 import ./paging { Listing, Wanted }
 import ./reopening
@@ -56,18 +56,9 @@ fn view(id: Str, row: Source) -> SourceView {
 
 type Address = Text where it.size <= 4_000
 
-// Drops the differences that never make it another page, so that one page isn't two sources.
-fn normalize(address: Str) -> Text? {
-  parts = try url.parse(address)
-  scheme = try parts.normalized_scheme()
-  if scheme != "http" and scheme != "https" { return none }
-  host = try parts.normalized_host()
-  path = if parts.path.is_empty() { "/" } else { parts.path }
-  url.Parts { ..parts, raw_host: host, path, fragment: none }.text()
-}
-
 fn read_url(given: Address?) -> Text? {
-  error.check_field("url", normalize(try given), "must be an http or https URL")
+  page = error.check_field("url", normalize(try given), "must be an http or https URL")
+  error.check_field("url", Address.of(page), "can't be over 4,000 bytes once it's escaped")
 }
 
 // Records that the source `id` got its information from `cited`, unless that's already known.
@@ -92,7 +83,7 @@ fn register(caller: Checker, request: Request, new: NewSource) -> Response {
   database.write(request, caller, (state, tx) => {
     id = tx.new_id()
     var row = Source { title: new.title, url: address, added_by: tx.user_id, added_at: tx.now }
-    if state.sources.has_conflict(id, row) {
+    if address is some(page) and state.sources.count_by(it => it.url, page) > 0 {
       fail error.conflict("a source already has this URL", code: "duplicate_source")
     }
 

@@ -4,6 +4,7 @@ import unicode
 import server/saved_state { Tx }
 import server/store
 import ./access
+import ./address
 import ./backing { all_are_backed, reopenings_are_needed, verdicts_are_backed }
 import ./rows
 
@@ -37,13 +38,16 @@ fn Source.keeps(self, earlier: Source) -> Bool {
     and (earlier.retraction is none or @retraction == earlier.retraction)
 }
 
+// Sources that were saved under an older spelling may share a page, so its index isn't unique.
+fn Source.page(self) -> Text? { address.normalize(try @url) }
+
 pub data SourceIndexes { url: store.Index<Text>, cites: store.Index<Text> }
 
 pub SourceIndexes is store.Indexes<Text, Source> {
   fn add_keys(edit self, _id: Text, source: Source) {
     claim every citation in source.cites { @cites.has(citation.source) }
 
-    if source.url is some(url) { @url.add_unique(url) }
+    if source.page() is some(page) { @url.add(page) }
     for citation in source.cites { @cites.add(citation.source) }
   }
 }
@@ -304,6 +308,13 @@ pub State is saved_state.Stored {
     kept_provenance_is_kept =
       tx.keeps_rule("what's known of a source is never taken back", provenance_is_kept)
     proved require kept_provenance_is_kept
+
+    page_is_new = sources.all_changes(before.sources, (_, old_row, new_row) => {
+      page = new_row?.page() else return true
+      old_row?.page() == page or sources.count_by(it => it.url, page) == 1
+    })
+
+    tx.guard_rule("a page is registered once", page_is_new)
 
     // This covers a source that's retracted from the start, too.
     editor_retracts = sources.all_changes(before.sources, (_, old_row, new_row) => {

@@ -46,6 +46,24 @@ test "what's known of a source is never taken back" {
   expect broken_rule(desk(), "cy", 0, state => state.sources.remove("article")) == rule
 }
 
+fn source_at(url: Str) -> Source { Source { ..source_citing([]), url } }
+
+test "a page is registered once" {
+  var before = desk()
+  before.sources.insert("old", source_at("https://city.example:443/a"))
+  for (url, rule) in [
+    ("https://city.example/a", some("a page is registered once")),
+    ("https://city.example/b", none),
+  ] {
+    expect broken_rule(before, "cy", 0, state => state.sources.insert("new", source_at(url)))
+      == rule
+  }
+
+  // If a page was already there twice, either of them can still be retracted.
+  before.sources.insert("twin", source_at("https://city.example/a"))
+  expect broken_rule(before, "ed", 1, state => retract(edit state, "twin")) is none
+}
+
 fn retract(edit state: State, id: Str) {
   retraction = Retraction { reason: "wrong", retracted_by: "ed", retracted_at: now }
   expect state.sources.update(id, source => { source.retraction = retraction })
