@@ -36,6 +36,15 @@ test "a page can't be made two sources by naming its default port" with scenario
   })
 }
 
+test "a URL can be given as a browser shows it" with scenarios {
+  with_server(() => {
+    reply = register_url("https://news.example/Köln heute")
+    expect reply.status() == 201
+    expect reply.text_at("url") == "https://news.example/K%C3%B6ln%20heute"
+    expect register_url("https://news.example/K%c3%b6ln%20heute").status() == 409
+  })
+}
+
 test "a URL has at most 4,000 bytes as it's saved" with scenarios {
   with_server(() => {
     expect register_url("https://city.example/?".pad_end(4_000, 'a')).status() == 201
