@@ -46,6 +46,7 @@
 - A URL is http or https, and belongs to one source. Its fragment, user name, default port, `.` and
   `..` segments, needless escapes and its host's case are ignored. Two sources that were already saved
   for one page count apart until someone records that one cites the other.
+- Spaces and non-ASCII letters in a URL are escaped, except in its host, which needs its `xn--` form.
 - A person is their name in the staff file, so a new token under the same name keeps their
   involvement. The file is read at startup, so a change to it takes a restart.
 - A claim has at most 500 pieces of evidence, so the minimum is 1 to 500. A source cites at most 200

@@ -3,7 +3,8 @@ import url
 
 // Drops the differences that never make it another page. Returns none unless it's http or https.
 pub fn normalize(address: Str) -> Text? {
-  parts = try url.parse(address)
+  escaped = try url.repair(address)
+  parts = try url.parse(escaped)
   scheme = try parts.normalized_scheme()
   if scheme != "http" and scheme != "https" { return none }
 

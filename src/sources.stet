@@ -57,7 +57,11 @@ fn view(id: Str, row: Source) -> SourceView {
 type Address = Text where it.size <= 4_000
 
 fn read_url(given: Address?) -> Text? {
-  page = error.check_field("url", normalize(try given), "must be an http or https URL")
+  page = error.check_field(
+    "url",
+    normalize(try given),
+    "must be an http or https URL, with its host in ASCII",
+  )
   error.check_field("url", Address.of(page), "can't be over 4,000 bytes once it's escaped")
 }
 
