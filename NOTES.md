@@ -17,6 +17,15 @@
   other writes wait for it. Here that's up to `TIME_LIMIT`, 5 minutes unless it's set, so a checker who
   builds dense citations on purpose can stall the desk. Past it, nothing is saved and the verdicts
   stay published. The alternative is to save at once and reopen afterward, which bends rule 1.
+- **Should a checker's citation be able to do what a retraction does?** Here it can. Recording that an
+  original cites its own repeat, or a retracted source, discounts it and reopens its verdicts. The
+  alternative is to have an editor confirm a citation that would reopen one.
+- **Does recording a citation make an editor involved?** Here it doesn't. So an editor can give a
+  discounted source a new origin, and then publish on it. The alternative is to count that as evidence.
+- **Should one side be able to fill a claim?** Here both share the 500 pieces, and repeats count. A full
+  claim can never take the evidence that would correct its verdict. Each side could have its own limit.
+- **Which URLs are one page?** Here `http` and `https`, `www.`, a final slash and tracking parameters
+  all make another source, which counts apart. Pages that differ only after the `#` are one.
 
 ## Rules that must always hold
 1. No verdict is published, or stays published, without enough independent sources behind it.

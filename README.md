@@ -73,8 +73,8 @@ The proofs take the store's library on trust. They end at the rows and the count
 sent is only tested. src/rows.stet defines "stands" and "independent" from the stored rows alone.
 
 Proved about every route, from an empty store on:
-- Every published verdict has its minimum of sources, from its own side of its claim's evidence. They
-  all stand, and no two share anything upstream. So no retraction or citation misses a verdict.
+- Every published verdict's sources are from its own side of its claim's evidence. They all stand, and
+  no two share anything upstream. So no retraction or citation misses a verdict.
 - No verdict is saved in the name of an editor who submitted the claim or added evidence to it, and
   no evidence is added in the name of the editor whose verdict is out.
 - Each verdict and each reopening is added to the claim's history, which is never rewritten.
@@ -93,7 +93,7 @@ Proved about the counting, for any stored sources, with circles and chains of an
 
 Checked on every change, which isn't saved if a check fails:
 - Only an editor publishes or retracts, and in their own name. A verdict is published under the
-  desk's minimum, which only a chief sets.
+  desk's minimum, which only a chief sets, and always has at least that many sources.
 - No source is registered with a URL that another has. Which spellings are one URL is only tested.
 - A verdict is only reopened if a recount finds it short. That's the same search, so it can stop early
   in the same way.
@@ -105,7 +105,8 @@ Only tested:
 - What a reopening says in the history, and that the history has no entry for what didn't happen.
 - That the search doesn't stop early on sources with one origin each or on small claims, and what the
   second search recovers when it does.
-- That a change past the limit on time saves nothing. test/run.stet tries that on the built server.
+- That heavy requests finish, and that a change past the limit on time saves nothing. The scripts in
+  test/ try those on the built server.
 
 The tests compare the server with a plain model, break each rule on purpose, and include races,
 crashes and disk faults.
