@@ -113,7 +113,7 @@ crashes and disk faults.
 
 ## Size
 A retraction or a citation is saved together with its reopenings. Reads go on while it runs, but other
-writes wait. A request that runs past `TIME_LIMIT` is refused with 503, and nothing is saved, so raise
+writes wait. A change that runs past `TIME_LIMIT` is refused with 503, and nothing is saved, so raise
 that and send it again. A request may use 4 GiB of memory, and save 64 MiB.
 
 The work grows with the number of sources traced, times the citations upstream of each. These are
