@@ -26,8 +26,8 @@ pub fn new_source(cites: [Text] = []) -> Text {
   staff("cy").post("/sources", body).text_at("id")
 }
 
-pub fn record_citation(source: Str, cited: Str) -> Reply {
-  staff("cy").post("/sources/{source}/citations", json.object().put("source", cited).finish())
+pub fn record_citation(source: Str, cited: Str, name: Str = "cy") -> Reply {
+  staff(name).post("/sources/{source}/citations", json.object().put("source", cited).finish())
 }
 
 pub fn record_retraction(source: Str) -> Reply {

@@ -1,6 +1,7 @@
-import server/scenarios
+import server/scenarios { kill, start }
 import ./desk {
-  add_evidence, claim_backed_by, give_verdict, new_claim, new_source, set_minimum, staff,
+  add_evidence, claim_backed_by, give_verdict, is_published, new_claim, new_source, published_on,
+  record_citation, record_retraction, set_minimum, staff,
 }
 import ./main { with_server }
 
@@ -46,6 +47,65 @@ test "an editor can't add evidence under their own verdict" {
     expect give_verdict(id).status() == 201
     expect add_evidence(id, new_source(), name: "ed").text_at("error") == "own_verdict"
     expect add_evidence(id, new_source(), name: "eve").status() == 201
+  })
+}
+
+test "an editor who gave a claim's evidence a further origin can't publish on it" {
+  with_server(() => {
+    release = new_source()
+    article = new_source([release])
+    id = claim_backed_by([new_source([article]), new_source()])
+    expect record_retraction(release).status() == 200
+    expect record_citation(article, new_source(), "ed").status() == 200
+    expect staff("cy").get("/claims/{id}").int_at("support_for.count") == 2
+
+    kill()
+    start([])
+    refused = give_verdict(id)
+    expect refused.status() == 403 and refused.text_at("error") == "involved"
+    expect give_verdict(id, name: "eve").status() == 201
+    expect staff("cy").get("/claims/{id}/evidence").int_at("items.size") == 2
+  })
+}
+
+test "under their own verdict, an editor can record any citation but a further one" {
+  with_server(() => {
+    (release, witness) = (new_source(), new_source())
+    article = new_source([release])
+    id = published_on([article, witness])
+
+    refused = record_citation(article, new_source(), "ed")
+    expect refused.status() == 403 and refused.text_at("error") == "own_verdict"
+    shown = staff("cy").get("/sources/{article}")
+    expect shown.int_at("cites.size") == 1 and shown.text_at("cites.0.source") == release
+
+    expect record_citation(article, release, "ed").status() == 200
+    expect record_citation(witness, release, "ed").status() == 200
+    expect staff("cy").get("/claims/{id}").text_at("status") == "reopened"
+    expect add_evidence(id, new_source()).status() == 201
+    expect give_verdict(id).status() == 201
+  })
+}
+
+test "a further citation goes by the evidence at that moment, on either side" {
+  with_server(() => {
+    (id, article, witness) = (new_claim("cy"), new_source([new_source()]), new_source())
+    expect add_evidence(id, article, "against").status() == 201
+    expect record_citation(article, new_source(), "ed").status() == 200
+
+    for source in [witness, new_source()] { expect add_evidence(id, source).status() == 201 }
+    refused = give_verdict(id)
+    expect refused.status() == 403 and refused.text_at("error") == "involved"
+    expect give_verdict(claim_backed_by([article, witness])).status() == 201
+  })
+}
+
+test "a further citation is refused whole, even if it would reopen its editor's verdict" {
+  with_server(() => {
+    (article, witness) = (new_source([new_source()]), new_source())
+    (waiting, own) = (claim_backed_by([article, witness]), published_on([article, witness]))
+    expect record_citation(article, witness, "ed").status() == 403
+    expect is_published(own) and give_verdict(waiting).status() == 201
   })
 }
 
