@@ -16,7 +16,7 @@ type Needed = Int where 1 <= it <= 3
 type Person = cy | ed | eve | chief
 
 type Action =
-  | cite(SourceNumber, SourceNumber)
+  | cite(Person, SourceNumber, SourceNumber)
   | retract(SourceNumber)
   | attach(Person, ClaimNumber, SourceNumber, Bool)
   | publish(Person, ClaimNumber, Bool)
@@ -34,6 +34,7 @@ type Entry = published(Ruling) | reopened(Action, Int)
 data Case {
   by: Person,
   evidence: List<Piece> = [],
+  gave_origins: List<Person> = [],
   ruling: Ruling? = none,
   events: List<Entry> = [],
 }
@@ -89,8 +90,18 @@ fn Model.support(self, case: Case, is_for: Bool) -> Int {
 // Returns the status that the server should answer with.
 fn Model.apply(edit self, action: Action) -> Int {
   match action {
-    :cite(source, cited) => {
+    :cite(by, source, cited) => {
       if source == cited { return 400 }
+      known = @cited_by(source)
+      if not known.is_empty() and not known.has(cited) {
+        reached = [0, 1].filter(number => {
+          @cases[number].evidence.any(piece => @comes_from(piece.source, source))
+        })
+
+        if reached.any(number => @cases[number].ruling?.by == by) { return 403 }
+        for number in reached { @cases[number].gave_origins.push(by) }
+      }
+
       @citations.push_unique((source, cited))
     }
     :retract(source) => {
@@ -105,6 +116,7 @@ fn Model.apply(edit self, action: Action) -> Int {
     :publish(by, number, is_true) => {
       case = @cases[number]
       if by is :cy or case.by == by or case.evidence.any(piece => piece.by == by) { return 403 }
+      if case.gave_origins.has(by) { return 403 }
       if case.ruling?.is_true == is_true or @support(case, is_true) < @needed { return 409 }
       ruling = Ruling { by, is_true, needed: @needed }
       @cases[number].ruling = ruling
@@ -139,7 +151,7 @@ data Server { claims: List<Text>, sources: List<Text>, histories: List<List<Text
 
 fn Server.send(self, action: Action) -> Reply {
   match action {
-    :cite(source, cited) => record_citation(@sources[source], @sources[cited])
+    :cite(by, source, cited) => record_citation(@sources[source], @sources[cited], by.name)
     :retract(source) => record_retraction(@sources[source])
     :attach(by, number, source, is_for) => add_evidence(
       @claims[number],
@@ -223,7 +235,7 @@ fn Server.expect_entry(self, model: Model, case: Case, history: Reply, at: Int) 
       expect history.text_at("{path}.event") == "reopened"
       said = ["cause", "source", "reopened_by"].map(field => history.text_at("{path}.{field}"))
       expect said == match action {
-        :cite(source, _) => ["citation", @sources[source], "cy"]
+        :cite(by, source, _) => ["citation", @sources[source], by.name]
         :retract(source) => ["retraction", @sources[source], "eve"]
         else => panic("nothing else takes support away")
       }
@@ -240,7 +252,7 @@ fn Server.take_step(edit self, edit model: Model, action: Action) {
   reply = @send(action)
   expect reply.status() == model.apply(action)
   reopened = model.reopen_what_is_short(action).map(number => copy @claims[number])
-  if action is :cite(_, _) | :retract(_) and reply.status() == 200 {
+  if action is :cite(_, _, _) | :retract(_) and reply.status() == 200 {
     expect reply.json_at("reopened_claims") == json.encode(reopened)
     @expect_sources(model)
   }
@@ -260,8 +272,7 @@ const opening: List<Action> = [
   :publish(:eve, 1, false),
 ]
 
-test "the server agrees with a plain model of the desk" (actions: Actions) with scenarios {
-  set_time_limit(120s)
+fn compare(actions: [Action]) {
   with_server(() => {
     claims = [new_claim("cy"), new_claim("ed")]
     var server = Server { claims, sources: List.filled_by(source_count, _ => new_source()) }
@@ -275,4 +286,22 @@ test "the server agrees with a plain model of the desk" (actions: Actions) with 
 
     server.expect_sources(model)
   })
+}
+
+test "the server agrees with a plain model of the desk" (actions: Actions) with scenarios {
+  set_time_limit(120s)
+  compare(actions)
+}
+
+type Citations = List<(Person, SourceNumber, SourceNumber)> where it.size <= 8
+
+// Mixed actions seldom give one source several citations, and then have the same editor publish.
+test "they agree on who may publish after any citations" (citations: Citations) with scenarios {
+  set_time_limit(120s)
+  var actions = citations.map(((by, source, cited)) => Action.cite(by, source, cited))
+  for by in [Person.ed, :eve, :chief] {
+    actions.extend([:publish(by, 0, true), :publish(by, 1, false)])
+  }
+
+  compare(actions)
 }

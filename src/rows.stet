@@ -70,11 +70,13 @@ pub spec fn has_enough_left(sources: Sources, group: [Text], minimum: Int) -> Bo
   is_support(sources, left) and left.size >= minimum
 }
 
-// Whether one of `group` is among `origins`, or got its information from one of them in the end.
+// Whether `source` is among `origins`, or got its information from one of them in the end.
+pub spec fn comes_from(sources: Sources, source: Text, origins: [Text]) -> Bool {
+  any origin in origins { reaches(sources, :any_source, source, origin) }
+}
+
 pub spec fn rests_on(sources: Sources, group: [Text], origins: [Text]) -> Bool {
-  any source in group {
-    any origin in origins { reaches(sources, :any_source, source, origin) }
-  }
+  any source in group { comes_from(sources, source, origins) }
 }
 
 pub spec fn has_all_citing(sources: Sources, found: Set<Text>) -> Bool {

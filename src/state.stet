@@ -38,6 +38,11 @@ fn Source.keeps(self, earlier: Source) -> Bool {
     and (earlier.retraction is none or @retraction == earlier.retraction)
 }
 
+// A citation is *further* if it's newly recorded for a source that already cites something.
+pub fn Source.cites_further(self, earlier: Source) -> Bool {
+  @cites.size > max(earlier.cites.size, 1)
+}
+
 // Sources that were saved under an older spelling may share a page, so its index isn't unique.
 fn Source.page(self) -> Text? { address.normalize(try @url) }
 
@@ -45,7 +50,10 @@ pub data SourceIndexes { url: store.Index<Text>, cites: store.Index<Text> }
 
 pub SourceIndexes is store.Indexes<Text, Source> {
   fn add_keys(edit self, _id: Text, source: Source) {
-    claim every citation in source.cites { @cites.has(citation.source) }
+    claim every id: Text {
+      @cites.has(id)
+        == ((old @cites).has(id) or any citation in source.cites { citation.source == id })
+    }
 
     if source.page() is some(page) { @url.add(page) }
     for citation in source.cites { @cites.add(citation.source) }
@@ -70,12 +78,19 @@ pub const max_evidence = 500
 
 pub data Evidence { source: Text, stance: Stance, note: Prose?, added_by: Text, added_at: Moment }
 
-// Finds evidence by its claim's id and who added it.
-pub data EvidenceIndexes { author: store.Index<(Text, Text)> }
+// Finds evidence by its claim's id and who added it, or by its source.
+pub data EvidenceIndexes { author: store.Index<(Text, Text)>, source: store.Index<Text> }
 
 pub EvidenceIndexes is store.Indexes<(Text, Text), Evidence> {
-  fn add_keys(edit self, key: (Text, Text), row: Evidence) { @author.add((key.0, row.added_by)) }
+  fn add_keys(edit self, key: (Text, Text), row: Evidence) {
+    @author.add((key.0, row.added_by))
+    @source.add(row.source)
+  }
 }
+
+// A record that someone gave a claim's evidence a further origin, by a further citation for
+// `source`. It's saved since it goes by the evidence that the claim had at that moment.
+pub data FurtherOrigin { source: Text }
 
 // How many independent sources a verdict needs. No claim could meet a higher one.
 pub type Minimum = Int where 1 <= it <= max_evidence
@@ -129,6 +144,9 @@ pub type State {
   // The key is the claim's id, and then the evidence's own.
   pub evidence: store.Table<(Text, Text), Evidence, store.InMemory, EvidenceIndexes> =
     store.Table(),
+
+  // The key is the claim's id, and then who recorded the citation. Only their first is kept.
+  pub further_origins: store.Table<(Text, Text), FurtherOrigin> = store.Table(),
 
   // The verdicts that are published now, by their claims' ids.
   pub verdicts: store.Table<Text, Verdict, store.InMemory, VerdictIndexes> = store.Table(),
@@ -184,9 +202,17 @@ pub fn State.sources_offered(self, claim_id: Text, stance: Stance) -> List<Text>
 fn State.downstream_of(self, sources: [Text]) -> Set<Text> {
   claim every source in sources { result.has(source) }
   claim rows.has_all_citing(@sources, result)
+  claim every from: Text {
+    if result.has(from) { rows.comes_from(@sources, from, sources) }
+  }
 
+  proof rows.citing_passes_on(@sources, sources)
   var found = Set.of(sources), done = 0
   while done < found.size {
+    invariant every from: Text {
+      if found.has(from) { rows.comes_from(@sources, from, sources) }
+    }
+
     invariant every at in 0..done {
       every from: Text {
         if rows.is_link(@sources, :any_source, from, found.key_at(at)) { found.has(from) }
@@ -202,7 +228,7 @@ fn State.downstream_of(self, sources: [Text]) -> Set<Text> {
 
 fn State.citing(self, source: Text) -> List<Text> {
   claim every from: Text {
-    if rows.is_link(@sources, :any_source, from, source) { result.has(from) }
+    result.has(from) == rows.is_link(@sources, :any_source, from, source)
   }
 
   @sources.all_with_key(it => it.cites, source).keys()
@@ -253,7 +279,53 @@ pub fn State.verdicts_resting_on(self, sources: [Text]) -> List<(Text, Verdict)>
   @verdicts.get_all(in_order)
 }
 
-// Whether someone submitted a claim or added evidence to it, on either side.
+// Whether a claim's evidence, on either side, has this source or anything downstream of it.
+pub spec fn State.draws_on(self, claim_id: Text, source: Text) -> Bool {
+  any key: (Text, Text) {
+    key.0 == claim_id
+      and @evidence.row(key) is some(row)
+      and rows.reaches(@sources, :any_source, row.source, source)
+  }
+}
+
+pub fn State.claims_drawing_on(self, source: Text) -> List<Text> {
+  claim every id: Text { result.has(id) == @draws_on(id, source) }
+
+  downstream = @downstream_of([source])
+  proof rows.nothing_enters(@sources, downstream)
+  prove every from: Text {
+    downstream.has(from) == rows.reaches(@sources, :any_source, from, source)
+  }
+
+  var claim_ids = Set<Text>()
+  for offered in downstream {
+    invariant every id: Text {
+      if claim_ids.has(id) { @draws_on(id, source) }
+    }
+
+    invariant every key: (Text, Text) {
+      if @evidence.row(key) is some(row)
+          and downstream.has(row.source)
+          and not _rest.has(row.source) {
+        claim_ids.has(key.0)
+      }
+    }
+
+    claim_ids.extend(@claims_offering(offered))
+  }
+
+  claim_ids.keys()
+}
+
+fn State.claims_offering(self, source: Text) -> List<Text> {
+  claim every id: Text {
+    result.has(id) == any key: (Text, Text) { key.0 == id and @evidence.row(key)?.source == source }
+  }
+
+  @evidence.all_with_key(it => it.source, source).keys().map(key => copy key.0)
+}
+
+// Whether someone submitted a claim, added evidence to it or gave that a further origin.
 pub fn State.is_involved(self, name: Str, claim_id: Str) -> Bool {
   // The routes and the rules both rely on this, so it's tied to the rows and not just to the index.
   claim if @claims.row(claim_id) is some(row) and row.submitted_by == name { result }
@@ -263,6 +335,7 @@ pub fn State.is_involved(self, name: Str, claim_id: Str) -> Bool {
 
   @claims.get(claim_id)?.submitted_by == name
     or @evidence.count_by(it => it.author, (claim_id, name)) > 0
+    or @further_origins.has((claim_id, name))
 }
 
 // What's true of all the rows after every change: each source that they name exists, and each
@@ -288,7 +361,7 @@ pub State is saved_state.Stored {
   // This runs after every change, whichever route made it. If a rule is broken, nothing is saved.
   fn rules(before: State, after: State, edit tx: Tx) {
     // A new table won't compile until it's listed here.
-    State { minimum, claims, sources, evidence, verdicts, history } = after
+    State { minimum, claims, sources, evidence, further_origins, verdicts, history } = after
 
     only_chief = minimum == before.minimum or tx.role >= access.chief_role
     tx.guard_rule("only a chief sets the minimum", only_chief)
@@ -357,6 +430,28 @@ pub State is saved_state.Stored {
     })
 
     tx.guard_rule("a verdict is published by an editor, under the desk's minimum", by_an_editor)
+
+    // It goes by the verdicts that were out before, since the citation may reopen some.
+    citer_is_involved = sources.all_changes(before.sources, (id, old_row, new_row) => {
+      (was, now) = (old_row else return true, new_row else return true)
+      not now.cites_further(was) or before.claims_drawing_on(id).all(claim_id => {
+        further_origins.has((claim_id, tx.user_id))
+          and before.verdicts.get(claim_id)?.published_by != tx.user_id
+      })
+    })
+
+    kept_citer_is_involved =
+      tx.keeps_rule("a further citation counts as adding evidence", citer_is_involved)
+    proved require kept_citer_is_involved
+
+    origins_are_fixed = further_origins.all_changes(
+      before.further_origins,
+      ((_, name), old_row, _) => old_row is none and name == tx.user_id,
+    )
+
+    kept_origins_are_fixed =
+      tx.keeps_rule("a further origin names who gave it, and is never changed", origins_are_fixed)
+    proved require kept_origins_are_fixed
 
     // This can be broken by publishing, or by adding evidence afterward.
     publisher_is_uninvolved = verdicts.all_changes(before.verdicts, (id, old_row, new_row) => {

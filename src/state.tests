@@ -168,10 +168,11 @@ test "a verdict is published by an editor, under the desk's minimum" {
 
 test "a verdict's editor isn't involved in its claim" {
   rule = "a verdict's editor isn't involved in its claim"
-  var (submitted, contributed) = (researched(), researched())
+  var (submitted, contributed, cited) = (researched(), researched(), researched())
   submitted.claims.put("c", claim_by("ed"))
   contributed.evidence.insert(("c", "1"), evidence_by("ed"))
-  for before in [submitted, contributed] {
+  involve(edit cited, "ed")
+  for before in [submitted, contributed, cited] {
     expect broken_rule(before, "ed", 1, state => publish(edit state, "ed")) == rule
   }
 
@@ -181,6 +182,45 @@ test "a verdict's editor isn't involved in its claim" {
     1,
     state => state.evidence.insert(("c", "1"), evidence_by("ed")),
   ) == rule
+}
+
+// Has `name` record that a source cites a new original.
+fn give_origin(edit state: State, id: Str, name: Str) {
+  origin = "origin {state.sources.size()}"
+  state.sources.insert(origin, source_citing([]))
+  citation = Citation { source: origin, recorded_by: name, recorded_at: now }
+  expect state.sources.update(id, source => source.cites.push(citation))
+}
+
+fn involve(edit state: State, name: Str, source: Str = "article") {
+  state.further_origins.put(("c", name), FurtherOrigin { source })
+}
+
+test "a further citation counts as adding evidence" {
+  rule = "a further citation counts as adding evidence"
+  expect broken_rule(published(), "ed", 1, state => give_origin(edit state, "witness", "ed"))
+    is none
+  expect broken_rule(published(), "eve", 1, state => give_origin(edit state, "article", "eve"))
+    == rule
+  expect broken_rule(published(), "eve", 1, state => {
+    for _ in 0..2 { give_origin(edit state, "witness", "eve") }
+  }) == rule
+
+  for (name, broken) in [("ed", some(rule)), ("eve", none)] {
+    expect broken_rule(published(), name, 1, state => {
+      give_origin(edit state, "article", name)
+      involve(edit state, name)
+    }) == broken
+  }
+}
+
+test "a further origin names who gave it, and is never changed" {
+  rule = "a further origin names who gave it, and is never changed"
+  var before = researched()
+  involve(edit before, "ed")
+  expect broken_rule(before, "ed", 1, state => involve(edit state, "eve")) == rule
+  expect broken_rule(before, "ed", 1, state => involve(edit state, "ed", "witness")) == rule
+  expect broken_rule(before, "ed", 1, state => state.further_origins.remove(("c", "ed"))) == rule
 }
 
 test "a change of verdict is added to the history" {

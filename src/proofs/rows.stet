@@ -32,6 +32,57 @@ pub proof fn nothing_enters(sources: Sources, found: Set<Text>) {
   }
 }
 
+proof fn link_in_front(sources: Sources, from: Text, cited: Text, links: Int) {
+  require is_link(sources, :any_source, from, cited)
+  claim every to: Text {
+    if leads(sources, :any_source, cited, to, links) {
+      leads(sources, :any_source, from, to, max(links, 0) + 1)
+    }
+  }
+
+  decreases links
+
+  prove leads(sources, :any_source, from, from, max(links, 0))
+
+  if links > 0 { link_in_front(sources, from, cited, links - 1) }
+}
+
+proof fn citing_reaches(sources: Sources, from: Text, cited: Text) {
+  require is_link(sources, :any_source, from, cited)
+  claim every to: Text {
+    if reaches(sources, :any_source, cited, to) { reaches(sources, :any_source, from, to) }
+  }
+
+  prove every length: Length {
+    every to: Text {
+      if leads(sources, :any_source, cited, to, length.links) {
+        reaches(sources, :any_source, from, to)
+      }
+    }
+  } by {
+    link_in_front(sources, from, cited, length.links)
+    chain_reaches(sources, :any_source, from, Length { links: max(length.links, 0) + 1 })
+  }
+}
+
+// Starting at some origins and taking whatever cites them finds only what's downstream.
+pub proof fn citing_passes_on(sources: Sources, origins: [Text]) {
+  claim every origin in origins { comes_from(sources, origin, origins) }
+  claim every from: Text {
+    every cited: Text {
+      if is_link(sources, :any_source, from, cited) and comes_from(sources, cited, origins) {
+        comes_from(sources, from, origins)
+      }
+    }
+  } by {
+    citing_reaches(sources, from, cited)
+  }
+
+  prove every origin in origins { reaches(sources, :any_source, origin, origin) } by {
+    chain_reaches(sources, :any_source, origin, Length { links: 0 })
+  }
+}
+
 spec fn avoids(sources: Sources, from: Text, edited: [Text]) -> Bool {
   every id in edited { not reaches(sources, :any_source, from, id) }
 }
