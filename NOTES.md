@@ -20,8 +20,6 @@
 - **Should a checker's citation be able to do what a retraction does?** Here it can. Recording that an
   original cites its own repeat, or a retracted source, discounts it and reopens its verdicts. The
   alternative is to have an editor confirm a citation that would reopen one.
-- **Does recording a citation make an editor involved?** Here it doesn't. So an editor can give a
-  discounted source a new origin, and then publish on it. The alternative is to count that as evidence.
 - **Should one side be able to fill a claim?** Here both share the 500 pieces, and repeats count. A full
   claim can never take the evidence that would correct its verdict. Each side could have its own limit.
 - **Which URLs are one page?** Here `http` and `https`, `www.`, a final slash and tracking parameters
@@ -37,11 +35,19 @@
 6. A claim's history has every verdict and every reopening, and is never rewritten.
 7. Only an editor retracts a source, and the retraction names them.
 8. Citations and evidence only name sources that exist.
+9. Nobody publishes a verdict on a claim whose evidence they gave a further origin, or gives one while
+   their verdict on it is out.
 
 ## Other rules
 - Editors and chiefs may submit claims and add evidence too, and are then involved in those claims.
-  Registering a source, recording a citation or retracting doesn't make anyone involved.
-- While an editor's verdict is published, they can't add evidence to its claim.
+- A citation is *further* if it's newly recorded for an existing source that already cites something.
+  It counts as adding evidence to every claim whose evidence, at that moment and on either side, has
+  that source or anything downstream of it, standing or not. Whoever records it is involved in those
+  claims for good. It isn't listed as evidence, and uses none of the limit.
+- Nobody becomes involved by a retraction, a source's first citation, a repeated one, those given at
+  registration, or those saved before further citations counted.
+- While an editor's verdict is published, they can't add evidence to its claim. That goes for a further
+  citation too, even one that would reopen the verdict. It gets 403 `own_verdict`, and saves nothing.
 - The opposite verdict replaces a published one, if it has its own support. The same one gets 409.
 - Evidence on the other side doesn't block a verdict. Weighing the two is the editor's job.
 - A citation that's recorded later reopens the verdicts that it leaves short, as a retraction does.

@@ -57,6 +57,10 @@ A citation or a retraction answers with its `reopened_claims`. A list is `{"item
 oldest first, and takes `?limit=` (up to 200) and `?from=` with the last page's `next`. An error is
 `{"error": "too_little_support", "message": "…"}`. To retry a write safely, send an `Idempotency-Key`.
 
+An editor can't publish on a claim that they submitted or added evidence to. A *further* citation, which
+is a new one for a source that already cites something, counts as adding evidence to each claim whose
+evidence then has that source or anything downstream of it.
+
 ## How sources are counted
 - A source that cites nothing is an *original*. A source *stands* if a chain of citations leads from
   it to an original with no retraction on the way. So one with two origins survives losing one, and
@@ -77,6 +81,8 @@ Proved about every route, from an empty store on:
   no two share anything upstream. So no retraction or citation misses a verdict.
 - No verdict is saved in the name of an editor who submitted the claim or added evidence to it, and
   no evidence is added in the name of the editor whose verdict is out.
+- Whoever records a further citation is saved, for good, as involved in each claim that it reaches.
+  None of those has their verdict out at the time, and they publish on none of them afterward.
 - Each verdict and each reopening is added to the claim's history, which is never rewritten.
 - Claims and evidence name who added them and never change. No citation or retraction is undone.
   Citations and evidence only name sources that exist.

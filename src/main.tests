@@ -86,6 +86,22 @@ test "an editor who adds evidence and publishes at once does only one of them" {
   })
 }
 
+test "an editor who gives a further origin and publishes at once does only one of them" {
+  with_server(() => {
+    (article, origin) = (new_source([new_source()]), new_source())
+    id = claim_backed_by([article, new_source()])
+    statuses = simulate(only: [], () => tasks.map_index(2, at => {
+      if at == 0 {
+        give_verdict(id).status()
+      } else {
+        record_citation(article, origin, "ed").status()
+      }
+    }))
+
+    expect statuses == [201, 403] or statuses == [403, 200]
+  })
+}
+
 test "two retractions at once reopen a verdict that either would leave published" {
   with_server(() => {
     sources = [new_source(), new_source(), new_source()]
@@ -109,5 +125,17 @@ test "whatever fails, a retraction and its reopenings are saved together" {
       expect staff("cy").get("/claims/{id}/history").int_at("items.size")
         == if is_retracted { 2 } else { 1 }
     }
+  })
+}
+
+test "whatever fails, a further citation and its involvement are saved together" {
+  with_server(() => {
+    (article, origin) = (new_source([new_source()]), new_source())
+    id = claim_backed_by([article, new_source()])
+    reply = simulate(() => record_citation(article, origin, "ed"))
+
+    is_cited = staff("cy").get("/sources/{article}").int_at("cites.size") == 2
+    if reply.end is :status(200) { expect is_cited }
+    expect give_verdict(id).status() == if is_cited { 403 } else { 201 }
   })
 }

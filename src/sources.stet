@@ -10,7 +10,9 @@ import ./address { normalize }
 import ./backing
 import ./paging { Listing, Wanted }
 import ./reopening
-import ./state { Cause, Citation, Prose, Retraction, Source, State, database, max_citations }
+import ./state {
+  Cause, Citation, FurtherOrigin, Prose, Retraction, Source, State, database, max_citations,
+}
 import ./upstream { Upstream }
 
 pub fn add_routes(edit router: http.Router<Text>) {
@@ -137,12 +139,43 @@ fn save_edit(edit state: State, tx: Tx, id: Text, row: Source, cause: Cause) -> 
 
 data ChangedSource is Json { source: format.Flat<SourceView>, reopened_claims: List<Text> }
 
+// A further citation for `source` counts as adding evidence to each claim that draws on it now.
+fn involve_citer(edit state: State, tx: Tx, source: Text) {
+  claim every id: Text {
+    if succeeds and (old state).draws_on(id, source) {
+      is_involved_with_no_verdict(state, tx.user_id, id)
+    }
+  }
+
+  claim_ids = state.claims_drawing_on(source)
+  for done, claim_id in claim_ids {
+    invariant every id in claim_ids[..done] { is_involved_with_no_verdict(state, tx.user_id, id) }
+
+    if state.verdicts.get(claim_id)?.published_by == tx.user_id {
+      fail error.forbidden(
+        "you published the verdict on a claim whose evidence draws on this source",
+        code: "own_verdict",
+      )
+    }
+
+    if not state.further_origins.has((claim_id, tx.user_id)) {
+      state.further_origins.insert((claim_id, tx.user_id), FurtherOrigin { source })
+    }
+  }
+}
+
+spec fn is_involved_with_no_verdict(state: State, name: Text, claim_id: Text) -> Bool {
+  state.further_origins.has((claim_id, name)) and state.verdicts.row(claim_id)?.published_by != name
+}
+
 data NewCitation is Json { source: Text }
 
 fn add_citation(caller: Checker, request: Request, id: Str, new: NewCitation) -> Response {
   database.write(request, caller, (state, tx) => {
-    var row = error.found(state.sources.get(id))
+    earlier = error.found(state.sources.get(id))
+    var row = copy earlier
     cite(state, tx, id, edit row, new.source)
+    if row.cites_further(earlier) { involve_citer(edit state, tx, id) }
     reopened_claims = save_edit(edit state, tx, id, row, :citation)
     http.json_of(200, ChangedSource { source: format.Flat(view(id, row)), reopened_claims })
   })

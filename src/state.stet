@@ -333,6 +333,8 @@ pub fn State.is_involved(self, name: Str, claim_id: Str) -> Bool {
     if @evidence.row((claim_id, evidence_id)) is some(row) and row.added_by == name { result }
   }
 
+  claim if @further_origins.row((claim_id, name)) is not none { result }
+
   @claims.get(claim_id)?.submitted_by == name
     or @evidence.count_by(it => it.author, (claim_id, name)) > 0
     or @further_origins.has((claim_id, name))

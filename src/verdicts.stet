@@ -33,7 +33,10 @@ fn publish(editor: Editor, request: Request, id: Str, new: NewVerdict) -> Respon
   database.write(request, editor.caller, (state, tx) => {
     if not state.claims.has(id) { fail error.not_found() }
     if state.is_involved(tx.user_id, id) {
-      fail error.forbidden("you submitted this claim or added evidence to it", code: "involved")
+      fail error.forbidden(
+        "you submitted this claim, added evidence to it or gave its evidence a further origin",
+        code: "involved",
+      )
     }
 
     if state.verdicts.get(id)?.is_true == new.is_true {

@@ -109,6 +109,16 @@ test "a further citation is refused whole, even if it would reopen its editor's 
   })
 }
 
+test "the citations that a source is registered with involve nobody" {
+  with_server(() => {
+    (release, witness) = (new_source([new_source()]), new_source())
+    id = claim_backed_by([release, witness])
+    body = json.object().put("title", "A round-up").put("cites", [release, witness]).finish()
+    expect add_evidence(id, staff("ed").post("/sources", body).text_at("id")).status() == 201
+    expect give_verdict(id).status() == 201
+  })
+}
+
 test "a verdict can be corrected, but not published twice" {
   with_server(() => {
     id = claim_backed_by([new_source(), new_source()])
