@@ -36,6 +36,53 @@ test "a page can't be made two sources by naming its default port" with scenario
   })
 }
 
+fn expect_duplicate(address: Str) {
+  reply = register_url(address)
+  expect reply.status() == 409 and reply.text_at("error") == "duplicate_source"
+}
+
+fn sources_at(address: Str) -> List<Text> {
+  found = staff("cy").get("/sources?url={address.percent_encode()}")
+  List.filled_by(found.int_at("items.size"), at => found.text_at("items.{at}.id"))
+}
+
+test "a page is one source however it's linked to, and keeps its own link" with scenarios {
+  with_server(() => {
+    link = "http://www.city.example/bridge/?utm_source=mail"
+    id = register_url(link).text_at("id")
+    if each(false, true) { expect record_retraction(id).status() == 200 }
+    expect staff("cy").get("/sources/{id}").text_at("url") == link
+
+    for other in [
+      link,
+      "https://city.example/bridge",
+      "https://city.example/bridge?",
+      "https://city.example:443/bridge?fbclid=1&gclid=2",
+    ] {
+      expect_duplicate(other)
+      expect sources_at(other) == [id]
+    }
+  })
+}
+
+test "a link's other parameters, its path's case, its host and its port tell pages apart"
+    with scenarios {
+  with_server(() => {
+    expect register_url("https://city.example/n?id=1&p=2").status() == 201
+    expect_duplicate("https://city.example/n?id=1&utm_medium=x&p=2")
+    for other in [
+      "https://city.example/n?p=2&id=1",
+      "https://city.example/N?id=1&p=2",
+      "https://city.example/n?id=1&p=2&utm=x",
+      "https://city.example/n?id=utm_source",
+      "https://www2.city.example/n?id=1&p=2",
+      "https://city.example:8443/n?id=1&p=2",
+    ] {
+      expect register_url(other).status() == 201
+    }
+  })
+}
+
 test "a URL can be given as a browser shows it" with scenarios {
   with_server(() => {
     reply = register_url("https://news.example/Köln heute")
