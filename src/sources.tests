@@ -83,6 +83,66 @@ test "a link's other parameters, its path's case, its host and its port tell pag
   })
 }
 
+type Tracker = fbclid | gclid | utm_source | utm_id
+data Tracking { tracker: Tracker, place: u8, has_value: Bool }
+
+// The ways in which two links to one page may differ.
+data Link {
+  is_secure: Bool,
+  has_www: Bool,
+  has_slash: Bool,
+  has_mark: Bool,
+  tracking: List<Tracking>,
+} where tracking.size <= 4
+
+fn Link.to(self, site: Str, path: Str, query: Str) -> Text {
+  var parameters = query.split('&').filter(given => not given.is_empty()).map(given => copy given)
+  for Tracking { tracker, place, has_value } in @tracking {
+    parameter = if has_value { "{tracker.name}=a=/" } else { "{tracker.name}" }
+    parameters.insert(place % (parameters.size + 1), parameter)
+  }
+
+  var link: Text = if @is_secure { "https://" } else { "http://" }
+  if @has_www { link.add("www.") }
+  link.add(site + path)
+  if @has_slash { link.add("/") }
+  if @has_mark or not parameters.is_empty() { link.add("?{parameters.join("&")}") }
+  link
+}
+
+// Each is a site, a path and a query. They're all other pages, though many only just.
+const pages: List<(Text, Text, Text)> = [
+  ("city.example", "", ""),
+  ("city.example", "/n", ""),
+  ("city.example", "/N", ""),
+  ("city.example", "/n&gclid=1", ""),
+  ("city.example", "/n", "id=1&p=2"),
+  ("city.example", "/n", "p=2&id=1"),
+  ("city.example", "/n", "id=1&p=2/"),
+  ("city.example", "/n", "id=utm_source"),
+  ("city.example", "/n", "utm=x"),
+  ("city.example", "/n", "xutm_id=x"),
+  ("city.example", "/n", "UTM_id=x"),
+  ("city.example", "/n", "GCLID=1"),
+  ("city.example", "/n", "fbclid2=1"),
+  ("city.example:8443", "/n", ""),
+  ("www2.city.example", "/n", ""),
+  ("wwwcity.example", "/n", ""),
+  ("city.www.example", "/n", ""),
+]
+
+test "any two links to a page are one source, and two pages never are" (one: Link, other: Link)
+    with scenarios {
+  with_server(() => {
+    for (site, path, query) in pages {
+      first = register_url(one.to(site, path, query))
+      expect first.status() == 201
+      expect_duplicate(other.to(site, path, query))
+      expect sources_at(other.to(site, path, query)) == [first.text_at("id")]
+    }
+  })
+}
+
 test "a URL can be given as a browser shows it" with scenarios {
   with_server(() => {
     reply = register_url("https://news.example/Köln heute")
