@@ -22,8 +22,6 @@
   alternative is to have an editor confirm a citation that would reopen one.
 - **Should one side be able to fill a claim?** Here both share the 500 pieces, and repeats count. A full
   claim can never take the evidence that would correct its verdict. Each side could have its own limit.
-- **Which URLs are one page?** Here `http` and `https`, `www.`, a final slash and tracking parameters
-  all make another source, which counts apart. Pages that differ only after the `#` are one.
 
 ## Rules that must always hold
 1. No verdict is published, or stays published, without enough independent sources behind it.
@@ -37,6 +35,7 @@
 8. Citations and evidence only name sources that exist.
 9. Nobody publishes a verdict on a claim whose evidence they gave a further origin, or gives one while
    their verdict on it is out.
+10. A page can't be registered twice under the spellings below, even once it's retracted.
 
 ## Other rules
 - Editors and chiefs may submit claims and add evidence too, and are then involved in those claims.
@@ -58,9 +57,15 @@
   reporting, register that (the interview, say) as a source, and have the article cite it too.
 - A source can't cite itself. Repeating a citation changes nothing, and repeating a retraction gets 409.
 - A retracted or discounted source can be cited or attached, and counts for nothing.
-- A URL is http or https, and belongs to one source. Its fragment, user name, default port, `.` and
-  `..` segments, needless escapes and its host's case are ignored. Two sources that were already saved
-  for one page count apart until someone records that one cites the other.
+- A URL is http or https. It's saved without its fragment, user name, default port, `.` and `..`
+  segments and needless escapes, and with its host in lower case.
+- URLs are also one page if they differ only by `http` or `https`, one leading `www.`, one final slash
+  on the path, an empty query, or the parameters `fbclid`, `gclid` and `utm_…`, in lower case. A
+  source's `url` keeps all of those. Other parameters, their order and the path's case tell pages apart.
+- Since the scheme doesn't count, nor do ports 80 and 443 under either. A second `www.` or final slash
+  makes another page. What follows `utm_` may be in any case.
+- Two sources that were already saved for one page count apart until someone records that one cites
+  the other. A search by URL lists both.
 - Spaces and non-ASCII letters in a URL are escaped, except in its host, which needs its `xn--` form.
 - A person is their name in the staff file, so a new token under the same name keeps their
   involvement. The file is read at startup, so a change to it takes a restart.

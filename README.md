@@ -46,7 +46,7 @@ curl -s "127.0.0.1:8080/claims/$claim/history" -H "Authorization: Bearer $CY"
 | `POST /claims/:id/verdicts` | editor | `is_true` |
 | `GET /claims/:id/history` | checker | Each verdict and reopening, with who, when and why |
 | `POST /sources` | checker | `title`, optional `url`, optional `cites` (a list of source ids) |
-| `GET /sources` | checker | Takes `?url=` |
+| `GET /sources` | checker | Takes `?url=`, in any of the page's spellings (see NOTES.md) |
 | `GET /sources/:id` | checker | Whether it `stands`, and the `origins` that it traces back to |
 | `POST /sources/:id/citations` | checker | `source`, where it got its information |
 | `POST /sources/:id/retraction` | editor | `reason` |

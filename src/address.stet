@@ -1,7 +1,8 @@
-// Gives each web page one URL, so that one page isn't two sources.
+// Tidies URLs and says which of them are one web page, so that one page isn't two sources.
 import url
 
-// Drops the differences that never make it another page. Returns none unless it's http or https.
+// Drops the differences that never change where a link goes. Returns none unless it's http or
+// https.
 pub fn normalize(address: Str) -> Text? {
   escaped = try url.repair(address)
   parts = try url.parse(escaped)
@@ -19,6 +20,29 @@ pub fn normalize(address: Str) -> Text? {
     path: if path.is_empty() { "/" } else { path },
     query: if query is some(text) { text } else { none },
   }.text()
+}
+
+// Returns a key that every link to a page shares. It's only for comparing, since a link may need
+// what this leaves out. Returns none if `normalize` does.
+pub fn page_of(address: Str) -> Text? {
+  normal = try normalize(address)
+  parts = try url.parse(normal)
+  host = (try parts.raw_host).trim_prefix("www.")
+
+  // The scheme doesn't count, so neither scheme's default port can.
+  port = if parts.port is some(number) and number != 80 and number != 443 {
+    ":{number}"
+  } else {
+    ""
+  }
+
+  query = (parts.query else "").split('&').filter(parameter => not is_tracking(parameter)).join("&")
+  "{host}{port}{parts.path.trim_suffix("/")}?{query}"
+}
+
+fn is_tracking(parameter: Str) -> Bool {
+  (name, _) = parameter.cut('=')
+  name == "fbclid" or name == "gclid" or name.starts_with("utm_")
 }
 
 // Decodes each escape that isn't needed, such as %61 for "a", and writes the others in capitals.

@@ -61,5 +61,28 @@ test "two pages are never one URL" (page: Page, other: Page, spelling: Spelling)
 test "a URL that's been normalized stays as it is" (pieces: List<u8>) {
   odd = ["%", "%2e", "%25", "%36", "1", "f", ".", "/", "?", "#", "|"]
   tail = pieces.map(at => odd[at % odd.size]).join("")
-  if normalize("https://city.example/{tail}") is some(once) { expect normalize(once) == once }
+  if normalize("https://city.example/{tail}") is some(once) {
+    expect normalize(once) == once and page_of(once) is not none
+  }
+}
+
+test "URLs that differ only by their scheme are one page, whatever their port" {
+  port = each("", ":80", ":443", ":8443")
+  expect page_of("http://city.example{port}/a") == page_of("https://city.example{port}/a")
+}
+
+test "just one www. and one final slash are ignored" {
+  other =
+    each("https://www.www.city.example/a", "https://city.example/a//", "https://city.example/a%2F")
+  expect page_of(other) != page_of("https://city.example/a")
+}
+
+test "escapes and a host's case don't hide what's ignored" {
+  expect page_of("https://WWW.city.example./a/b/..?%75tm%5FId=1#top")
+    == page_of("https://city.example/a")
+}
+
+test "any host that's accepted has a page" {
+  host = each("www", "www.", "www..a", "[::1]", "[::1]:443", "10.0.0.1:0", "a:")
+  expect normalize("http://{host}") is some(link) and page_of(link) is not none
 }

@@ -6,7 +6,7 @@ import server/http { Created, Reply, Request, Response }
 import server/saved_state { Tx }
 import server/verbs { Verbs }
 import ./access { Checker, Editor }
-import ./address { normalize }
+import ./address { normalize, page_of }
 import ./backing
 import ./paging { Listing, Wanted }
 import ./reopening
@@ -67,6 +67,11 @@ fn read_url(given: Address?) -> Text? {
   error.check_field("url", Address.of(page), "can't be over 4,000 bytes once it's escaped")
 }
 
+// Returns the key in the index of a URL from `read_url`.
+fn key_for(address: Str) -> Text {
+  page_of(address) else panic("a normalized URL is still valid")
+}
+
 // Records that the source `id` got its information from `cited`, unless that's already known.
 fn cite(state: State, tx: Tx, id: Str, edit row: Source, cited: Str) {
   error.check(cited != id, "a source can't cite itself", code: "cites_itself")
@@ -89,7 +94,7 @@ fn register(caller: Checker, request: Request, new: NewSource) -> Response {
   database.write(request, caller, (state, tx) => {
     id = tx.new_id()
     var row = Source { title: new.title, url: address, added_by: tx.user_id, added_at: tx.now }
-    if address is some(page) and state.sources.count_by(it => it.url, page) > 0 {
+    if address is some(link) and state.sources.count_by(it => it.url, key_for(link)) > 0 {
       fail error.conflict("a source already has this URL", code: "duplicate_source")
     }
 
@@ -106,9 +111,9 @@ data Filter is http.Query { url: Address? }
 fn list(_: Checker, request: Request, wanted: Wanted, filter: Filter) -> Listing<SourceView> {
   address = read_url(filter.url)
   database.read(request, state => {
-    page = if address is some(key) {
+    page = if address is some(link) {
       state.sources
-        .all_with_key(it => it.url, key)
+        .all_with_key(it => it.url, key_for(link))
         .page(wanted.from, wanted.limit, (id, row) => view(id, row))
     } else {
       state.sources.all().page(wanted.from, wanted.limit, (id, row) => view(id, row))

@@ -44,7 +44,7 @@ pub fn Source.cites_further(self, earlier: Source) -> Bool {
 }
 
 // Sources that were saved under an older spelling may share a page, so its index isn't unique.
-fn Source.page(self) -> Text? { address.normalize(try @url) }
+fn Source.page(self) -> Text? { address.page_of(try @url) }
 
 pub data SourceIndexes { url: store.Index<Text>, cites: store.Index<Text> }
 

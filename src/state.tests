@@ -53,6 +53,7 @@ test "a page is registered once" {
   before.sources.insert("old", source_at("https://city.example:443/a"))
   for (url, rule) in [
     ("https://city.example/a", some("a page is registered once")),
+    ("http://www.city.example/a/?gclid=1", some("a page is registered once")),
     ("https://city.example/b", none),
   ] {
     expect broken_rule(before, "cy", 0, state => state.sources.insert("new", source_at(url)))
@@ -60,7 +61,10 @@ test "a page is registered once" {
   }
 
   // If a page was already there twice, either of them can still be retracted.
-  before.sources.insert("twin", source_at("https://city.example/a"))
+  before.sources.insert(
+    "twin",
+    source_at(each("https://city.example/a", "http://www.city.example/a/")),
+  )
   expect broken_rule(before, "ed", 1, state => retract(edit state, "twin")) is none
 }
 
