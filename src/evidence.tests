@@ -1,5 +1,5 @@
 import server/scenarios
-import ./desk { add_evidence, new_claim, new_source, staff }
+import ./desk { add_evidence, claim_backed_by, give_verdict, new_claim, new_source, staff }
 import ./main { with_server }
 
 with scenarios
@@ -33,5 +33,39 @@ test "a claim has at most 500 pieces of evidence" {
     (id, source) = (new_claim("cy"), new_source())
     for _ in 0..500 { expect add_evidence(id, source).status() == 201 }
     expect add_evidence(id, source).text_at("error") == "too_much_evidence"
+  })
+}
+
+fn expect_full(claim_id: Str, stance: Str) {
+  reply = add_evidence(claim_id, new_source(), stance)
+  expect reply.status() == 409 and reply.text_at("error") == "too_much_evidence"
+}
+
+fn count_listed(claim_id: Str) -> Int {
+  var count = 0, from = ""
+  loop {
+    page = staff("cy").get("/claims/{claim_id}/evidence?limit=200&from={from}")
+    count += page.int_at("items.size")
+    if page.json_at("next") == "null" { return count }
+    from = page.text_at("next")
+  }
+}
+
+test "a claim that's full on one side can still be corrected" {
+  set_time_limit(120s)
+  with_server(() => {
+    id = claim_backed_by([new_source()] + List.filled(499, new_source()))
+    expect give_verdict(id).status() == 201
+    expect_full(id, "for")
+
+    denial = new_source()
+    for source in [denial, new_source()] {
+      expect add_evidence(id, source, "against").status() == 201
+    }
+
+    expect give_verdict(id, false, "eve").status() == 201
+    for _ in 0..498 { expect add_evidence(id, denial, "against").status() == 201 }
+    expect_full(id, "against")
+    expect count_listed(id) == 1_000
   })
 }
