@@ -5,7 +5,7 @@ import server/http { Created, Reply, Request, Response }
 import server/verbs { Verbs }
 import ./access { Checker }
 import ./paging { Listing, Wanted }
-import ./state { Evidence, Prose, Stance, database, max_evidence }
+import ./state { Evidence, Prose, Stance, State, database, max_evidence }
 
 pub fn add_routes(edit router: http.Router<Text>) {
   router.write("POST /claims/:id/evidence", attach)
@@ -28,6 +28,30 @@ fn view(id: Str, row: Evidence) -> EvidenceView {
   EvidenceView { id, source, stance, note, added_by, added_at }
 }
 
+fn has_room(state: State, claim_id: Str, _stance: Stance) -> Bool {
+  state.evidence.count_under(claim_id) < max_evidence
+}
+
+fn add_piece(edit state: State, claim_id: Str, id: Str, row: Evidence) {
+  claim succeeds == has_room(old state, claim_id, row.stance)
+
+  // Evidence on one side never shuts out the other side's.
+  claim every side: Stance {
+    if side != row.stance and has_room(old state, claim_id, side) {
+      has_room(state, claim_id, side)
+    }
+  }
+
+  if not has_room(state, claim_id, row.stance) {
+    fail error.conflict(
+      "a claim may have at most {max_evidence} pieces of evidence",
+      code: "too_much_evidence",
+    )
+  }
+
+  state.evidence.insert((claim_id, id), row)
+}
+
 data NewEvidence is Json { source: Text, stance: Stance, note: Prose? }
 
 fn attach(caller: Checker, request: Request, id: Str, new: NewEvidence) -> Response {
@@ -40,17 +64,10 @@ fn attach(caller: Checker, request: Request, id: Str, new: NewEvidence) -> Respo
       fail error.forbidden("you published this claim's verdict", code: "own_verdict")
     }
 
-    if state.evidence.count_under(id) >= max_evidence {
-      fail error.conflict(
-        "a claim may have at most {max_evidence} pieces of evidence",
-        code: "too_much_evidence",
-      )
-    }
-
     NewEvidence { source, stance, note } = new
     row = Evidence { source, stance, note, added_by: tx.user_id, added_at: tx.now }
     evidence_id = tx.new_id()
-    state.evidence.insert((id, evidence_id), row)
+    add_piece(edit state, id, evidence_id, row)
     Created(view(evidence_id, row)).respond()
   })
 }

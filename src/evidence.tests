@@ -69,3 +69,18 @@ test "a claim that's full on one side can still be corrected" {
     expect count_listed(id) == 1_000
   })
 }
+
+type Lead = Int where 0 <= it <= 500
+
+test "each side takes just 500 pieces, however many the other has" (lead: Lead, is_for: Bool) {
+  set_time_limit(120s)
+  (first, second) = if is_for { ("for", "against") } else { ("against", "for") }
+  with_server(() => {
+    (id, source) = (new_claim("cy"), new_source())
+    for _ in 0..lead { expect add_evidence(id, source, first).status() == 201 }
+    for (stance, room) in [(second, 500), (first, 500 - lead)] {
+      for _ in 0..room { expect add_evidence(id, source, stance).status() == 201 }
+      expect_full(id, stance)
+    }
+  })
+}
