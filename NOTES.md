@@ -20,8 +20,6 @@
 - **Should a checker's citation be able to do what a retraction does?** Here it can. Recording that an
   original cites its own repeat, or a retracted source, discounts it and reopens its verdicts. The
   alternative is to have an editor confirm a citation that would reopen one.
-- **Should one side be able to fill a claim?** Here both share the 500 pieces, and repeats count. A full
-  claim can never take the evidence that would correct its verdict. Each side could have its own limit.
 
 ## Rules that must always hold
 1. No verdict is published, or stays published, without enough independent sources behind it.
@@ -36,6 +34,7 @@
 9. Nobody publishes a verdict on a claim whose evidence they gave a further origin, or gives one while
    their verdict on it is out.
 10. A page can't be registered twice under the spellings below, even once it's retracted.
+11. Evidence on one side never shuts out the other side's.
 
 ## Other rules
 - Editors and chiefs may submit claims and add evidence too, and are then involved in those claims.
@@ -69,5 +68,6 @@
 - Spaces and non-ASCII letters in a URL are escaped, except in its host, which needs its `xn--` form.
 - A person is their name in the staff file, so a new token under the same name keeps their
   involvement. The file is read at startup, so a change to it takes a restart.
-- A claim has at most 500 pieces of evidence, so the minimum is 1 to 500. A source cites at most 200
-  others. A text has at most 4,000 characters, and a URL 4,000 bytes once it's escaped.
+- Each side of a claim has at most 500 pieces of evidence, repeats included, so the minimum is 1 to 500.
+- A source cites at most 200 others. A text has at most 4,000 characters, and a URL 4,000 bytes once
+  it's escaped.

@@ -97,6 +97,10 @@ Proved about the counting, for any stored sources, with circles and chains of an
   still independent. Its other evidence is fully tried unless the search stops early. If it does,
   **a verdict that needs 5 or more can be reopened though it has enough.**
 
+Proved about the limit on evidence:
+- Adding a piece to one side never makes the other side full, and the limit only refuses a piece whose
+  own side is full. That a side is full at just 500 is only tested.
+
 Checked on every change, which isn't saved if a check fails:
 - Only an editor publishes or retracts, and in their own name. A verdict is published under the
   desk's minimum, which only a chief sets, and always has at least that many sources.

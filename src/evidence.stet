@@ -28,8 +28,8 @@ fn view(id: Str, row: Evidence) -> EvidenceView {
   EvidenceView { id, source, stance, note, added_by, added_at }
 }
 
-fn has_room(state: State, claim_id: Str, _stance: Stance) -> Bool {
-  state.evidence.count_under(claim_id) < max_evidence
+fn has_room(state: State, claim_id: Str, stance: Stance) -> Bool {
+  state.evidence.count_by(it => it.side, (claim_id, stance.name)) < max_evidence
 }
 
 fn add_piece(edit state: State, claim_id: Str, id: Str, row: Evidence) {
@@ -44,7 +44,7 @@ fn add_piece(edit state: State, claim_id: Str, id: Str, row: Evidence) {
 
   if not has_room(state, claim_id, row.stance) {
     fail error.conflict(
-      "a claim may have at most {max_evidence} pieces of evidence",
+      "a claim may have at most {max_evidence} pieces of evidence on each side",
       code: "too_much_evidence",
     )
   }

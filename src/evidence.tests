@@ -28,7 +28,7 @@ test "evidence needs a claim, a source and a side" {
   })
 }
 
-test "a claim has at most 500 pieces of evidence" {
+test "a side has at most 500 pieces of evidence" {
   with_server(() => {
     (id, source) = (new_claim("cy"), new_source())
     for _ in 0..500 { expect add_evidence(id, source).status() == 201 }

@@ -59,7 +59,7 @@ fn search(overlaps: [List<Bool>], candidates: [Size], wanted: Int, edit steps_le
 
   compatible = rest.filter(other => not overlaps[first][other])
 
-  // allow(deep-input): there's one level for each candidate, and evidence is limited to 500.
+  // allow(deep-input): there's one level for each candidate, and a side is limited to 500.
   Group { members: others, is_largest: others_are_most } =
     search(overlaps, compatible, wanted - 1, edit steps_left)
   with_first = others + [first]

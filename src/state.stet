@@ -74,16 +74,22 @@ pub fn Stance.backing(is_true: Bool) -> Stance {
   if is_true { :supports } else { :refutes }
 }
 
+// How many pieces each side of a claim may have.
 pub const max_evidence = 500
 
 pub data Evidence { source: Text, stance: Stance, note: Prose?, added_by: Text, added_at: Moment }
 
-// Finds evidence by its claim's id and who added it, or by its source.
-pub data EvidenceIndexes { author: store.Index<(Text, Text)>, source: store.Index<Text> }
+// Finds evidence by its claim's id and either who added it or its side, or else by its source.
+pub data EvidenceIndexes {
+  author: store.Index<(Text, Text)>,
+  side: store.Index<(Text, Text)>,
+  source: store.Index<Text>,
+}
 
 pub EvidenceIndexes is store.Indexes<(Text, Text), Evidence> {
   fn add_keys(edit self, key: (Text, Text), row: Evidence) {
     @author.add((key.0, row.added_by))
+    @side.add((key.0, row.stance.name))
     @source.add(row.source)
   }
 }

@@ -25,7 +25,7 @@ fn end_of_chains(desk: Desk) -> Text {
   }))
 }
 
-// Takes a full claim, nearly all of it repeats of `upstream`, through each route that counts it.
+// Takes a full side, nearly all of it repeats of `upstream`, through each route that counts it.
 fn count_everywhere(desk: Desk, upstream: Text) {
   (witness, other) = (desk.source(), desk.source())
   (id, count) = desk.publish(List.filled_by(498, _ => desk.source([upstream])) + [witness, other])

@@ -47,7 +47,7 @@ fn main() {
   var server = start()
   desk = Desk()
 
-  // The most evidence that a claim may have, nearly all at the end of one long chain.
+  // The most evidence that a side may have, nearly all at the end of one long chain.
   (release, witness) = (desk.source(), desk.source())
   var repeat = copy release
   for _ in 0..2_000 { repeat = desk.source([repeat]) }
