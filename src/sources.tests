@@ -229,3 +229,17 @@ test "only an editor retracts a source, and only once" with scenarios {
     expect record_retraction("unknown").status() == 404
   })
 }
+
+test "each citation shows who recorded it" with scenarios {
+  with_server(() => {
+    (release, witness) = (new_source(), new_source())
+    article = new_source([release])
+    expect record_citation(article, witness, "cleo").status() == 200
+
+    shown = staff("cy").get("/sources/{article}")
+    for at, (source, name) in [(release, "cy"), (witness, "cleo")] {
+      expect shown.text_at("cites.{at}.source") == source
+      expect shown.text_at("cites.{at}.recorded_by") == name
+    }
+  })
+}

@@ -390,6 +390,17 @@ pub State is saved_state.Stored {
       tx.keeps_rule("what's known of a source is never taken back", provenance_is_kept)
     proved require kept_provenance_is_kept
 
+    citations_are_signed = sources.all_changes(before.sources, (_, old_row, new_row) => {
+      source = new_row else return true
+      source.cites.all(citation => {
+        citation.recorded_by == tx.user_id or (old_row is some(was) and was.cites.has(citation))
+      })
+    })
+
+    kept_citations_are_signed =
+      tx.keeps_rule("a citation names whoever recorded it", citations_are_signed)
+    proved require kept_citations_are_signed
+
     page_is_new = sources.all_changes(before.sources, (_, old_row, new_row) => {
       page = new_row?.page() else return true
       old_row?.page() == page or sources.count_by(it => it.url, page) == 1

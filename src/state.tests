@@ -46,6 +46,13 @@ test "what's known of a source is never taken back" {
   expect broken_rule(desk(), "cy", 0, state => state.sources.remove("article")) == rule
 }
 
+test "a citation names whoever recorded it" {
+  (id, by_cy) = (each("article", "blog"), source_citing(["release", "witness"]))
+  expect broken_rule(desk(), "cy", 0, state => state.sources.put(id, by_cy)) is none
+  expect broken_rule(desk(), "ed", 1, state => state.sources.put(id, by_cy))
+    == "a citation names whoever recorded it"
+}
+
 fn source_at(url: Str) -> Source { Source { ..source_citing([]), url } }
 
 test "a page is registered once" {
