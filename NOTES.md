@@ -35,6 +35,8 @@
    their verdict on it is out.
 10. A page can't be registered twice under the spellings below, even once it's retracted.
 11. Evidence on one side never shuts out the other side's.
+12. A citation names whoever recorded it.
+13. A source's title and URL, and who added it and when, never change.
 
 ## Other rules
 - Editors and chiefs may submit claims and add evidence too, and are then involved in those claims.

@@ -86,6 +86,7 @@ Proved about every route, from an empty store on:
 - Each verdict and each reopening is added to the claim's history, which is never rewritten.
 - Claims and evidence name who added them and never change. No citation or retraction is undone.
   Citations and evidence only name sources that exist.
+- A citation names whoever recorded it. A source's title and URL, and who added it and when, never change.
 
 Proved about the counting, for any stored sources, with circles and chains of any length:
 - Whether a source stands, and its origins, are as described above. A retracted source never stands,

@@ -243,3 +243,19 @@ test "each citation shows who recorded it" with scenarios {
     }
   })
 }
+
+test "a retracted source keeps its details, and its page" with scenarios {
+  with_server(() => {
+    added =
+      staff("cy").post("/sources", `{"title":"Press release","url":"https://city.example/tunnel"}`)
+    id = added.text_at("id")
+    expect staff("ed").post("/sources/{id}/retraction", `{"reason":"Withdrawn"}`).status() == 200
+
+    shown = staff("cy").get("/sources/{id}")
+    for field in ["title", "url", "added_by", "added_at"] {
+      expect shown.text_at(field) == added.text_at(field)
+    }
+
+    expect_duplicate("https://city.example/tunnel")
+  })
+}

@@ -390,6 +390,16 @@ pub State is saved_state.Stored {
       tx.keeps_rule("what's known of a source is never taken back", provenance_is_kept)
     proved require kept_provenance_is_kept
 
+    details_are_fixed = sources.all_changes(before.sources, (_, old_row, new_row) => {
+      (was, now) = (old_row else return true, new_row else return true)
+      (now.title, now.url, now.added_by, now.added_at)
+        == (was.title, was.url, was.added_by, was.added_at)
+    })
+
+    kept_details_are_fixed =
+      tx.keeps_rule("a source keeps the details that it was registered with", details_are_fixed)
+    proved require kept_details_are_fixed
+
     citations_are_signed = sources.all_changes(before.sources, (_, old_row, new_row) => {
       source = new_row else return true
       source.cites.all(citation => {

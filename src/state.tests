@@ -46,6 +46,19 @@ test "what's known of a source is never taken back" {
   expect broken_rule(desk(), "cy", 0, state => state.sources.remove("article")) == rule
 }
 
+test "a source keeps the details that it was registered with" {
+  was = source_citing([])
+  for edited in [
+    Source { ..was, title: "another" },
+    Source { ..was, url: "https://city.example/" },
+    Source { ..was, added_by: "ed" },
+    Source { ..was, added_at: now + 1s },
+  ] {
+    expect broken_rule(desk(), "ed", 1, state => state.sources.put("release", edited))
+      == "a source keeps the details that it was registered with"
+  }
+}
+
 test "a citation names whoever recorded it" {
   (id, by_cy) = (each("article", "blog"), source_citing(["release", "witness"]))
   expect broken_rule(desk(), "cy", 0, state => state.sources.put(id, by_cy)) is none
