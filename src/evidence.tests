@@ -70,11 +70,10 @@ test "a claim that's full on one side can still be corrected" {
   })
 }
 
-type Lead = Int where 0 <= it <= 500
-
-test "each side takes just 500 pieces, however many the other has" (lead: Lead, is_for: Bool) {
+test "each side takes just 500 pieces, however many the other has" {
   set_time_limit(120s)
-  (first, second) = if is_for { ("for", "against") } else { ("against", "for") }
+  lead = each(0, 1, 250, 499, 500)
+  (first, second) = each(("for", "against"), ("against", "for"))
   with_server(() => {
     (id, source) = (new_claim("cy"), new_source())
     for _ in 0..lead { expect add_evidence(id, source, first).status() == 201 }
