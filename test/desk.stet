@@ -24,9 +24,9 @@ pub fn Desk.source(self, cites: [Text] = []) -> Text {
   @checker.post_json<Created>("/sources", body).id
 }
 
-pub fn Desk.attach(self, claim_id: Str, sources: [Text]) {
+pub fn Desk.attach(self, claim_id: Str, sources: [Text], stance: Str = "for") {
   for source in sources {
-    body = json.object().put("source", source).put("stance", "for").finish()
+    body = json.object().put("source", source).put("stance", stance).finish()
     _ = @checker.post_json<Created>("/claims/{claim_id}/evidence", body)
   }
 }
@@ -68,5 +68,5 @@ pub fn start(variables: [exec.EnvVar] = []) -> exec.Child {
 
 fn client(token: Str) -> web.Client {
   url = settings.url("URL") else panic("URL isn't set")
-  web.Client { site: web.site(url), auth: web.bearer_from_secret(copy token, url) }
+  web.Client { site: web.site(url), auth: web.bearer_from_secret(copy token, url), timeout: 60s }
 }

@@ -5,7 +5,7 @@ import tasks
 import ./desk { Desk, start }
 
 data Counted is Json { count: Int }
-data Shown is Json { support_for: Counted }
+data Shown is Json { support_for: Counted, support_against: Counted }
 
 // Each verdict that the retraction reaches has many papers to try in place of the press release.
 fn retract_under(desk: Desk, papers: [Text]) {
@@ -25,13 +25,19 @@ fn end_of_chains(desk: Desk) -> Text {
   }))
 }
 
-// Takes a full side, nearly all of it repeats of `upstream`, through each route that counts it.
+// Takes a full claim, nearly all of it repeats of `upstream`, through each route that counts it.
 fn count_everywhere(desk: Desk, upstream: Text) {
   (witness, other) = (desk.source(), desk.source())
-  (id, count) = desk.publish(List.filled_by(498, _ => desk.source([upstream])) + [witness, other])
+  wire = desk.source([upstream])
+  evidence = List.filled_by(498, _ => desk.source([wire])) + [witness, other]
+  (id, count) = desk.publish(evidence)
+  desk.attach(id, evidence, "against")
   shown = desk.checker.get_json<Shown>("/claims/{id}")
-  if count != 3 or shown.support_for.count != 3 { panic("repeats didn't count once") }
+  if [count, shown.support_for.count, shown.support_against.count] != [3, 3, 3] {
+    panic("repeats didn't count once")
+  }
 
+  if desk.cite(wire, desk.source()) != [] { panic("a further origin reopened a verdict") }
   if desk.cite(other, upstream) != [] { panic("a verdict that had enough was reopened") }
   if desk.retract(witness) != [id] { panic("a verdict that was short wasn't reopened") }
 }
