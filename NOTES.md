@@ -1,25 +1,11 @@
 # Notes
 
 ## Open questions about the spec
-- **Does a new minimum apply to verdicts that are already out?** Here it doesn't. Each verdict is
-  held to the minimum that it was published under, so raising it doesn't withdraw the archive.
-- **Who is "the desk" that sets the minimum?** Here it's a chief editor, so that an ordinary editor
-  can't lower the bar for their own verdict.
-- **Who may retract a source?** Here it's any editor, and not a checker, since it can't be undone.
-- **Who may read a published verdict?** Here it's only the desk's staff. Nothing is public.
-- **Can a mistake be taken back?** The spec has no way to, so evidence, citations and retractions
-  are permanent. Removing a citation would let one source be counted twice.
-- **What if the desk can't tell in time whether a verdict has enough?** That takes a minimum of 5 or
-  more, and very tangled evidence. The search then stops early, and rules 1 and 5 conflict. Here rule 1
-  wins: the verdict is reopened, and may not be publishable again. Editors could be allowed to name its
-  sources, or the minimum could be capped at 4.
-- **How long may one change hold up the others?** A retraction or a citation is saved whole, and
-  other writes wait for it. Here that's up to `TIME_LIMIT`, 5 minutes unless it's set, so a checker who
-  builds dense citations on purpose can stall the desk. Past it, nothing is saved and the verdicts
-  stay published. The alternative is to save at once and reopen afterward, which bends rule 1.
-- **Should a checker's citation be able to do what a retraction does?** Here it can. Recording that an
-  original cites its own repeat, or a retracted source, discounts it and reopens its verdicts. The
-  alternative is to have an editor confirm a citation that would reopen one.
+- **Should a further origin count against evidence that's attached later?** Here it doesn't, since it
+  goes by the evidence at that moment. So an editor can give a discounted source a new origin, and
+  publish on it once a checker has attached it. The alternative is to look when they publish.
+- **Are ports 80 and 443 ever another page?** Here they aren't. `http://city.example:443/` differs only
+  by its scheme from `https://city.example:443/`, which is `https://city.example/`.
 
 ## Rules that must always hold
 1. No verdict is published, or stays published, without enough independent sources behind it.
@@ -27,7 +13,8 @@
 3. Nobody publishes a verdict on a claim that they submitted or added evidence to, and only editors
    publish.
 4. A retracted source counts for nothing, and nor does whatever relied solely on it.
-5. A verdict that still has enough support stays published.
+5. A verdict that still has enough support stays published. But under a minimum of 5 or more, a search
+   that stops early may reopen or refuse a verdict, since rule 1 comes first.
 6. A claim's history has every verdict and every reopening, and is never rewritten.
 7. Only an editor retracts a source, and the retraction names them.
 8. Citations and evidence only name sources that exist.
@@ -37,8 +24,12 @@
 11. Evidence on one side never shuts out the other side's.
 12. A citation names whoever recorded it.
 13. A source's title and URL, and who added it and when, never change.
+14. A change is saved whole with its reopenings, and other writes wait for it.
 
 ## Other rules
+- Only a chief sets the minimum. A verdict keeps the minimum that it was published under.
+- Nothing is public. Only the desk's staff can read a verdict.
+- Nothing can be taken back, for now. Evidence, citations and retractions are permanent.
 - Editors and chiefs may submit claims and add evidence too, and are then involved in those claims.
 - A citation is *further* if it's newly recorded for an existing source that already cites something.
   It counts as adding evidence to every claim whose evidence, at that moment and on either side, has
@@ -50,7 +41,8 @@
   citation too, even one that would reopen the verdict. It gets 403 `own_verdict`, and saves nothing.
 - The opposite verdict replaces a published one, if it has its own support. The same one gets 409.
 - Evidence on the other side doesn't block a verdict. Weighing the two is the editor's job.
-- A citation that's recorded later reopens the verdicts that it leaves short, as a retraction does.
+- A citation that's recorded later reopens the verdicts that it leaves short, as a retraction does. A
+  checker's citation may discount a source and reopen verdicts, without confirmation.
 - A reopened claim is only published again by an editor, even if its support comes back.
 - A published verdict's `sources` are what it rests on now, and may move to its other evidence. The
   history keeps those that it was published on.
@@ -63,8 +55,7 @@
 - URLs are also one page if they differ only by `http` or `https`, one leading `www.`, one final slash
   on the path, an empty query, or the parameters `fbclid`, `gclid` and `utm_…`, in lower case. A
   source's `url` keeps all of those. Other parameters, their order and the path's case tell pages apart.
-- Since the scheme doesn't count, nor do ports 80 and 443 under either. A second `www.` or final slash
-  makes another page. What follows `utm_` may be in any case.
+- A second `www.` or final slash makes another page. What follows `utm_` may be in any case.
 - Two sources that were already saved for one page count apart until someone records that one cites
   the other. A search by URL lists both.
 - Spaces and non-ASCII letters in a URL are escaped, except in its host, which needs its `xn--` form.

@@ -105,7 +105,7 @@ Proved about the limit on evidence:
 Checked on every change, which isn't saved if a check fails:
 - Only an editor publishes or retracts, and in their own name. A verdict is published under the
   desk's minimum, which only a chief sets, and always has at least that many sources.
-- No source is registered with a URL that another has. Which spellings are one URL is only tested.
+- No source is registered for a page that another has. Which URLs are one page is only tested.
 - A verdict is only reopened if a recount finds it short. That's the same search, so it can stop early
   in the same way.
 - Each verdict that the change reaches has its support. It's proved that this overlooks no verdict
@@ -113,6 +113,7 @@ Checked on every change, which isn't saved if a check fails:
 
 Only tested:
 - That valid requests are accepted, sign-in, and the replies, including `reopened_claims`.
+- That nobody else becomes involved in a claim, as by a first or a repeated citation.
 - What a reopening says in the history, and that the history has no entry for what didn't happen.
 - That the search doesn't stop early on sources with one origin each or on small claims, and what the
   second search recovers when it does.
@@ -127,6 +128,11 @@ A retraction or a citation is saved together with its reopenings. Reads go on wh
 writes wait. A change that runs past `TIME_LIMIT` is refused with 503, and nothing is saved, so raise
 that and send it again. A request may use 4 GiB of memory, and save 64 MiB.
 
+The data is kept in memory. Once three quarters of the server's limit is in use, a write that adds data
+gets 507, and **so can a retraction.** Nothing is saved, so the source stands and its verdicts stay
+published. Restart the server with a higher `STET_MEMORY`, such as `STET_MEMORY=8G`, and send the
+retraction again. If that isn't set, the limit is the container's or the machine's memory, so add to that.
+
 The work grows with the number of sources traced, times the citations upstream of each. These are
 the times of some retractions:
 
@@ -135,3 +141,5 @@ the times of some retractions:
 | 100,000 verdicts on originals | 2 s |
 | 1,000 verdicts on 5,000 papers that each cite 20 others | 2.5 s |
 | 30 verdicts that each have 200 sources with 200,000 citations upstream | 20 s |
+
+A further citation that reached 100,000 claims took 3 s, or 5 s when it reopened them all.
