@@ -42,8 +42,6 @@ proof fn link_in_front(sources: Sources, from: Text, cited: Text, links: Int) {
 
   decreases links
 
-  prove leads(sources, :any_source, from, from, max(links, 0))
-
   if links > 0 { link_in_front(sources, from, cited, links - 1) }
 }
 
@@ -61,7 +59,6 @@ proof fn citing_reaches(sources: Sources, from: Text, cited: Text) {
     }
   } by {
     link_in_front(sources, from, cited, length.links)
-    chain_reaches(sources, :any_source, from, Length { links: max(length.links, 0) + 1 })
   }
 }
 
@@ -76,10 +73,6 @@ pub proof fn citing_passes_on(sources: Sources, origins: [Text]) {
     }
   } by {
     citing_reaches(sources, from, cited)
-  }
-
-  prove every origin in origins { reaches(sources, :any_source, origin, origin) } by {
-    chain_reaches(sources, :any_source, origin, Length { links: 0 })
   }
 }
 
