@@ -40,6 +40,9 @@ fn Source.keeps(self, earlier: Source) -> Bool {
 
 // A citation is *further* if it's newly recorded for a source that already cites something.
 pub fn Source.cites_further(self, earlier: Source) -> Bool {
+  // The route and the rule both rely on this, so a slip here mustn't let one through.
+  claim if not earlier.cites.is_empty() and @keeps(earlier) and @cites != earlier.cites { result }
+
   @cites.size > max(earlier.cites.size, 1)
 }
 
