@@ -1,11 +1,7 @@
 # Notes
 
 ## Open questions about the spec
-- **Should a further origin count against evidence that's attached later?** Here it doesn't, since it
-  goes by the evidence at that moment. So an editor can give a discounted source a new origin, and
-  publish on it once a checker has attached it. The alternative is to look when they publish.
-- **Are ports 80 and 443 ever another page?** Here they aren't. `http://city.example:443/` differs only
-  by its scheme from `https://city.example:443/`, which is `https://city.example/`.
+None.
 
 ## Rules that must always hold
 1. No verdict is published, or stays published, without enough independent sources behind it.
@@ -25,24 +21,39 @@
 12. A citation names whoever recorded it.
 13. A source's title and URL, and who added it and when, never change.
 14. A change is saved whole with its reopenings, and other writes wait for it.
+15. What's struck counts for nothing, so no verdict stays published that needed it.
+16. Nothing struck is erased, altered or restored. It keeps who made it and when, and who struck it,
+    when and why.
+17. A strike frees nobody from involvement. Nobody publishes a verdict on a claim that their strike
+    reached, or makes such a strike while their verdict on it is out.
+18. Only an editor, or whoever added a piece or recorded a citation, strikes it.
 
 ## Other rules
 - Only a chief sets the minimum. A verdict keeps the minimum that it was published under.
 - Nothing is public. Only the desk's staff can read a verdict.
-- Nothing can be taken back, for now. Evidence, citations and retractions are permanent.
+- Retractions and strikes are permanent. What's struck stays listed in its place, and may be attached or
+  cited again, as a new entry at the end.
+- What's struck is ignored by every rule below, including the limits, except that whoever was involved
+  through it stays so. A source whose citations are all struck is an original again.
+- Striking a piece, on either side, counts as adding evidence to its claim. Striking a citation counts
+  as a further citation for the citing source, even if it was that source's only one.
+- A strike is refused by the first of these: 400 for its reason, 404, 409 `already_struck`,
+  403 `forbidden` and 403 `own_verdict`. For a citation, who may strike goes by the unstruck entry.
 - Editors and chiefs may submit claims and add evidence too, and are then involved in those claims.
 - A citation is *further* if it's newly recorded for an existing source that already cites something.
   It counts as adding evidence to every claim whose evidence, at that moment and on either side, has
   that source or anything downstream of it, standing or not. Whoever records it is involved in those
-  claims for good. It isn't listed as evidence, and uses none of the limit.
+  claims for good. It isn't listed as evidence, and uses none of the limit. Evidence that's attached
+  later doesn't involve them.
 - Nobody becomes involved by a retraction, a source's first citation, a repeated one, those given at
   registration, or those saved before further citations counted.
 - While an editor's verdict is published, they can't add evidence to its claim. That goes for a further
-  citation too, even one that would reopen the verdict. It gets 403 `own_verdict`, and saves nothing.
+  citation or a strike too, even one that would reopen the verdict. It gets 403 `own_verdict`, and saves
+  nothing.
 - The opposite verdict replaces a published one, if it has its own support. The same one gets 409.
 - Evidence on the other side doesn't block a verdict. Weighing the two is the editor's job.
-- A citation that's recorded later reopens the verdicts that it leaves short, as a retraction does. A
-  checker's citation may discount a source and reopen verdicts, without confirmation.
+- A later citation or a strike reopens the verdicts that it leaves short, as a retraction does. A
+  checker's citation or strike may discount a source and reopen verdicts, without confirmation.
 - A reopened claim is only published again by an editor, even if its support comes back.
 - A published verdict's `sources` are what it rests on now, and may move to its other evidence. The
   history keeps those that it was published on.
@@ -55,6 +66,7 @@
 - URLs are also one page if they differ only by `http` or `https`, one leading `www.`, one final slash
   on the path, an empty query, or the parameters `fbclid`, `gclid` and `utm_…`, in lower case. A
   source's `url` keeps all of those. Other parameters, their order and the path's case tell pages apart.
+- Ports 80 and 443 never make another page, under either scheme.
 - A second `www.` or final slash makes another page. What follows `utm_` may be in any case.
 - Two sources that were already saved for one page count apart until someone records that one cites
   the other. A search by URL lists both.
