@@ -34,20 +34,15 @@ pub spec fn others_are_backed(state: State, source: Text) -> Bool {
   }
 }
 
-spec fn keeps_evidence(before: State, after: State) -> Bool {
-  every key: (Text, Text) {
-    if before.evidence.row(key) is some(row) { after.evidence.row(key) == some(row) }
-  }
-}
-
-// Whether the verdicts that a change edited, or that rest on a source that it edited, are still
-// backed by their claims' own evidence, from sources that stand and are independent.
+// Whether the verdicts that a change reached are still backed by their claims' own evidence, from
+// sources that stand and are independent. It reaches a verdict by editing it, a piece of its
+// claim's evidence, or a source that it rests on.
 pub fn verdicts_are_backed(before: State, after: State) -> Bool {
   // Looking at just those is enough.
   claim if result
       and after.sources.has_same_origin(before.sources)
       and after.verdicts.has_same_origin(before.verdicts)
-      and keeps_evidence(before, after)
+      and after.evidence.has_same_origin(before.evidence)
       and all_are_backed(before) {
     all_are_backed(after)
   }
@@ -57,6 +52,7 @@ pub fn verdicts_are_backed(before: State, after: State) -> Bool {
 
   edited_sources = changed_keys(before.sources, after.sources).keys()
   edited_ids = changed_keys(before.verdicts, after.verdicts).keys()
+    + claims_with_edited_evidence(before, after).keys()
   edited = after.verdicts.get_all(edited_ids)
   resting = after.verdicts_resting_on(edited_sources)
   touched = Map.of_pairs(edited + resting)
@@ -103,10 +99,36 @@ pub fn reopenings_are_needed(before: State, after: State) -> Bool {
     true
   })
 
-  traced = Upstream(after, reopened.flat_map(((verdict, offered)) => verdict.backing + offered))
+  traced = Upstream(after, reopened.flat_map(((_, offered)) => copy offered))
   reopened.all(((verdict, offered)) => {
-    traced.renew(verdict.backing, offered, verdict.minimum).sources.size < verdict.minimum
+    left = verdict.backing_among(offered)
+    traced.renew(left, offered, verdict.minimum).sources.size < verdict.minimum
   })
+}
+
+// A new piece can't weaken a verdict, so this only looks at those that were there before.
+fn claims_with_edited_evidence(before: State, after: State) -> Set<Text> {
+  claim if after.evidence.has_same_origin(before.evidence) {
+    every key: (Text, Text) {
+      if before.evidence.row(key) is some(row) {
+        result.has(key.0) or after.evidence.row(key) == some(row)
+      }
+    }
+  }
+
+  var ids = Set<Text>()
+  _ = after.evidence.all_changes(before.evidence, ((id, _), old_row, _) => {
+    if old_row is not none { ids.add(id) }
+    true
+  })
+
+  // As in `changed_keys`, this is for the proof.
+  has_all = after.evidence.all_changes(before.evidence, ((id, _), old_row, _) => {
+    old_row is none or ids.has(id)
+  })
+
+  if not has_all { panic("an edit was missed") }
+  ids
 }
 
 fn changed_keys<V: Copy + Owned + Equal, By: store.Indexes<Text, V>>(

@@ -5,8 +5,11 @@ import server/scenarios { Reply, TestClient, as_user }
 pub const staff_file = """
   cy 0 token-of-cy-0123456789
   cleo 0 token-of-cleo-0123456789
+  di 0 token-of-di-0123456789
   ed 1 token-of-ed-0123456789
   eve 1 token-of-eve-0123456789
+  flo 1 token-of-flo-0123456789
+  gus 1 token-of-gus-0123456789
   chief 2 token-of-chief-0123456789
 
   """
@@ -37,6 +40,16 @@ pub fn record_retraction(source: Str) -> Reply {
 pub fn add_evidence(claim_id: Str, source: Str, stance: Str = "for", name: Str = "cy") -> Reply {
   body = json.object().put("source", source).put("stance", stance).finish()
   staff(name).post("/claims/{claim_id}/evidence", body)
+}
+
+pub fn evidence_of(claim_id: Str) -> Reply { staff("cy").get("/claims/{claim_id}/evidence") }
+
+// Returns the id of the piece at this position in a claim's evidence.
+pub fn piece_at(claim_id: Str, at: Int) -> Text { evidence_of(claim_id).text_at("items.{at}.id") }
+
+pub fn strike_piece(claim_id: Str, piece: Str, name: Str = "cy", reason: Str = "A slip") -> Reply {
+  body = json.object().put("reason", reason).finish()
+  staff(name).post("/claims/{claim_id}/evidence/{piece}/strike", body)
 }
 
 // Has Cy submit a claim and add each of these sources as evidence for it. Returns its id.

@@ -1,5 +1,7 @@
 import server/scenarios
-import ./desk { add_evidence, claim_backed_by, give_verdict, new_claim, new_source, staff }
+import ./desk {
+  add_evidence, claim_backed_by, give_verdict, new_claim, new_source, piece_at, staff, strike_piece,
+}
 import ./main { with_server }
 
 with scenarios
@@ -81,5 +83,15 @@ test "each side takes just 500 pieces, however many the other has" {
       for _ in 0..room { expect add_evidence(id, source, stance).status() == 201 }
       expect_full(id, stance)
     }
+  })
+}
+
+test "a struck piece makes room for one more, and is still listed" {
+  with_server(() => {
+    id = claim_backed_by(List.filled(500, new_source()))
+    expect strike_piece(id, piece_at(id, 7)).status() == 200
+    expect add_evidence(id, new_source()).status() == 201
+    expect_full(id, "for")
+    expect count_listed(id) == 501
   })
 }

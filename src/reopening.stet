@@ -1,5 +1,5 @@
-// Reopens the verdicts that a change to a source has left short of support. This is part of that
-// change, so nobody ever sees a retracted source beside a verdict that needed it.
+// Reopens the verdicts that a change to a source or to evidence has left short of support. This is
+// part of that change, so nobody ever sees a retracted source beside a verdict that needed it.
 import server/saved_state { Tx }
 import ./backing { all_are_backed, others_are_backed }
 import ./independence { sure_count }
@@ -30,6 +30,23 @@ pub fn review(edit state: State, tx: Tx, source: Text, cause: Cause) -> List<Tex
 
   findings = reassess(state, source)
   record(edit state, tx, findings, source, cause)
+  claims_left_short(findings)
+}
+
+// The same, after striking one claim's piece of evidence from `source`.
+pub fn review_claim(edit state: State, tx: Tx, claim_id: Text, source: Text) -> List<Text> {
+  verdict = state.verdicts.get(claim_id) else return []
+  offered = state.sources_offered(claim_id, Stance.backing(verdict.is_true))
+  left = verdict.backing_among(offered)
+  if left == verdict.backing { return [] }
+
+  support = Upstream(state, offered).renew(left, offered, verdict.minimum)
+  findings = [Finding { claim_id, is_enough: support.sources.size >= verdict.minimum, support }]
+  record(edit state, tx, findings, source, :evidence_struck)
+  claims_left_short(findings)
+}
+
+fn claims_left_short(findings: [Finding]) -> List<Text> {
   findings.filter(finding => not finding.is_enough).map(finding => copy finding.claim_id)
 }
 

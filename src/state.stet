@@ -17,6 +17,18 @@ fn is_prose(text: Str) -> Bool {
 
 pub data Claim { text: Prose, submitted_by: Text, submitted_at: Moment }
 
+// A record that a piece of evidence or a citation was a mistake. It then counts for nothing.
+pub data Strike { reason: Prose, struck_by: Text, struck_at: Moment }
+
+// Whether an entry that `made_by` added has the strike that it had, or one that this user may make.
+fn is_struck_properly(was: Strike?, now: Strike?, made_by: Str, tx: Tx) -> Bool {
+  now == was
+    or (now is some(strike)
+      and strike.struck_by == tx.user_id
+      and strike.struck_at == tx.now
+      and (made_by == tx.user_id or tx.role >= access.editor_role))
+}
+
 // A record that a source got its information from another.
 pub data Citation { source: Text, recorded_by: Text, recorded_at: Moment }
 
@@ -77,12 +89,24 @@ pub fn Stance.backing(is_true: Bool) -> Stance {
   if is_true { :supports } else { :refutes }
 }
 
-// How many pieces each side of a claim may have.
+// How many pieces each side of a claim may have, apart from those that are struck.
 pub const max_evidence = 500
 
-pub data Evidence { source: Text, stance: Stance, note: Prose?, added_by: Text, added_at: Moment }
+pub data Evidence {
+  source: Text,
+  stance: Stance,
+  note: Prose?,
+  added_by: Text,
+  added_at: Moment,
+  struck: Strike? = none,
+}
 
-// Finds evidence by its claim's id and either who added it or its side, or else by its source.
+fn Evidence.keeps(self, earlier: Evidence) -> Bool {
+  self == Evidence { ..earlier, struck: earlier.struck else @struck }
+}
+
+// Finds evidence by its claim's id and who added or struck it. Unless it's struck, it's also found
+// by its claim's id and its side, and by its source.
 pub data EvidenceIndexes {
   author: store.Index<(Text, Text)>,
   side: store.Index<(Text, Text)>,
@@ -92,8 +116,12 @@ pub data EvidenceIndexes {
 pub EvidenceIndexes is store.Indexes<(Text, Text), Evidence> {
   fn add_keys(edit self, key: (Text, Text), row: Evidence) {
     @author.add((key.0, row.added_by))
-    @side.add((key.0, row.stance.name))
-    @source.add(row.source)
+    if row.struck is some(strike) {
+      @author.add((key.0, strike.struck_by))
+    } else {
+      @side.add((key.0, row.stance.name))
+      @source.add(row.source)
+    }
   }
 }
 
@@ -121,6 +149,11 @@ pub fn Verdict.continues(self, old_row: Verdict?) -> Bool {
     == (earlier.is_true, earlier.published_by, earlier.published_at, earlier.minimum)
 }
 
+// Those of its sources that are still in its evidence, which is all of them until one is struck.
+pub fn Verdict.backing_among(self, offered: [Text]) -> List<Text> {
+  @backing.filter(source => offered.has(source))
+}
+
 pub data VerdictIndexes { backing: store.Index<Text> }
 
 pub VerdictIndexes is store.Indexes<Text, Verdict> {
@@ -132,7 +165,7 @@ pub VerdictIndexes is store.Indexes<Text, Verdict> {
 }
 
 // What happened to a source. A new citation can show that it wasn't independent after all.
-pub type Cause = retraction | citation
+pub type Cause = retraction | citation | evidence_struck
 
 pub data Reopening {
   cause: Cause,
@@ -172,7 +205,10 @@ pub fn State.add_to_history(edit self, claim_id: Str, take event: Event) {
 
 pub spec fn State.is_offered(self, claim_id: Text, stance: Stance, source: Text) -> Bool {
   any id: Text {
-    @evidence.row((claim_id, id)) is some(row) and row.stance == stance and row.source == source
+    @evidence.row((claim_id, id)) is some(row)
+      and row.struck is none
+      and row.stance == stance
+      and row.source == source
   }
 }
 
@@ -186,7 +222,7 @@ pub spec fn State.has_at_most(self, claim_id: Text, stance: Stance, size: Int) -
   }
 }
 
-// The sources of a claim's evidence on one side, whether or not they still stand.
+// The sources of a claim's unstruck evidence on one side, whether or not they still stand.
 pub fn State.sources_offered(self, claim_id: Text, stance: Stance) -> List<Text> {
   claim every source: Text { result.has(source) == @is_offered(claim_id, stance, source) }
 
@@ -196,15 +232,18 @@ pub fn State.sources_offered(self, claim_id: Text, stance: Stance) -> List<Text>
   }
 
   prove every key: (Text, Text) {
-    if key.0 == claim_id and @evidence.row(key) is some(row) {
+    if key.0 == claim_id and @evidence.row(key) is some(row) and row.struck is none {
       @is_offered(claim_id, row.stance, row.source)
     }
   } by {
     prove @evidence.row((claim_id, key.1)) == @evidence.row(key)
   }
 
-  prove every piece in pieces { @is_offered(claim_id, piece.stance, piece.source) }
-  pieces.filter(row => row.stance == stance).map(row => copy row.source)
+  prove every piece in pieces {
+    if piece.struck is none { @is_offered(claim_id, piece.stance, piece.source) }
+  }
+
+  pieces.filter(row => row.struck is none and row.stance == stance).map(row => copy row.source)
 }
 
 // These sources, and all that got their information from them, however long the chain.
@@ -288,11 +327,12 @@ pub fn State.verdicts_resting_on(self, sources: [Text]) -> List<(Text, Verdict)>
   @verdicts.get_all(in_order)
 }
 
-// Whether a claim's evidence, on either side, has this source or anything downstream of it.
+// Whether a claim's unstruck evidence, on either side, has this source or anything downstream.
 pub spec fn State.draws_on(self, claim_id: Text, source: Text) -> Bool {
   any key: (Text, Text) {
     key.0 == claim_id
       and @evidence.row(key) is some(row)
+      and row.struck is none
       and rows.reaches(@sources, :any_source, row.source, source)
   }
 }
@@ -314,6 +354,7 @@ pub fn State.claims_drawing_on(self, source: Text) -> List<Text> {
 
     invariant every key: (Text, Text) {
       if @evidence.row(key) is some(row)
+          and row.struck is none
           and downstream.has(row.source)
           and not _rest.has(row.source) {
         claim_ids.has(key.0)
@@ -328,18 +369,26 @@ pub fn State.claims_drawing_on(self, source: Text) -> List<Text> {
 
 fn State.claims_offering(self, source: Text) -> List<Text> {
   claim every id: Text {
-    result.has(id) == any key: (Text, Text) { key.0 == id and @evidence.row(key)?.source == source }
+    result.has(id) == any key: (Text, Text) {
+      key.0 == id
+        and @evidence.row(key) is some(row)
+        and row.struck is none
+        and row.source == source
+    }
   }
 
   @evidence.all_with_key(it => it.source, source).keys().map(key => copy key.0)
 }
 
-// Whether someone submitted a claim, added evidence to it or gave that a further origin.
+// Whether someone submitted a claim, added or struck its evidence, or gave that a further origin.
 pub fn State.is_involved(self, name: Str, claim_id: Str) -> Bool {
   // The routes and the rules both rely on this, so it's tied to the rows and not just to the index.
   claim if @claims.row(claim_id) is some(row) and row.submitted_by == name { result }
   claim every evidence_id: Text {
-    if @evidence.row((claim_id, evidence_id)) is some(row) and row.added_by == name { result }
+    if @evidence.row((claim_id, evidence_id)) is some(row)
+        and (row.added_by == name or row.struck?.struck_by == name) {
+      result
+    }
   }
 
   claim if @further_origins.row((claim_id, name)) is not none { result }
@@ -431,12 +480,26 @@ pub State is saved_state.Stored {
     tx.guard_rule("a source is retracted by an editor, in their own name", editor_retracts)
 
     evidence_is_fixed = evidence.all_changes(before.evidence, (_, old_row, new_row) => {
-      old_row is none and new_row?.added_by == tx.user_id
+      now = new_row else return false
+      if old_row is some(was) { now.keeps(was) } else { now.added_by == tx.user_id }
     })
 
-    kept_evidence_is_fixed =
-      tx.keeps_rule("evidence names who added it, and is never changed", evidence_is_fixed)
+    kept_evidence_is_fixed = tx.keeps_rule(
+      "evidence names who added it, and only changes by one strike",
+      evidence_is_fixed,
+    )
     proved require kept_evidence_is_fixed
+
+    strikes_are_proper = evidence.all_changes(before.evidence, (_, old_row, new_row) => {
+      now = new_row else return true
+      is_struck_properly(old_row?.struck, now.struck, now.added_by, tx)
+    })
+
+    kept_strikes_are_proper = tx.keeps_rule(
+      "a strike is signed and dated by the entry's maker or an editor",
+      strikes_are_proper,
+    )
+    proved require kept_strikes_are_proper
 
     // Tracing panics at a source that's missing, which would block every retraction that led there.
     cited_sources_exist = sources.all_changes(before.sources, (_, old_row, new_row) => {
@@ -485,18 +548,25 @@ pub State is saved_state.Stored {
       tx.keeps_rule("a further origin names who gave it, and is never changed", origins_are_fixed)
     proved require kept_origins_are_fixed
 
-    // This can be broken by publishing, or by adding evidence afterward.
+    // This can be broken by publishing, or by adding or striking evidence afterward.
     publisher_is_uninvolved = verdicts.all_changes(before.verdicts, (id, old_row, new_row) => {
       verdict = new_row else return true
       verdict.continues(old_row) or not after.is_involved(verdict.published_by, id)
     })
 
-    publisher_stays_out = evidence.all_changes(before.evidence, ((id, _), _, new_row) => {
+    publisher_stays_out = evidence.all_changes(before.evidence, ((id, _), old_row, new_row) => {
       verdict = verdicts.get(id) else return true
-      new_row?.added_by != verdict.published_by
+      old_row is not none or new_row?.added_by != verdict.published_by
     })
 
-    editor_is_uninvolved = publisher_is_uninvolved and publisher_stays_out
+    // This goes by the verdict that was out before, since the strike may reopen it.
+    publisher_strikes_nothing = evidence.all_changes(before.evidence, ((id, _), _, new_row) => {
+      strike = new_row?.struck else return true
+      before.verdicts.get(id)?.published_by != strike.struck_by
+    })
+
+    editor_is_uninvolved =
+      publisher_is_uninvolved and publisher_stays_out and publisher_strikes_nothing
     kept_editor_is_uninvolved =
       tx.keeps_rule("a verdict's editor isn't involved in its claim", editor_is_uninvolved)
     proved require kept_editor_is_uninvolved

@@ -123,8 +123,8 @@ fn evidence_by(name: Str, source: Str = "article") -> Evidence {
   Evidence { source, stance: :supports, note: none, added_by: name, added_at: now }
 }
 
-test "evidence names who added it, and is never changed" {
-  rule = "evidence names who added it, and is never changed"
+test "evidence names who added it, and only changes by one strike" {
+  rule = "evidence names who added it, and only changes by one strike"
   var before = desk()
   before.evidence.insert(("c", "1"), evidence_by("ed"))
   expect broken_rule(before, "cy", 0, state => state.evidence.insert(("c", "2"), evidence_by("cy")))
@@ -330,4 +330,90 @@ test "whether a reopening is needed goes by the verdict's own side and minimum" 
   before.minimum = each(1, 3)
   expect reopening_breaks(before, "witness") is none
   expect reopening_breaks(before, "article") == "a verdict with enough support stays published"
+}
+
+fn strike_by(name: Str) -> Strike { Strike { reason: "a slip", struck_by: name, struck_at: now } }
+
+fn strike_piece(edit state: State, id: Str, struck: Strike?) {
+  expect state.evidence.update(("c", id), row => { row.struck = struck })
+}
+
+// The ways to undo or alter a strike of Cy's.
+fn altered_strikes() -> List<Strike?> {
+  was = strike_by("cy")
+  [
+    none,
+    strike_by("ed"),
+    Strike { ..was, reason: "another" },
+    Strike { ..was, struck_at: now + 1s },
+  ]
+}
+
+test "a struck piece is never erased, altered or restored" {
+  rule = "evidence names who added it, and only changes by one strike"
+  var before = researched()
+  strike_piece(edit before, "article", strike_by("cy"))
+  expect broken_rule(before, "ed", 1, state => state.evidence.remove(("c", "article"))) == rule
+  for struck in altered_strikes() {
+    expect broken_rule(before, "ed", 1, state => strike_piece(edit state, "article", struck))
+      == rule
+  }
+
+  taken_over = Evidence { ..evidence_by("ed"), struck: strike_by("ed") }
+  expect broken_rule(
+    researched(),
+    "ed",
+    1,
+    state => state.evidence.put(("c", "article"), taken_over),
+  ) == rule
+}
+
+// `strike` strikes an entry of Cy's.
+fn expect_proper_strikes(before: State, strike: fn(edit State, Strike)) {
+  rule = "a strike is signed and dated by the entry's maker or an editor"
+  cases: List<(Text, Int, Strike, Text?)> = [
+    ("di", 0, strike_by("di"), rule),
+    ("ed", 1, strike_by("cy"), rule),
+    ("cy", 0, Strike { ..strike_by("cy"), struck_at: now + 1s }, rule),
+    ("cy", 0, strike_by("cy"), none),
+    ("ed", 1, strike_by("ed"), none),
+  ]
+
+  for (name, role, struck, broken) in cases {
+    expect broken_rule(before, name, role, state => strike(edit state, struck)) == broken
+  }
+}
+
+test "a piece's strike is signed and dated by whoever added it or an editor" {
+  expect_proper_strikes(
+    researched(),
+    (state, struck) => strike_piece(edit state, "article", struck),
+  )
+}
+
+test "a verdict's editor strikes none of its claim's evidence, before or after" {
+  rule = "a verdict's editor isn't involved in its claim"
+  var before = researched()
+  strike_piece(edit before, "release", strike_by("ed"))
+  expect broken_rule(before, "ed", 1, state => publish(edit state, "ed")) == rule
+  expect broken_rule(published(), "ed", 1, state => {
+    strike_piece(edit state, "witness", strike_by("ed"))
+    reopen(edit state, "witness")
+  }) == rule
+}
+
+test "striking a piece reopens its verdict just if that needed it" {
+  cases: List<(Text, Bool, Text?)> = [
+    ("witness", false, support_rule),
+    ("witness", true, none),
+    ("release", false, none),
+    ("article", true, "a verdict with enough support stays published"),
+  ]
+
+  for (piece, reopens, broken) in cases {
+    expect broken_rule(published(), "cy", 0, state => {
+      strike_piece(edit state, piece, strike_by("cy"))
+      if reopens { reopen(edit state, piece) }
+    }) == broken
+  }
 }

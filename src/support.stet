@@ -78,9 +78,9 @@ pub fn holds(graph: [Node], sources: [Size]) -> Bool {
   true
 }
 
-// Returns the sources that a verdict can rest on after a retraction or a new citation. It has to be
-// reopened if they're fewer than `minimum`. What's left of its `backing` is tried first, so that a
-// verdict whose own sources are still enough doesn't depend on a search.
+// Returns the sources that a verdict can rest on after a retraction, a new citation or a strike. It
+// has to be reopened if they're fewer than `minimum`. What's left of its `backing` is tried first,
+// so that a verdict whose own sources are still enough doesn't depend on a search.
 pub fn renew(graph: [Node], backing: [Size], offered: [Size], minimum: Int) -> Group {
   claim is_support(graph, result.members)
   claim every source in result.members { backing.has(source) or offered.has(source) }

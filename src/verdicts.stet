@@ -34,7 +34,7 @@ fn publish(editor: Editor, request: Request, id: Str, new: NewVerdict) -> Respon
     if not state.claims.has(id) { fail error.not_found() }
     if state.is_involved(tx.user_id, id) {
       fail error.forbidden(
-        "you submitted this claim, added evidence to it or gave its evidence a further origin",
+        "you submitted this claim, or changed its evidence or where that came from",
         code: "involved",
       )
     }

@@ -1,0 +1,114 @@
+import server/scenarios { Reply, kill, start }
+import ./desk {
+  add_evidence, claim_backed_by, evidence_of, give_verdict, is_published, new_claim, new_source,
+  piece_at, published_on, record_citation, staff, strike_piece,
+}
+import ./main { with_server }
+
+with scenarios
+
+fn expect_refusal(reply: Reply, status: Int, code: Str) {
+  expect reply.status() == status and reply.text_at("error") == code
+}
+
+fn expect_reopened(reply: Reply, claim_ids: [Text]) {
+  expect reply.status() == 200 and reply.json_at("reopened_claims") == json.encode(claim_ids)
+}
+
+fn show_claim(id: Str) -> Reply { staff("cy").get("/claims/{id}") }
+fn history_of(id: Str) -> Reply { staff("cy").get("/claims/{id}/history") }
+
+test "striking a piece reopens its own claim alone, and stays on the record" {
+  with_server(() => {
+    (w, x) = (new_source(), new_source())
+    (c, d) = (published_on([w, x]), published_on([w, x]))
+    before = evidence_of(c)
+    reply = strike_piece(c, piece_at(c, 1), reason: "Wrong side")
+    expect_reopened(reply, [c])
+    kill()
+    start([])
+
+    listed = evidence_of(c)
+    expect listed.int_at("items.size") == 2 and listed.json_at("items.0.struck") == "null"
+    expect listed.text_at("items.1.struck.struck_by") == "cy"
+    expect listed.text_at("items.1.struck.reason") == "Wrong side"
+    expect listed.json_at("items.1.struck") == reply.json_at("struck")
+    for field in ["id", "source", "stance", "note", "added_by", "added_at"] {
+      was = before.json_at("items.1.{field}")
+      expect listed.json_at("items.1.{field}") == was and reply.json_at(field) == was
+    }
+
+    expect show_claim(c).int_at("support_for.count") == 1
+    history = history_of(c)
+    expect history.int_at("items.size") == 2 and history.text_at("items.0.event") == "published"
+    said = ["cause", "source", "reopened_by"].map(field => history.text_at("items.1.{field}"))
+    expect said == ["evidence_struck", x, "cy"]
+    expect history.json_at("items.1.sources_left") == json.encode([w])
+    expect history.text_at("items.1.reopened_at") == reply.text_at("struck.struck_at")
+    expect staff("cy").get("/sources/{x}").json_at("stands") == "true" and is_published(d)
+  })
+}
+
+test "a source that's attached twice counts until both are struck, and its verdict then moves on" {
+  with_server(() => {
+    (w, x, y) = (new_source(), new_source(), new_source())
+    c = published_on([w, x, x])
+    expect_reopened(strike_piece(c, piece_at(c, 1)), [])
+    expect add_evidence(c, y).status() == 201
+    expect_reopened(strike_piece(c, piece_at(c, 2)), [])
+
+    expect show_claim(c).json_at("verdict.sources") == json.encode([w, y])
+    expect history_of(c).int_at("items.size") == 1
+    expect history_of(c).json_at("items.0.sources") == json.encode([w, x])
+  })
+}
+
+test "a struck piece involves who added it and who struck it, and no citation reaches through it" {
+  with_server(() => {
+    (c, r) = (claim_backed_by([new_source(), new_source()]), new_source())
+    a = new_source([r])
+    expect_reopened(strike_piece(c, add_evidence(c, a, "against", "ed").text_at("id"), "flo"), [])
+    expect show_claim(c).int_at("support_against.count") == 0
+    expect record_citation(a, new_source(), "gus").status() == 200
+    for name in ["ed", "flo"] { expect_refusal(give_verdict(c, true, name), 403, "involved") }
+    expect give_verdict(c, true, "gus").status() == 201
+
+    piece = add_evidence(c, r, "against", "di").text_at("id")
+    expect_refusal(strike_piece(c, piece, "gus"), 403, "own_verdict")
+
+    // That goes for a strike that would reopen the verdict too, but not for one that's too late.
+    expect_refusal(strike_piece(c, piece_at(c, 0), "gus"), 403, "own_verdict")
+    expect_refusal(strike_piece(c, piece_at(c, 2), "gus"), 409, "already_struck")
+  })
+}
+
+// Tries an entry of Cy's. `strike` takes a name and a reason, and `shown` reads its `struck`.
+fn expect_one_strike(strike: fn(Str, Str) -> Reply, shown: fn() -> Text) {
+  for name in ["cy", "di"] { expect strike(name, " ").status() == 400 }
+  expect strike("cy", "a".repeat(4_001)).status() == 400
+  expect_refusal(strike("di", "A slip"), 403, "forbidden")
+  expect shown() == "null"
+
+  expect_reopened(strike("cy", "A slip"), [])
+  struck = shown()
+  for name in ["cy", "di", "ed"] { expect_refusal(strike(name, "Again"), 409, "already_struck") }
+  expect strike("cy", "").status() == 400
+  expect struck != "null" and shown() == struck
+}
+
+test "a piece is struck once, with a reason, under its own claim and not by another checker" {
+  with_server(() => {
+    c = claim_backed_by([new_source()])
+    piece = piece_at(c, 0)
+    for other in [new_claim("cy"), "unknown"] { expect strike_piece(other, piece).status() == 404 }
+    expect strike_piece(c, "unknown", "di").status() == 404
+    expect strike_piece("unknown", piece, reason: "").status() == 400
+    expect_one_strike(
+      (name, reason) => strike_piece(c, piece, name, reason),
+      () => evidence_of(c).json_at("items.0.struck"),
+    )
+
+    for _ in 0..2 { expect add_evidence(c, new_source()).status() == 201 }
+    expect give_verdict(c).status() == 201
+  })
+}
