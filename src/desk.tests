@@ -33,8 +33,13 @@ pub fn record_citation(source: Str, cited: Str, name: Str = "cy") -> Reply {
   staff(name).post("/sources/{source}/citations", json.object().put("source", cited).finish())
 }
 
-pub fn record_retraction(source: Str) -> Reply {
-  staff("eve").post("/sources/{source}/retraction", `{"reason":"Withdrawn"}`)
+pub fn strike_citation(source: Str, cited: Str, name: Str = "cy", reason: Str = "A slip") -> Reply {
+  body = json.object().put("reason", reason).finish()
+  staff(name).post("/sources/{source}/citations/{cited}/strike", body)
+}
+
+pub fn record_retraction(source: Str, name: Str = "eve") -> Reply {
+  staff(name).post("/sources/{source}/retraction", `{"reason":"Withdrawn"}`)
 }
 
 pub fn add_evidence(claim_id: Str, source: Str, stance: Str = "for", name: Str = "cy") -> Reply {

@@ -5,7 +5,7 @@ import server/request_search
 import server/scenarios { anonymous }
 import ./desk {
   add_evidence, claim_backed_by, give_verdict, is_published, new_claim, new_source, published_on,
-  record_citation, record_retraction, set_minimum, staff, staff_file, strike_piece,
+  record_citation, record_retraction, set_minimum, staff, staff_file, strike_citation, strike_piece,
 }
 
 with scenarios
@@ -33,6 +33,7 @@ fn set_up_desk(name: Str) -> Customer {
   _ = record_citation(witness, new_source())
   _ = record_retraction(release)
   _ = strike_piece(id, add_evidence(id, witness, "against").text_at("id"))
+  _ = strike_citation(article, release)
   _ = set_minimum(2)
 
   Customer {

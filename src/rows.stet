@@ -10,7 +10,7 @@ pub type Sources = store.Table<Text, Source, store.InMemory, SourceIndexes>
 
 pub spec fn is_link(sources: Sources, through: Through, from: Text, to: Text) -> Bool {
   sources.row(from) is some(row)
-    and (any citation in row.cites { citation.source == to })
+    and (any citation in row.cites { citation.struck is none and citation.source == to })
     and (through is :any_source or row.retraction is none)
 }
 
@@ -35,12 +35,16 @@ pub spec fn share_upstream(sources: Sources, one: Text, other: Text) -> Bool {
   }
 }
 
+pub spec fn cites_nothing(row: Source) -> Bool {
+  every citation in row.cites { citation.struck is not none }
+}
+
 // A chain with no retraction on the way leads from this source to one that cites nothing.
 pub spec fn is_standing(sources: Sources, source: Text) -> Bool {
   any origin: Text {
     reaches(sources, :unretracted, source, origin)
       and sources.row(origin) is some(row)
-      and row.cites.size == 0
+      and cites_nothing(row)
       and row.retraction is none
   }
 }

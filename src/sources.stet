@@ -13,6 +13,7 @@ import ./reopening
 import ./state {
   Cause, Citation, FurtherOrigin, Prose, Retraction, Source, State, database, max_citations,
 }
+import ./strikes { NewStrike, StrikeView }
 import ./upstream { Upstream }
 
 pub fn add_routes(edit router: http.Router<Text>) {
@@ -20,10 +21,13 @@ pub fn add_routes(edit router: http.Router<Text>) {
   router.read("GET /sources", list)
   router.read("GET /sources/:id", show)
   router.write("POST /sources/:id/citations", add_citation)
+  router.write("POST /sources/:id/citations/:cited/strike", strike)
   router.write("POST /sources/:id/retraction", retract)
 }
 
-data CitationView { source: Text, recorded_by: Text, recorded_at: Moment }
+data CitationView { source: Text, recorded_by: Text, recorded_at: Moment, struck: StrikeView? }
+CitationView is Json { writes_null = true }
+
 data RetractionView { reason: Text, retracted_by: Text, retracted_at: Moment }
 
 data SourceView {
@@ -40,10 +44,11 @@ SourceView is Json { writes_null = true }
 
 fn view(id: Str, row: Source) -> SourceView {
   Source { title, url: address, added_by, added_at, .. } = row
-  cites = row.cites.map((Citation { source, recorded_by, recorded_at }) => CitationView {
+  cites = row.cites.map((Citation { source, recorded_by, recorded_at, struck }) => CitationView {
     source,
     recorded_by,
     recorded_at,
+    struck: strikes.view(struck),
   })
 
   retraction = row.retraction.map(
@@ -76,8 +81,8 @@ fn key_for(address: Str) -> Text {
 fn cite(state: State, tx: Tx, id: Str, edit row: Source, cited: Str) {
   error.check(cited != id, "a source can't cite itself", code: "cites_itself")
   error.check(state.sources.has(cited), "the cited source doesn't exist", code: "unknown_source")
-  if row.cites.any(citation => citation.source == cited) { return }
-  if row.cites.size >= max_citations {
+  if row.cites.any(citation => citation.source == cited and citation.struck is none) { return }
+  if row.cites.count(citation => citation.struck is none) >= max_citations {
     fail error.conflict(
       "a source may cite at most {max_citations} others",
       code: "too_many_citations",
@@ -144,7 +149,8 @@ fn save_edit(edit state: State, tx: Tx, id: Text, row: Source, cause: Cause) -> 
 
 data ChangedSource is Json { source: format.Flat<SourceView>, reopened_claims: List<Text> }
 
-// A further citation for `source` counts as adding evidence to each claim that draws on it now.
+// Recording a further citation for `source`, or striking any of its citations, counts as adding
+// evidence to each claim that draws on it now.
 fn involve_citer(edit state: State, tx: Tx, source: Text) {
   claim every id: Text {
     if succeeds and (old state).draws_on(id, source) {
@@ -182,6 +188,24 @@ fn add_citation(caller: Checker, request: Request, id: Str, new: NewCitation) ->
     cite(state, tx, id, edit row, new.source)
     if row.cites_further(earlier) { involve_citer(edit state, tx, id) }
     reopened_claims = save_edit(edit state, tx, id, row, :citation)
+    http.json_of(200, ChangedSource { source: format.Flat(view(id, row)), reopened_claims })
+  })
+}
+
+// Returns the position of the unstruck citation of `cited`. There may be struck ones before it.
+fn citation_to_strike(row: Source, cited: Str) -> Size {
+  if not row.cites.any(citation => citation.source == cited) { fail error.not_found() }
+  row.cites.find_where(citation => citation.source == cited and citation.struck is none)
+    else fail error.conflict("the citation is already struck", code: "already_struck")
+}
+
+fn strike(caller: Checker, request: Request, id: Str, cited: Str, new: NewStrike) -> Response {
+  database.write(request, caller, (state, tx) => {
+    var row = error.found(state.sources.get(id))
+    at = citation_to_strike(row, cited)
+    row.cites[at].struck = new.sign(tx, row.cites[at].recorded_by)
+    involve_citer(edit state, tx, id)
+    reopened_claims = save_edit(edit state, tx, id, row, :citation_struck)
     http.json_of(200, ChangedSource { source: format.Flat(view(id, row)), reopened_claims })
   })
 }

@@ -30,10 +30,15 @@ fn is_struck_properly(was: Strike?, now: Strike?, made_by: Str, tx: Tx) -> Bool 
 }
 
 // A record that a source got its information from another.
-pub data Citation { source: Text, recorded_by: Text, recorded_at: Moment }
+pub data Citation { source: Text, recorded_by: Text, recorded_at: Moment, struck: Strike? = none }
+
+fn Citation.keeps(self, earlier: Citation) -> Bool {
+  self == Citation { ..earlier, struck: earlier.struck else @struck }
+}
 
 pub data Retraction { reason: Prose, retracted_by: Text, retracted_at: Moment }
 
+// How many citations a source may have, apart from those that are struck.
 pub const max_citations = 200
 
 pub data Source {
@@ -45,17 +50,40 @@ pub data Source {
   retraction: Retraction? = none,
 }
 
+fn Source.is_original(self) -> Bool { @cites.all(citation => citation.struck is not none) }
+
 fn Source.keeps(self, earlier: Source) -> Bool {
-  @cites.first_items(earlier.cites.size) == earlier.cites
+  @cites.size >= earlier.cites.size
+    and @all_citations(earlier, (old_entry, now) => now.keeps(old_entry else return true))
     and (earlier.retraction is none or @retraction == earlier.retraction)
+}
+
+// Tests each citation along with the one that was in its place, which is none if it's new.
+fn Source.all_citations(
+  self,
+  old_row: Source?,
+  is_allowed: fn(Citation?, Citation) -> Bool,
+) -> Bool {
+  for at, citation in @cites {
+    if not is_allowed(old_row?.cites.get(at), citation) { return false }
+  }
+
+  true
+}
+
+fn Source.has_new_strike(self, earlier: Source) -> Bool {
+  not @all_citations(earlier, (old_entry, now) => now.struck == old_entry?.struck)
 }
 
 // A citation is *further* if it's newly recorded for a source that already cites something.
 pub fn Source.cites_further(self, earlier: Source) -> Bool {
   // The route and the rule both rely on this, so a slip here mustn't let one through.
-  claim if not earlier.cites.is_empty() and @keeps(earlier) and @cites != earlier.cites { result }
+  claim every known in earlier.cites {
+    if known.struck is none and @cites.size > earlier.cites.size { result }
+  }
 
-  @cites.size > max(earlier.cites.size, 1)
+  added = @cites.size - earlier.cites.size
+  added > 1 or (added == 1 and not earlier.is_original())
 }
 
 // Sources that were saved under an older spelling may share a page, so its index isn't unique.
@@ -67,11 +95,14 @@ pub SourceIndexes is store.Indexes<Text, Source> {
   fn add_keys(edit self, _id: Text, source: Source) {
     claim every id: Text {
       @cites.has(id)
-        == ((old @cites).has(id) or any citation in source.cites { citation.source == id })
+        == ((old @cites).has(id)
+          or any citation in source.cites { citation.struck is none and citation.source == id })
     }
 
     if source.page() is some(page) { @url.add(page) }
-    for citation in source.cites { @cites.add(citation.source) }
+    for citation in source.cites {
+      if citation.struck is none { @cites.add(citation.source) }
+    }
   }
 }
 
@@ -126,7 +157,8 @@ pub EvidenceIndexes is store.Indexes<(Text, Text), Evidence> {
 }
 
 // A record that someone gave a claim's evidence a further origin, by a further citation for
-// `source`. It's saved since it goes by the evidence that the claim had at that moment.
+// `source`. Striking one of its citations counts as the same. It's saved since it goes by the
+// evidence that the claim had at that moment.
 pub data FurtherOrigin { source: Text }
 
 // How many independent sources a verdict needs. No claim could meet a higher one.
@@ -165,7 +197,7 @@ pub VerdictIndexes is store.Indexes<Text, Verdict> {
 }
 
 // What happened to a source. A new citation can show that it wasn't independent after all.
-pub type Cause = retraction | citation | evidence_struck
+pub type Cause = retraction | citation | evidence_struck | citation_struck
 
 pub data Reopening {
   cause: Cause,
@@ -187,7 +219,8 @@ pub type State {
   pub evidence: store.Table<(Text, Text), Evidence, store.InMemory, EvidenceIndexes> =
     store.Table(),
 
-  // The key is the claim's id, and then who recorded the citation. Only their first is kept.
+  // The key is the claim's id, and then who recorded or struck a citation. Only their first is
+  // kept.
   pub further_origins: store.Table<(Text, Text), FurtherOrigin> = store.Table(),
 
   // The verdicts that are published now, by their claims' ids.
@@ -380,7 +413,7 @@ fn State.claims_offering(self, source: Text) -> List<Text> {
   @evidence.all_with_key(it => it.source, source).keys().map(key => copy key.0)
 }
 
-// Whether someone submitted a claim, added or struck its evidence, or gave that a further origin.
+// Whether someone submitted a claim, added or struck its evidence, or changed its origins.
 pub fn State.is_involved(self, name: Str, claim_id: Str) -> Bool {
   // The routes and the rules both rely on this, so it's tied to the rows and not just to the index.
   claim if @claims.row(claim_id) is some(row) and row.submitted_by == name { result }
@@ -454,8 +487,8 @@ pub State is saved_state.Stored {
 
     citations_are_signed = sources.all_changes(before.sources, (_, old_row, new_row) => {
       source = new_row else return true
-      source.cites.all(citation => {
-        citation.recorded_by == tx.user_id or (old_row is some(was) and was.cites.has(citation))
+      source.all_citations(old_row, (old_entry, now) => {
+        now.recorded_by == (old_entry?.recorded_by else tx.user_id)
       })
     })
 
@@ -490,11 +523,19 @@ pub State is saved_state.Stored {
     )
     proved require kept_evidence_is_fixed
 
-    strikes_are_proper = evidence.all_changes(before.evidence, (_, old_row, new_row) => {
+    pieces_are_struck_properly = evidence.all_changes(before.evidence, (_, old_row, new_row) => {
       now = new_row else return true
       is_struck_properly(old_row?.struck, now.struck, now.added_by, tx)
     })
 
+    citations_are_struck_properly = sources.all_changes(before.sources, (_, old_row, new_row) => {
+      source = new_row else return true
+      source.all_citations(old_row, (old_entry, now) => {
+        is_struck_properly(old_entry?.struck, now.struck, now.recorded_by, tx)
+      })
+    })
+
+    strikes_are_proper = pieces_are_struck_properly and citations_are_struck_properly
     kept_strikes_are_proper = tx.keeps_rule(
       "a strike is signed and dated by the entry's maker or an editor",
       strikes_are_proper,
@@ -504,8 +545,8 @@ pub State is saved_state.Stored {
     // Tracing panics at a source that's missing, which would block every retraction that led there.
     cited_sources_exist = sources.all_changes(before.sources, (_, old_row, new_row) => {
       source = new_row else return true
-      source.cites.all(citation => {
-        sources.has(citation.source) or (old_row is some(was) and was.cites.has(citation))
+      source.all_citations(old_row, (old_entry, now) => {
+        old_entry?.source == now.source or sources.has(now.source)
       })
     })
 
@@ -529,14 +570,15 @@ pub State is saved_state.Stored {
     // It goes by the verdicts that were out before, since the citation may reopen some.
     citer_is_involved = sources.all_changes(before.sources, (id, old_row, new_row) => {
       (was, now) = (old_row else return true, new_row else return true)
-      not now.cites_further(was) or before.claims_drawing_on(id).all(claim_id => {
+      if not now.cites_further(was) and not now.has_new_strike(was) { return true }
+      before.claims_drawing_on(id).all(claim_id => {
         further_origins.has((claim_id, tx.user_id))
           and before.verdicts.get(claim_id)?.published_by != tx.user_id
       })
     })
 
     kept_citer_is_involved =
-      tx.keeps_rule("a further citation counts as adding evidence", citer_is_involved)
+      tx.keeps_rule("a further or struck citation counts as adding evidence", citer_is_involved)
     proved require kept_citer_is_involved
 
     origins_are_fixed = further_origins.all_changes(

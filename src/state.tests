@@ -221,7 +221,7 @@ fn involve(edit state: State, name: Str, source: Str = "article") {
 }
 
 test "a further citation counts as adding evidence" {
-  rule = "a further citation counts as adding evidence"
+  rule = "a further or struck citation counts as adding evidence"
   expect broken_rule(published(), "ed", 1, state => give_origin(edit state, "witness", "ed"))
     is none
   expect broken_rule(published(), "eve", 1, state => give_origin(edit state, "article", "eve"))
@@ -416,4 +416,51 @@ test "striking a piece reopens its verdict just if that needed it" {
       if reopens { reopen(edit state, piece) }
     }) == broken
   }
+}
+
+// Sets the strike on the article's citation of the press release.
+fn strike_citation(edit state: State, struck: Strike?) {
+  expect state.sources.update("article", row => { row.cites[0].struck = struck })
+}
+
+test "a struck citation is never erased, altered or restored" {
+  rule = "what's known of a source is never taken back"
+  var before = desk()
+  strike_citation(edit before, strike_by("cy"))
+  expect broken_rule(before, "ed", 1, state => state.sources.put("article", source_citing([])))
+    == rule
+  for struck in altered_strikes() {
+    expect broken_rule(before, "ed", 1, state => strike_citation(edit state, struck)) == rule
+  }
+
+  expect broken_rule(desk(), "cy", 0, state => {
+    state.sources.put("article", source_citing(["witness"]))
+    strike_citation(edit state, strike_by("cy"))
+  }) == rule
+}
+
+test "a citation's strike is signed and dated by whoever recorded it or an editor" {
+  expect_proper_strikes(desk(), (state, struck) => strike_citation(edit state, struck))
+}
+
+test "striking a citation counts as adding evidence" {
+  rule = "a further or struck citation counts as adding evidence"
+  expect broken_rule(published(), "eve", 1, state => strike_citation(edit state, strike_by("eve")))
+    == rule
+  for (name, broken) in [("ed", some(rule)), ("eve", none)] {
+    expect broken_rule(published(), name, 1, state => {
+      strike_citation(edit state, strike_by(name))
+      involve(edit state, name)
+    }) == broken
+  }
+}
+
+test "a citation can't be struck under a verdict that needs it" {
+  var before = published()
+  give_origin(edit before, "article", "cy")
+  retract(edit before, "origin 3")
+  expect broken_rule(before, "cy", 0, state => {
+    strike_citation(edit state, strike_by("cy"))
+    involve(edit state, "cy")
+  }) == support_rule
 }

@@ -5,23 +5,26 @@ part proofs/upstream
 import ./independence { sure_count }
 import ./provenance { Length, Node, Through }
 import ./rows { Sources }
-import ./state { Stance, State }
+import ./state { Source, Stance, State }
 import ./support
 
 // A source's position in `ids` is its position in `graph`.
 pub type Upstream { ids: Set<Text>, graph: List<Node>, pub readonly sources: ProofOnly<Sources> }
   claim @graph.size == @ids.size and are_copies(@sources, @ids, @graph)
 
-// Each node has its row's retraction, and all of its citations.
+// Each node has its row's retraction, and just its unstruck citations.
 spec fn are_copies(sources: Sources, ids: Set<Text>, graph: [Node]) -> Bool {
   graph.size <= ids.size and every at, node in graph {
     sources.row(ids.key_at(at)) is some(row)
       and node.is_retracted == (row.retraction is not none)
-      and node.cites.size == row.cites.size
-      and every i, cited in node.cites {
-        cited < ids.size and ids.key_at(cited) == row.cites[i].source
-      }
+      and are_cited_by(row, ids, node.cites)
   }
+}
+
+spec fn are_cited_by(row: Source, ids: Set<Text>, cites: [Size]) -> Bool {
+  unstruck = row.cites.filter(citation => citation.struck is none)
+  cites.size == unstruck.size
+    and every i, cited in cites { cited < ids.size and ids.key_at(cited) == unstruck[i].source }
 }
 
 pub fn Upstream.new(state: State, sources: [Text]) -> Upstream {
@@ -31,7 +34,8 @@ pub fn Upstream.new(state: State, sources: [Text]) -> Upstream {
   while graph.size < ids.size {
     invariant are_copies(state.sources, ids, graph)
 
-    row = state.sources.get(ids.key_at(graph.size)) else panic("a source is never removed")
+    var row = state.sources.get(ids.key_at(graph.size)) else panic("a source is never removed")
+    row.cites.retain(citation => citation.struck is none)
     spec known = ids
     for citation in row.cites {
       invariant known.size <= ids.size
@@ -88,7 +92,9 @@ pub fn Upstream.stands(self, source: Text) -> Bool {
 pub fn Upstream.origins(self, source: Text) -> List<Text> {
   claim every id: Text {
     result.has(id)
-      == (rows.reaches(@sources, :any_source, source, id) and @sources.row(id)?.cites.size == 0)
+      == (rows.reaches(@sources, :any_source, source, id)
+        and @sources.row(id) is some(row)
+        and rows.cites_nothing(row))
   }
 
   start = position_in(@ids, source)
