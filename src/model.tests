@@ -3,8 +3,8 @@
 import json
 import server/scenarios { Reply, kill, start }
 import ./desk {
-  add_evidence, give_verdict, new_claim, new_source, record_citation, record_retraction,
-  set_minimum, staff,
+  add_evidence, evidence_of, give_verdict, new_claim, new_source, record_citation,
+  record_retraction, set_minimum, staff, strike_citation, strike_piece,
 }
 import ./main { with_server }
 
@@ -13,19 +13,23 @@ const source_count = 6
 type SourceNumber = Int where 0 <= it < source_count
 type ClaimNumber = Int where 0 <= it < 2
 type Needed = Int where 1 <= it <= 3
-type Person = cy | ed | eve | chief
+type Place = Int where 0 <= it < 6
+type Person = cy | di | ed | eve | chief
 
 type Action =
   | cite(Person, SourceNumber, SourceNumber)
   | retract(SourceNumber)
   | attach(Person, ClaimNumber, SourceNumber, Bool)
   | publish(Person, ClaimNumber, Bool)
+  | strike_piece(Person, ClaimNumber, Place)
+  | strike_citation(Person, SourceNumber, SourceNumber)
   | need(Needed)
   | crash
 
 type Actions = List<Action> where it.size <= 24
 
-data Piece { by: Person, source: Int, is_for: Bool }
+data Piece { by: Person, source: Int, is_for: Bool, struck_by: Person? = none }
+data Link { by: Person, from: Int, to: Int, struck_by: Person? = none }
 data Ruling { by: Person, is_true: Bool, needed: Int }
 
 // A reopening has the action that caused it, and how many sources were left.
@@ -35,19 +39,22 @@ data Case {
   by: Person,
   evidence: List<Piece> = [],
   gave_origins: List<Person> = [],
+  strikers: List<Person> = [],
   ruling: Ruling? = none,
   events: List<Entry> = [],
 }
 
 data Model {
   cases: List<Case>,
-  citations: List<(Int, Int)> = [],
+  citations: List<Link> = [],
   retracted: List<Int> = [],
   needed: Int = 2,
 }
 
+fn Case.unstruck(self) -> List<Piece> { @evidence.filter(piece => piece.struck_by is none) }
+
 fn Model.cited_by(self, source: Int) -> List<Int> {
-  @citations.filter(((from, _)) => from == source).map(((_, to)) => to)
+  @citations.filter(link => link.from == source and link.struck_by is none).map(link => link.to)
 }
 
 // No chain needs more links than there are sources, so `links` ends the circles.
@@ -73,7 +80,7 @@ fn Model.groups(self, case: Case, is_for: Bool) -> List<List<Int>> {
   all = everything()
   usable = all.map(source => {
     @counts(source)
-      and case.evidence.any(piece => piece.source == source and piece.is_for == is_for)
+      and case.unstruck().any(piece => piece.source == source and piece.is_for == is_for)
   })
 
   heirs = all.map(origin => all.filter(source => @comes_from(source, origin)))
@@ -87,6 +94,10 @@ fn Model.support(self, case: Case, is_for: Bool) -> Int {
   @groups(case, is_for).map(group => group.size).max() else panic("the empty group always counts")
 }
 
+fn Model.reached_by(self, source: Int) -> List<Int> {
+  [0, 1].filter(number => @cases[number].unstruck().any(piece => @comes_from(piece.source, source)))
+}
+
 // Returns the status that the server should answer with.
 fn Model.apply(edit self, action: Action) -> Int {
   match action {
@@ -94,15 +105,29 @@ fn Model.apply(edit self, action: Action) -> Int {
       if source == cited { return 400 }
       known = @cited_by(source)
       if not known.is_empty() and not known.has(cited) {
-        reached = [0, 1].filter(number => {
-          @cases[number].evidence.any(piece => @comes_from(piece.source, source))
-        })
-
+        reached = @reached_by(source)
         if reached.any(number => @cases[number].ruling?.by == by) { return 403 }
         for number in reached { @cases[number].gave_origins.push(by) }
       }
 
-      @citations.push_unique((source, cited))
+      if not known.has(cited) { @citations.push(Link { by, from: source, to: cited }) }
+    }
+    :strike_citation(by, source, cited) => {
+      at = @citations.find_last_where(link => link.from == source and link.to == cited)
+        else return 404
+      if @citations[at].struck_by is not none { return 409 }
+      if by is :cy | :di and @citations[at].by != by { return 403 }
+      reached = @reached_by(source)
+      if reached.any(number => @cases[number].ruling?.by == by) { return 403 }
+      for number in reached { @cases[number].strikers.push(by) }
+      @citations[at].struck_by = by
+    }
+    :strike_piece(by, number, at) => {
+      piece = @cases[number].evidence.get(at) else return 404
+      if piece.struck_by is not none { return 409 }
+      if (by is :cy | :di and piece.by != by) or @cases[number].ruling?.by == by { return 403 }
+      @cases[number].strikers.push(by)
+      @cases[number].evidence[at].struck_by = by
     }
     :retract(source) => {
       if @retracted.has(source) { return 409 }
@@ -115,8 +140,11 @@ fn Model.apply(edit self, action: Action) -> Int {
     }
     :publish(by, number, is_true) => {
       case = @cases[number]
-      if by is :cy or case.by == by or case.evidence.any(piece => piece.by == by) { return 403 }
-      if case.gave_origins.has(by) { return 403 }
+      if by is :cy | :di or case.by == by or case.evidence.any(piece => piece.by == by) {
+        return 403
+      }
+
+      if case.gave_origins.has(by) or case.strikers.has(by) { return 403 }
       if case.ruling?.is_true == is_true or @support(case, is_true) < @needed { return 409 }
       ruling = Ruling { by, is_true, needed: @needed }
       @cases[number].ruling = ruling
@@ -160,6 +188,18 @@ fn Server.send(self, action: Action) -> Reply {
       by.name,
     )
     :publish(by, number, is_true) => give_verdict(@claims[number], is_true, by.name)
+    :strike_citation(by, source, cited) =>
+      strike_citation(@sources[source], @sources[cited], by.name)
+    :strike_piece(by, number, at) => {
+      listed = evidence_of(@claims[number])
+      piece = if at < listed.int_at("items.size") {
+        listed.text_at("items.{at}.id")
+      } else {
+        "none"
+      }
+
+      strike_piece(@claims[number], piece, by.name)
+    }
     :need(needed) => set_minimum(needed)
     :crash => {
       kill()
@@ -174,11 +214,26 @@ fn Server.sources_at(self, reply: Reply, path: Str) -> List<Int> {
   json.decode<List<Text>>(reply.json_at(path)).map(id => @sources.find(id) else panic("no source"))
 }
 
+// Compares a list of pieces or citations with each one's source, and whoever struck it.
+fn Server.expect_listed(self, reply: Reply, path: Str, entries: [(Int, Person?)]) {
+  expect reply.int_at("{path}.size") == entries.size
+  for at, (source, struck_by) in entries {
+    expect reply.text_at("{path}.{at}.source") == @sources[source]
+    if struck_by is some(person) {
+      expect reply.text_at("{path}.{at}.struck.struck_by") == person.name
+    } else {
+      expect reply.json_at("{path}.{at}.struck") == "null"
+    }
+  }
+}
+
 fn Server.expect_sources(self, model: Model) {
   for source, id in @sources {
     shown = staff("cy").get("/sources/{id}")
     expect shown.json_at("stands") == "{model.counts(source)}"
     expect @sources_at(shown, "origins") == model.origins(source)
+    links = model.citations.filter(link => link.from == source)
+    @expect_listed(shown, "cites", links.map(link => (link.to, link.struck_by)))
   }
 }
 
@@ -191,6 +246,9 @@ fn expect_ruling(reply: Reply, path: Str, ruling: Ruling) {
 // Where several groups of sources would do, the server may show any of them.
 fn Server.expect_claim(self, model: Model, number: Int) {
   case = model.cases[number]
+  pieces = case.evidence.map(piece => (piece.source, piece.struck_by))
+  @expect_listed(evidence_of(@claims[number]), "items", pieces)
+
   shown = staff("cy").get("/claims/{@claims[number]}")
   for (side, is_for) in [("support_for", true), ("support_against", false)] {
     counted = @sources_at(shown, "{side}.sources")
@@ -237,6 +295,12 @@ fn Server.expect_entry(self, model: Model, case: Case, history: Reply, at: Int) 
       expect said == match action {
         :cite(by, source, _) => ["citation", @sources[source], by.name]
         :retract(source) => ["retraction", @sources[source], "eve"]
+        :strike_citation(by, source, _) => ["citation_struck", @sources[source], by.name]
+        :strike_piece(by, _, place) => [
+          "evidence_struck",
+          @sources[case.evidence[place].source],
+          by.name,
+        ]
         else => panic("nothing else takes support away")
       }
 
@@ -252,7 +316,7 @@ fn Server.take_step(edit self, edit model: Model, action: Action) {
   reply = @send(action)
   expect reply.status() == model.apply(action)
   reopened = model.reopen_what_is_short(action).map(number => copy @claims[number])
-  if action is :cite(_, _, _) | :retract(_) and reply.status() == 200 {
+  if action is not :need(_) | :crash and reply.status() == 200 {
     expect reply.json_at("reopened_claims") == json.encode(reopened)
     @expect_sources(model)
   }
@@ -293,15 +357,56 @@ test "the server agrees with a plain model of the desk" (actions: Actions) with 
   compare(actions)
 }
 
+fn every_editor_publishes() -> List<Action> {
+  var actions = List<Action>()
+  for by in [Person.ed, :eve, :chief] {
+    actions.extend([:publish(by, 0, true), :publish(by, 1, false)])
+  }
+
+  actions
+}
+
 type Citations = List<(Person, SourceNumber, SourceNumber)> where it.size <= 8
 
 // Mixed actions seldom give one source several citations, and then have the same editor publish.
 test "they agree on who may publish after any citations" (citations: Citations) with scenarios {
   set_time_limit(120s)
-  var actions = citations.map(((by, source, cited)) => Action.cite(by, source, cited))
-  for by in [Person.ed, :eve, :chief] {
-    actions.extend([:publish(by, 0, true), :publish(by, 1, false)])
+  actions = citations.map(((by, source, cited)) => Action.cite(by, source, cited))
+  compare(actions + every_editor_publishes())
+}
+
+// A strike needs something to strike, so each turn adds an entry, and may then strike one.
+data Turn { entry: Addition, strike: (Person, Place)? }
+
+type Addition =
+  | link(Person, SourceNumber, SourceNumber)
+  | piece(Person, ClaimNumber, SourceNumber, Bool)
+
+type Turns = List<Turn> where it.size <= 6
+
+fn actions_of(turns: [Turn]) -> List<Action> {
+  var actions = List<Action>()
+  for at, turn in turns {
+    actions.push(match turn.entry {
+      :link(by, source, cited) => :cite(by, source, cited)
+      :piece(by, number, source, is_for) => :attach(by, number, source, is_for)
+    })
+
+    if turn.strike is some((by, place)) {
+      actions.push(match turns[place % (at + 1)].entry {
+        :link(_, source, cited) => :strike_citation(by, source, cited)
+        :piece(_, number, _, _) => :strike_piece(by, number, place)
+      })
+    }
   }
 
-  compare(actions)
+  actions
+}
+
+test "they agree on what counts, and on who may publish, after any strikes" (
+  turns: Turns,
+  retracted: SourceNumber,
+) with scenarios {
+  set_time_limit(120s)
+  compare([Action.retract(retracted)] + actions_of(turns) + every_editor_publishes())
 }
