@@ -2,10 +2,11 @@
 import tasks
 import server/access_test { Customer }
 import server/request_search
-import server/scenarios { anonymous }
+import server/scenarios { Reply, anonymous }
 import ./desk {
-  add_evidence, claim_backed_by, give_verdict, is_published, new_claim, new_source, published_on,
-  record_citation, record_retraction, set_minimum, staff, staff_file, strike_citation, strike_piece,
+  add_evidence, claim_backed_by, evidence_of, give_verdict, is_published, new_claim, new_source,
+  piece_at, published_on, record_citation, record_retraction, set_minimum, staff, staff_file,
+  strike_citation, strike_piece,
 }
 
 with scenarios
@@ -139,5 +140,76 @@ test "whatever fails, a further citation and its involvement are saved together"
     is_cited = staff("cy").get("/sources/{article}").int_at("cites.size") == 2
     if reply.end is :status(200) { expect is_cited }
     expect give_verdict(id).status() == if is_cited { 403 } else { 201 }
+  })
+}
+
+// A claim with just enough support, which it loses if the article's piece or its citation of the
+// witness is struck. A test that makes one runs once for each of those.
+data Slip { claim_id: Text, piece: Text, article: Text, witness: Text, is_piece: Bool }
+
+fn Slip.new() -> Slip {
+  (release, witness) = (new_source(), new_source())
+  article = new_source([witness, release])
+  _ = record_retraction(release)
+  claim_id = claim_backed_by([article, new_source()])
+  Slip { claim_id, piece: piece_at(claim_id, 0), article, witness, is_piece: each(true, false) }
+}
+
+fn Slip.strike(self, name: Str) -> Reply {
+  if @is_piece {
+    strike_piece(@claim_id, @piece, name)
+  } else {
+    strike_citation(@article, @witness, name)
+  }
+}
+
+fn Slip.is_struck(self) -> Bool {
+  if @is_piece {
+    return evidence_of(@claim_id).json_at("items.0.struck") != "null"
+  }
+
+  staff("cy").get("/sources/{@article}").json_at("cites.0.struck") != "null"
+}
+
+test "an editor who strikes and publishes at once does only one of them" {
+  with_server(() => {
+    slip = Slip()
+    statuses = simulate(only: [], () => tasks.map_index(2, at => {
+      if at == 0 { give_verdict(slip.claim_id).status() } else { slip.strike("ed").status() }
+    }))
+
+    expect statuses == [201, 403] or statuses == [403, 200]
+  })
+}
+
+test "of two strikes that race a verdict, one is saved, and the verdict doesn't stay published" {
+  with_server(() => {
+    slip = Slip()
+    statuses = simulate(only: [], () => tasks.map_index(3, at => {
+      if at == 2 {
+        give_verdict(slip.claim_id).status()
+      } else {
+        slip.strike(["cy", "eve"][at]).status()
+      }
+    }))
+
+    expect statuses[..2].sorted() == [200, 409]
+    status = staff("cy").get("/claims/{slip.claim_id}").text_at("status")
+    expect (statuses[2] == 201 and status == "reopened")
+      or (statuses[2] == 409 and status == "open")
+  })
+}
+
+test "whatever fails, a strike, its reopening and its involvement are saved together" {
+  with_server(() => {
+    slip = Slip()
+    expect give_verdict(slip.claim_id).status() == 201
+    reply = simulate(() => slip.strike("eve"))
+
+    is_struck = slip.is_struck()
+    if reply.end is :status(200) { expect is_struck }
+    expect is_published(slip.claim_id) == not is_struck
+    expect give_verdict(slip.claim_id, name: "eve").text_at("error")
+      == if is_struck { "involved" } else { "already_published" }
   })
 }
