@@ -34,6 +34,16 @@ pub spec fn others_are_backed(state: State, source: Text) -> Bool {
   }
 }
 
+// The same, but that one claim's verdict may rest on a piece of evidence that has just been struck.
+pub spec fn are_backed_but_for_strike(state: State, claim_id: Text) -> Bool {
+  every id: Text {
+    if state.verdicts.row(id) is some(verdict) {
+      (id == claim_id or is_from_evidence(state, id, verdict))
+        and rows.is_support(state.sources, verdict.backing)
+    }
+  }
+}
+
 // Whether the verdicts that a change reached are still backed by their claims' own evidence, from
 // sources that stand and are independent. It reaches a verdict by editing it, a piece of its
 // claim's evidence, or a source that it rests on.

@@ -1,7 +1,7 @@
 // Reopens the verdicts that a change to a source or to evidence has left short of support. This is
 // part of that change, so nobody ever sees a retracted source beside a verdict that needed it.
 import server/saved_state { Tx }
-import ./backing { all_are_backed, others_are_backed }
+import ./backing { all_are_backed, are_backed_but_for_strike, others_are_backed }
 import ./independence { sure_count }
 import ./rows
 import ./state { Cause, Reopening, Stance, State, Verdict }
@@ -35,6 +35,25 @@ pub fn review(edit state: State, tx: Tx, source: Text, cause: Cause) -> List<Tex
 
 // The same, after striking one claim's piece of evidence from `source`.
 pub fn review_claim(edit state: State, tx: Tx, claim_id: Text, source: Text) -> List<Text> {
+  claim if are_backed_but_for_strike(old state, claim_id) { all_are_backed(state) }
+  claim every id: Text {
+    id == claim_id or state.verdicts.row(id) == (old state).verdicts.row(id)
+  }
+
+  claim if (old state).verdicts.row(claim_id) is some(was) and was.minimum <= 4 {
+    state.verdicts.has(claim_id)
+      or (old state).has_at_most(claim_id, Stance.backing(was.is_true), was.minimum - 1)
+  }
+
+  claim if (old state).verdicts.row(claim_id) is some(was)
+      and rows.has_enough_left(
+        state.sources,
+        unstruck_backing(old state, claim_id, was),
+        was.minimum,
+      ) {
+    state.verdicts.has(claim_id)
+  }
+
   verdict = state.verdicts.get(claim_id) else return []
   offered = state.sources_offered(claim_id, Stance.backing(verdict.is_true))
   left = verdict.backing_among(offered)
@@ -44,6 +63,10 @@ pub fn review_claim(edit state: State, tx: Tx, claim_id: Text, source: Text) -> 
   findings = [Finding { claim_id, is_enough: support.sources.size >= verdict.minimum, support }]
   record(edit state, tx, findings, source, :evidence_struck)
   claims_left_short(findings)
+}
+
+spec fn unstruck_backing(state: State, id: Text, verdict: Verdict) -> [Text] {
+  verdict.backing.filter(source => state.is_offered(id, Stance.backing(verdict.is_true), source))
 }
 
 fn claims_left_short(findings: [Finding]) -> List<Text> {

@@ -103,7 +103,12 @@ fn register(caller: Checker, request: Request, new: NewSource) -> Response {
       fail error.conflict("a source already has this URL", code: "duplicate_source")
     }
 
-    for cited in new.cites { cite(state, tx, id, edit row, cited) }
+    for cited in new.cites {
+      invariant every citation in row.cites { state.sources.has(citation.source) }
+
+      cite(state, tx, id, edit row, cited)
+    }
+
     spec before = state
     state.sources.insert(id, row)
     proof backing.new_source_spares_all(before, state, id)
