@@ -66,7 +66,18 @@ pub fn start(variables: [exec.EnvVar] = []) -> exec.Child {
   server
 }
 
+// How long a reply may take. A full build, which `--thorough` tests, has a .needs file beside it.
+// A development build has none, and runs several times slower.
+fn reply_limit() -> Duration {
+  program = settings.path("PROGRAM") else panic("PROGRAM isn't set")
+  if io.exists("{program}.needs") { 10s } else { 60s }
+}
+
 fn client(token: Str) -> web.Client {
   url = settings.url("URL") else panic("URL isn't set")
-  web.Client { site: web.site(url), auth: web.bearer_from_secret(copy token, url), timeout: 60s }
+  web.Client {
+    site: web.site(url),
+    auth: web.bearer_from_secret(copy token, url),
+    timeout: reply_limit(),
+  }
 }
