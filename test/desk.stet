@@ -8,6 +8,7 @@ import web
 
 data Created is Json { id: Text }
 data Published is Json { sources: List<Text> }
+data Listed is Json { items: List<Created> }
 data Changed is Json { reopened_claims: List<Text> }
 
 const checker_token = "token-of-cy-0123456789"
@@ -39,7 +40,7 @@ pub fn Desk.publish(self, sources: [Text]) -> (Text, Int) {
   (id, @editor.post_json<Published>("/claims/{id}/verdicts", `{"is_true":true}`).sources.size)
 }
 
-// This and `cite` return the claims that they reopened.
+// This and the next three return the claims that they reopened.
 pub fn Desk.retract(self, source: Str) -> List<Text> {
   @editor.post_json<Changed>("/sources/{source}/retraction", `{"reason":"No"}`).reopened_claims
 }
@@ -47,6 +48,20 @@ pub fn Desk.retract(self, source: Str) -> List<Text> {
 pub fn Desk.cite(self, source: Str, cited: Str) -> List<Text> {
   body = json.object().put("source", cited).finish()
   @checker.post_json<Changed>("/sources/{source}/citations", body).reopened_claims
+}
+
+pub fn Desk.strike_citation(self, source: Str, cited: Str) -> List<Text> {
+  @strike("/sources/{source}/citations/{cited}/strike")
+}
+
+pub fn Desk.strike_first_piece(self, claim_id: Str) -> List<Text> {
+  piece = @checker.get_json<Listed>("/claims/{claim_id}/evidence").items[0].id
+  @strike("/claims/{claim_id}/evidence/{piece}/strike")
+}
+
+fn Desk.strike(self, path: Url) -> List<Text> {
+  longest = json.object().put("reason", "🌉".repeat(4_000)).finish()
+  @checker.post_json<Changed>(path, longest).reopened_claims
 }
 
 // Returns 200 papers. Tracing one of them follows 200,000 citations, back to a single original.

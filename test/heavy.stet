@@ -37,9 +37,25 @@ fn count_everywhere(desk: Desk, upstream: Text) {
     panic("repeats didn't count once")
   }
 
-  if desk.cite(wire, desk.source()) != [] { panic("a further origin reopened a verdict") }
+  slip = desk.source()
+  if desk.cite(wire, slip) != [] { panic("a further origin reopened a verdict") }
+  if desk.strike_citation(wire, slip) != [] { panic("losing a spare origin reopened a verdict") }
+  if desk.strike_first_piece(id) != [] { panic("no repeat took a struck one's place") }
   if desk.cite(other, upstream) != [] { panic("a verdict that had enough was reopened") }
   if desk.retract(witness) != [id] { panic("a verdict that was short wasn't reopened") }
+}
+
+// Strikes all of a full source's citations, and records each again, while a verdict rests on it.
+fn strike_everything(desk: Desk) {
+  originals = List.filled_by(200, _ => desk.source())
+  survey = desk.source(originals)
+  (id, _) = desk.publish([survey, desk.source()])
+  for original in originals {
+    reopened = desk.strike_citation(survey, original) + desk.cite(survey, original)
+    if reopened != [] { panic("a verdict that had enough was reopened") }
+  }
+
+  if desk.retract(survey) != [id] { panic("a much corrected source wasn't retracted") }
 }
 
 fn main() {
@@ -51,5 +67,6 @@ fn main() {
   // The first of these takes the most time, and the second the most memory.
   count_everywhere(desk, desk.source(papers))
   count_everywhere(desk, end_of_chains(desk))
+  strike_everything(desk)
   if exec.stop(server, :term, 10s) is not :exited(0) { panic("the server didn't stop cleanly") }
 }
