@@ -1,7 +1,9 @@
 # Notes
 
 ## Open questions about the spec
-None.
+- **Should a source's struck citations have a limit?** The ticket gives none, so here they don't. But
+  they're saved and shown with their source, and a change saves at most 64 MiB. Some 4,000 strikes on
+  one source, each with the longest reason, would leave it too large to change or even retract.
 
 ## Rules that must always hold
 1. No verdict is published, or stays published, without enough independent sources behind it.

@@ -3,6 +3,7 @@
 An HTTP service for a newsroom's fact-checking desk. Checkers gather evidence and record where each
 source got its information. An editor who had no part in a claim publishes a verdict once enough
 independent sources back it, and a retraction reopens the verdicts that it leaves short.
+A mistaken piece of evidence or citation can be struck out, on the record.
 
 ## Running it
 List the staff in a file, each with a role (0 checker, 1 editor, 2 chief) and a token. A role
@@ -43,23 +44,39 @@ curl -s "127.0.0.1:8080/claims/$claim/history" -H "Authorization: Bearer $CY"
 | `GET /claims/:id` | checker | Its status, its verdict, and the independent sources on each side |
 | `POST /claims/:id/evidence` | checker | `source`, `stance` (`for` or `against`), optional `note` |
 | `GET /claims/:id/evidence` | checker | |
+| `POST /claims/:id/evidence/:piece/strike` | whoever added it, or an editor | `reason` |
 | `POST /claims/:id/verdicts` | editor | `is_true` |
 | `GET /claims/:id/history` | checker | Each verdict and reopening, with who, when and why |
 | `POST /sources` | checker | `title`, optional `url`, optional `cites` (a list of source ids) |
 | `GET /sources` | checker | Takes `?url=`, in any of the page's spellings (see NOTES.md) |
 | `GET /sources/:id` | checker | Whether it `stands`, and the `origins` that it traces back to |
 | `POST /sources/:id/citations` | checker | `source`, where it got its information |
+| `POST /sources/:id/citations/:cited/strike` | whoever recorded it, or an editor | `reason` |
 | `POST /sources/:id/retraction` | editor | `reason` |
 | `GET /policy`, `PUT /policy` | checker, chief | `minimum_sources`, which starts at 2 |
 | `GET /healthz` | anyone | |
 
-A citation or a retraction answers with its `reopened_claims`. A list is `{"items": […], "next": …}`,
+A citation, a strike or a retraction answers with its `reopened_claims`.
+A list is `{"items": […], "next": …}`,
 oldest first, and takes `?limit=` (up to 200) and `?from=` with the last page's `next`. An error is
 `{"error": "too_little_support", "message": "…"}`. To retry a write safely, send an `Idempotency-Key`.
 
 An editor can't publish on a claim that they submitted or added evidence to. A *further* citation, which
 is a new one for a source that already cites something, counts as adding evidence to each claim whose
 evidence then has that source or anything downstream of it.
+
+## Strikes
+`:piece` is a piece's id, and `:cited` is the cited source's. Every piece and citation shows `struck`,
+which is null, or has `reason`, `struck_by` and `struck_at`. What's struck stays listed in its place,
+but is ignored in all counting and limits. A strike is final, though the same thing can be added again.
+
+A strike reopens the verdicts that it leaves short, with the cause `evidence_struck` or
+`citation_struck`. It counts as adding evidence to the piece's claim, or to each claim that a further
+citation for the citing source would reach. So it gets 403 `own_verdict` if the striker's verdict is
+out on one of those.
+
+Older data opens with nothing struck. An older build refuses data that this one has saved, so take a
+backup first if you may go back.
 
 ## How sources are counted
 - A source that cites nothing is an *original*. A source *stands* if a chain of citations leads from
@@ -77,18 +94,21 @@ The proofs take the store's library on trust. They end at the rows and the count
 sent is only tested. src/rows.stet defines "stands" and "independent" from the stored rows alone.
 
 Proved about every route, from an empty store on:
-- Every published verdict's sources are from its own side of its claim's evidence. They all stand, and
-  no two share anything upstream. So no retraction or citation misses a verdict.
-- No verdict is saved in the name of an editor who submitted the claim or added evidence to it, and
-  no evidence is added in the name of the editor whose verdict is out.
-- Whoever records a further citation is saved, for good, as involved in each claim that it reaches.
-  None of those has their verdict out at the time, and they publish on none of them afterward.
+- Every published verdict's sources are from its own side of its claim's unstruck evidence. They all
+  stand, and no two share anything upstream. So no retraction, citation or strike misses a verdict.
+- No verdict is saved in the name of an editor who submitted the claim or added or struck any of its
+  evidence, and none is added or struck in the name of the editor whose verdict is out.
+- Whoever records a further citation, or strikes any citation, is saved, for good, as involved in each
+  claim that it reaches. None of those has their verdict out at the time, and they publish on none of
+  them afterward.
 - Each verdict and each reopening is added to the claim's history, which is never rewritten.
-- Claims and evidence name who added them and never change. No citation or retraction is undone.
-  Citations and evidence only name sources that exist.
+- Claims and evidence name who added them. No claim, piece, citation or retraction is erased or
+  changed, except that a piece or a citation can be struck once. They only name sources that exist.
+- A strike is by whoever made the entry or by an editor, has their name and the time, and never changes.
 - A citation names whoever recorded it. A source's title and URL, and who added it and when, never change.
 
 Proved about the counting, for any stored sources, with circles and chains of any length:
+- Struck pieces and struck citations are left out of everything in this list.
 - Whether a source stands, and its origins, are as described above. A retracted source never stands,
   and nor does one whose cited sources have all fallen.
 - The sources that are counted for a side are in its evidence, stand, and share nothing upstream.
@@ -97,10 +117,11 @@ Proved about the counting, for any stored sources, with circles and chains of an
 - Under a higher minimum, a verdict is never reopened while its own standing sources are enough, and
   still independent. Its other evidence is fully tried unless the search stops early. If it does,
   **a verdict that needs 5 or more can be reopened though it has enough.**
+- The review after a piece is struck changes no other claim's verdict.
 
 Proved about the limit on evidence:
 - Adding a piece to one side never makes the other side full, and the limit only refuses a piece whose
-  own side is full. That a side is full at just 500 is only tested.
+  own side is full. That a side is full at just 500 unstruck pieces is only tested.
 
 Checked on every change, which isn't saved if a check fails:
 - Only an editor publishes or retracts, and in their own name. A verdict is published under the
@@ -113,6 +134,8 @@ Checked on every change, which isn't saved if a check fails:
 
 Only tested:
 - That valid requests are accepted, sign-in, and the replies, including `reopened_claims`.
+- That a strike takes the entry that was asked for and saves its reason, the order of its refusals, and
+  that a struck citation uses none of the 200 and can be recorded again.
 - That nobody else becomes involved in a claim, as by a first or a repeated citation.
 - What a reopening says in the history, and that the history has no entry for what didn't happen.
 - That the search doesn't stop early on sources with one origin each or on small claims, and what the
@@ -124,9 +147,9 @@ The tests compare the server with a plain model, break each rule on purpose, and
 crashes and disk faults.
 
 ## Size
-A retraction or a citation is saved together with its reopenings. Reads go on while it runs, but other
-writes wait. A change that runs past `TIME_LIMIT` is refused with 503, and nothing is saved, so raise
-that and send it again. A request may use 4 GiB of memory, and save 64 MiB.
+A retraction, a citation or a strike is saved together with its reopenings. Reads go on while it runs,
+but other writes wait. A change that runs past `TIME_LIMIT` is refused with 503, and nothing is saved,
+so raise that and send it again. A request may use 4 GiB of memory, and save 64 MiB.
 
 The data is kept in memory. Once three quarters of the server's limit is in use, a write that adds data
 gets 507, and **so can a retraction.** Nothing is saved, so the source stands and its verdicts stay
@@ -142,4 +165,8 @@ the times of some retractions:
 | 1,000 verdicts on 5,000 papers that each cite 20 others | 2.5 s |
 | 30 verdicts that each have 200 sources with 200,000 citations upstream | 20 s |
 
-A further citation that reached 100,000 claims took 3 s, or 5 s when it reopened them all.
+A further citation that reached 100,000 claims took 3 s, or 5 s when it reopened them all. A strike
+that reopened 33,000 took 1 s.
+
+A source is saved and shown with all of its struck citations, so those add to each change to it. With
+500 of them, each with the longest reason, that takes 0.1 s. NOTES.md says where that ends.
