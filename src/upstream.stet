@@ -44,7 +44,6 @@ pub fn Upstream.new(state: State, sources: [Text]) -> Upstream {
       ids.add(citation.source)
     }
 
-    prove are_copies(state.sources, ids, graph)
     cites = row.cites.map(citation => position_in(ids, citation.source))
     graph.push(Node { cites, is_retracted: row.retraction is not none })
   }
