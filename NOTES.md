@@ -1,9 +1,10 @@
 # Notes
 
 ## Open questions about the spec
-- **Should a source's struck citations have a limit?** The ticket gives none, so here they don't. But
-  they're saved and shown with their source, and a change saves at most 64 MiB. Some 4,000 strikes on
-  one source, each with the longest reason, would leave it too large to change or even retract.
+- **May a source be given an address whose page another source has?** The ticket lets any URL be added
+  to any source, but it doesn't lift rule 10, and that page would be registered twice, for sources that
+  count apart. So here it gets 409 `duplicate_source`. If the two are one source, record that one cites
+  the other. An address is never removed, so one that's added to the wrong source keeps its page there.
 
 ## Rules that must always hold
 1. No verdict is published, or stays published, without enough independent sources behind it.
@@ -18,7 +19,8 @@
 8. Citations and evidence only name sources that exist.
 9. Nobody publishes a verdict on a claim whose evidence they gave a further origin, or gives one while
    their verdict on it is out.
-10. A page can't be registered twice under the spellings below, even once it's retracted.
+10. A page can't be registered twice under the spellings below, even once it's retracted. That goes for
+    a source's own URL and its added addresses alike.
 11. Evidence on one side never shuts out the other side's.
 12. A citation names whoever recorded it.
 13. A source's title and URL, and who added it and when, never change.
@@ -29,14 +31,17 @@
 17. A strike frees nobody from involvement. Nobody publishes a verdict on a claim that their strike
     reached, or makes such a strike while their verdict on it is out.
 18. Only an editor, or whoever added a piece or recorded a citation, strikes it.
+19. A search by any of a source's addresses finds it.
+20. An added address names whoever added it, and is never changed or removed.
 
 ## Other rules
 - Only a chief sets the minimum. A verdict keeps the minimum that it was published under.
 - Nothing is public. Only the desk's staff can read a verdict.
 - Retractions and strikes are permanent. What's struck stays listed in its place, and may be attached or
   cited again, as a new entry at the end.
-- What's struck is ignored by every rule below, including the limits, except that whoever was involved
-  through it stays so. A source whose citations are all struck is an original again.
+- What's struck is ignored by every rule below, including the limits, except that it counts toward the
+  300 listed citations, and whoever was involved through it stays so. A source whose citations are all
+  struck is an original again.
 - Striking a piece, on either side, counts as adding evidence to its claim. Striking a citation counts
   as a further citation for the citing source, even if it was that source's only one.
 - A strike is refused by the first of these: 400 for its reason, 404, 409 `already_struck`,
@@ -72,9 +77,16 @@
 - A second `www.` or final slash makes another page. What follows `utm_` may be in any case.
 - Two sources that were already saved for one page count apart until someone records that one cites
   the other. A search by URL lists both.
+- Any checker may add an address to any source, even one that's retracted or has no `url`. It's saved
+  in the same form as a `url`. It changes no count, verdict or history, and involves nobody.
+- Adding a page that the source already has changes nothing and gets 200, even if its list is full or
+  an older source shares the page. Otherwise an address is refused by the first of these: 400, 404,
+  409 `too_many_urls` for a 21st, and 409 `duplicate_source`.
 - Spaces and non-ASCII letters in a URL are escaped, except in its host, which needs its `xn--` form.
 - A person is their name in the staff file, so a new token under the same name keeps their
   involvement. The file is read at startup, so a change to it takes a restart.
 - Each side of a claim has at most 500 pieces of evidence, repeats included, so the minimum is 1 to 500.
 - A source cites at most 200 others. A text has at most 4,000 characters, and a URL 4,000 bytes once
   it's escaped.
+- A source lists at most 300 citations, struck ones included, so that it can always be retracted. That
+  only refuses a new citation, and never a repeat, a strike or a retraction, even if more are saved.
