@@ -2,17 +2,44 @@
 import tasks
 import server/access_test { Customer }
 import server/request_search
+import server/rules
 import server/scenarios { Reply, anonymous }
 import ./desk {
   add_evidence, claim_backed_by, evidence_of, give_verdict, is_published, new_claim, new_source,
   piece_at, published_on, record_citation, record_retraction, set_minimum, staff, staff_file,
   strike_citation, strike_piece,
 }
+import ./state { Citation, Source, State, Strike }
 
 with scenarios
 
 pub fn with_server(scene: fn()) {
   scenarios.run(main, files: [("staff.txt", staff_file)], scene)
+}
+
+// Adds what no route would now: "corrected" cites "release", after 350 struck citations of it.
+fn add_older_rows(edit state: State, tx: saved_state.Tx) {
+  original = Source { title: "A source", url: none, added_by: tx.user_id, added_at: tx.now }
+  citation = Citation { source: "release", recorded_by: tx.user_id, recorded_at: tx.now }
+  struck = Strike { reason: "A slip", struck_by: tx.user_id, struck_at: tx.now }
+  cites = List.filled(350, Citation { ..citation, struck }) + [citation]
+  state.sources.insert("release", original)
+  state.sources.insert("corrected", Source { ..original, cites })
+}
+
+fn save_older_data() {
+  with saved_state.Store = database.open() {
+    database.change(rules.no_caller(), (state, tx) => add_older_rows(edit state, tx))
+  }
+}
+
+fn main_on_older_data() -> u8 {
+  save_older_data() catch _ { panic("the older data wasn't saved") }
+  main()
+}
+
+pub fn with_older_data(scene: fn()) {
+  scenarios.run(main_on_older_data, files: [("staff.txt", staff_file)], scene)
 }
 
 test "only the desk's staff can sign in" {

@@ -12,6 +12,7 @@ import ./paging { Listing, Wanted }
 import ./reopening
 import ./state {
   Cause, Citation, FurtherOrigin, Prose, Retraction, Source, State, database, max_citations,
+  max_listed_citations,
 }
 import ./strikes { NewStrike, StrikeView }
 import ./upstream { Upstream }
@@ -85,6 +86,13 @@ fn cite(state: State, tx: Tx, id: Str, edit row: Source, cited: Str) {
   if row.cites.count(citation => citation.struck is none) >= max_citations {
     fail error.conflict(
       "a source may cite at most {max_citations} others",
+      code: "too_many_citations",
+    )
+  }
+
+  if row.cites.size >= max_listed_citations {
+    fail error.conflict(
+      "a source may list at most {max_listed_citations} citations, including struck ones",
       code: "too_many_citations",
     )
   }

@@ -41,6 +41,10 @@ pub data Retraction { reason: Prose, retracted_by: Text, retracted_at: Moment }
 // How many citations a source may have, apart from those that are struck.
 pub const max_citations = 200
 
+// How many it may list with those that are struck, which keeps it small enough to retract. A source
+// that was saved before this limit may have more.
+pub const max_listed_citations = 300
+
 pub data Source {
   title: Prose,
   url: Text?,

@@ -3,7 +3,7 @@ import ./desk {
   add_evidence, claim_backed_by, evidence_of, give_verdict, is_published, new_claim, new_source,
   piece_at, published_on, record_citation, record_retraction, staff, strike_citation, strike_piece,
 }
-import ./main { with_server }
+import ./main { with_older_data, with_server }
 
 with scenarios
 
@@ -240,5 +240,45 @@ test "a strike that's refused for one claim's verdict involves its striker in no
     (earlier, _, later) = (claim_backed_by([a, w]), published_on([a, w]), claim_backed_by([a, w]))
     expect_refusal(strike_citation(a, r, "ed"), 403, "own_verdict")
     for id in [earlier, later] { expect give_verdict(id).status() == 201 }
+  })
+}
+
+// Returns an original that lists this many struck citations of `cited`.
+fn much_corrected(cited: Str, times: Int) -> Text {
+  source = new_source()
+  for _ in 0..times {
+    expect record_citation(source, cited).status() == 200
+    expect strike_citation(source, cited).status() == 200
+  }
+
+  source
+}
+
+test "a source lists at most 300 citations, struck ones included, and can still be retracted" {
+  set_time_limit(120s)
+  with_server(() => {
+    y = new_source()
+    f = much_corrected(y, 299)
+    for _ in 0..2 {
+      reply = record_citation(f, y)
+      expect reply.status() == 200 and reply.int_at("cites.size") == 300
+    }
+
+    expect_refusal(record_citation(f, new_source()), 409, "too_many_citations")
+    expect strike_citation(f, y).status() == 200
+    expect_refusal(record_citation(f, y), 409, "too_many_citations")
+    expect show_source(f).int_at("cites.size") == 300
+    expect record_retraction(f, "flo").status() == 200
+  })
+}
+
+test "a source that was saved with over 300 citations is only refused a new one" {
+  with_older_data(() => {
+    expect_refusal(record_citation("corrected", new_source()), 409, "too_many_citations")
+    expect record_citation("corrected", "release").status() == 200
+    expect strike_citation("corrected", "release", "ed").status() == 200
+    expect_refusal(record_citation("corrected", "release"), 409, "too_many_citations")
+    expect record_retraction("corrected").status() == 200
+    expect show_source("corrected").int_at("cites.size") == 351
   })
 }

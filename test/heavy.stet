@@ -45,13 +45,15 @@ fn count_everywhere(desk: Desk, upstream: Text) {
   if desk.retract(witness) != [id] { panic("a verdict that was short wasn't reopened") }
 }
 
-// Strikes all of a full source's citations, and records each again, while a verdict rests on it.
+// Strikes all of a full source's citations while a verdict rests on it, and records as many again
+// as it may list.
 fn strike_everything(desk: Desk) {
   originals = List.filled_by(200, _ => desk.source())
   survey = desk.source(originals)
   (id, _) = desk.publish([survey, desk.source()])
-  for original in originals {
-    reopened = desk.strike_citation(survey, original) + desk.cite(survey, original)
+  for at, original in originals {
+    var reopened = desk.strike_citation(survey, original)
+    if at < 100 { reopened += desk.cite(survey, original) }
     if reopened != [] { panic("a verdict that had enough was reopened") }
   }
 
