@@ -29,6 +29,20 @@ pub fn new_source(cites: [Text] = []) -> Text {
   staff("cy").post("/sources", body).text_at("id")
 }
 
+pub fn register_url(address: Str) -> Reply {
+  staff("cy").post("/sources", json.object().put("title", "A page").put("url", address).finish())
+}
+
+pub fn add_address(source: Str, address: Str, name: Str = "cy") -> Reply {
+  staff(name).post("/sources/{source}/urls", json.object().put("url", address).finish())
+}
+
+// Returns the ids that a search by this address lists.
+pub fn sources_at(address: Str) -> List<Text> {
+  found = staff("cy").get("/sources?url={address.percent_encode()}")
+  List.filled_by(found.int_at("items.size"), at => found.text_at("items.{at}.id"))
+}
+
 pub fn record_citation(source: Str, cited: Str, name: Str = "cy") -> Reply {
   staff(name).post("/sources/{source}/citations", json.object().put("source", cited).finish())
 }

@@ -5,9 +5,9 @@ import server/request_search
 import server/rules
 import server/scenarios { Reply, anonymous }
 import ./desk {
-  add_evidence, claim_backed_by, evidence_of, give_verdict, is_published, new_claim, new_source,
-  piece_at, published_on, record_citation, record_retraction, set_minimum, staff, staff_file,
-  strike_citation, strike_piece,
+  add_address, add_evidence, claim_backed_by, evidence_of, give_verdict, is_published, new_claim,
+  new_source, piece_at, published_on, record_citation, record_retraction, set_minimum, staff,
+  staff_file, strike_citation, strike_piece,
 }
 import ./state { Citation, Source, State, Strike }
 
@@ -59,6 +59,7 @@ fn set_up_desk(name: Str) -> Customer {
   for source in [article, witness, new_source()] { _ = add_evidence(id, source) }
   _ = give_verdict(id)
   _ = record_citation(witness, new_source())
+  _ = add_address(article, "https://paper.example/{name}")
   _ = record_retraction(release)
   _ = strike_piece(id, add_evidence(id, witness, "against").text_at("id"))
   _ = strike_citation(article, release)

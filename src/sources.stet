@@ -11,8 +11,8 @@ import ./backing
 import ./paging { Listing, Wanted }
 import ./reopening
 import ./state {
-  Cause, Citation, FurtherOrigin, Prose, Retraction, Source, State, database, max_citations,
-  max_listed_citations,
+  Cause, Citation, FurtherOrigin, OtherUrl, Prose, Retraction, Source, State, database,
+  max_citations, max_listed_citations, max_other_urls,
 }
 import ./strikes { NewStrike, StrikeView }
 import ./upstream { Upstream }
@@ -21,6 +21,7 @@ pub fn add_routes(edit router: http.Router<Text>) {
   router.write("POST /sources", register)
   router.read("GET /sources", list)
   router.read("GET /sources/:id", show)
+  router.write("POST /sources/:id/urls", add_url)
   router.write("POST /sources/:id/citations", add_citation)
   router.write("POST /sources/:id/citations/:cited/strike", strike)
   router.write("POST /sources/:id/retraction", retract)
@@ -31,10 +32,13 @@ CitationView is Json { writes_null = true }
 
 data RetractionView { reason: Text, retracted_by: Text, retracted_at: Moment }
 
+data OtherUrlView { url: Text, added_by: Text, added_at: Moment }
+
 data SourceView {
   id: Text,
   title: Text,
   url: Text?,
+  other_urls: List<OtherUrlView>,
   added_by: Text,
   added_at: Moment,
   cites: List<CitationView>,
@@ -45,6 +49,12 @@ SourceView is Json { writes_null = true }
 
 fn view(id: Str, row: Source) -> SourceView {
   Source { title, url: address, added_by, added_at, .. } = row
+  other_urls = row.other_urls.map(other => OtherUrlView {
+    url: other.url,
+    added_by: other.added_by,
+    added_at: other.added_at,
+  })
+
   cites = row.cites.map((Citation { source, recorded_by, recorded_at, struck }) => CitationView {
     source,
     recorded_by,
@@ -59,15 +69,15 @@ fn view(id: Str, row: Source) -> SourceView {
       retracted_at,
     }
   )
-  SourceView { id, title, url: address, added_by, added_at, cites, retraction }
+  SourceView { id, title, url: address, other_urls, added_by, added_at, cites, retraction }
 }
 
 type Address = Text where it.size <= 4_000
 
-fn read_url(given: Address?) -> Text? {
+fn read_url(given: Address) -> Text {
   page = error.check_field(
     "url",
-    normalize(try given),
+    normalize(given),
     "must be an http or https URL, with its host in ASCII",
   )
   error.check_field("url", Address.of(page), "can't be over 4,000 bytes once it's escaped")
@@ -76,6 +86,13 @@ fn read_url(given: Address?) -> Text? {
 // Returns the key in the index of a URL from `read_url`.
 fn key_for(address: Str) -> Text {
   page_of(address) else panic("a normalized URL is still valid")
+}
+
+// Fails if a source has this page, as its own or as an added address.
+fn check_page_is_free(state: State, address: Str) {
+  if state.sources.count_by(it => it.url, key_for(address)) > 0 {
+    fail error.conflict("a source already has this URL", code: "duplicate_source")
+  }
 }
 
 // Records that the source `id` got its information from `cited`, unless that's already known.
@@ -103,13 +120,11 @@ fn cite(state: State, tx: Tx, id: Str, edit row: Source, cited: Str) {
 data NewSource is Json { title: Prose, url: Address?, cites: List<Text> = [] }
 
 fn register(caller: Checker, request: Request, new: NewSource) -> Response {
-  address = read_url(new.url)
+  address = new.url.map(given => read_url(given))
   database.write(request, caller, (state, tx) => {
     id = tx.new_id()
     var row = Source { title: new.title, url: address, added_by: tx.user_id, added_at: tx.now }
-    if address is some(link) and state.sources.count_by(it => it.url, key_for(link)) > 0 {
-      fail error.conflict("a source already has this URL", code: "duplicate_source")
-    }
+    if address is some(link) { check_page_is_free(state, link) }
 
     for cited in new.cites {
       invariant every citation in row.cites { state.sources.has(citation.source) }
@@ -127,7 +142,7 @@ fn register(caller: Checker, request: Request, new: NewSource) -> Response {
 data Filter is http.Query { url: Address? }
 
 fn list(_: Checker, request: Request, wanted: Wanted, filter: Filter) -> Listing<SourceView> {
-  address = read_url(filter.url)
+  address = filter.url.map(given => read_url(given))
   database.read(request, state => {
     page = if address is some(link) {
       state.sources
@@ -148,6 +163,28 @@ fn show(_: Checker, request: Request, id: Str) -> TracedSource {
     source = format.Flat(view(id, error.found(state.sources.get(id))))
     traced = Upstream(state, [id])
     TracedSource { source, stands: traced.stands(id), origins: traced.origins(id) }
+  })
+}
+
+data NewUrl is Json { url: Address }
+
+// An address isn't evidence, so this reviews no verdict and involves nobody.
+fn add_url(caller: Checker, request: Request, id: Str, new: NewUrl) -> Response {
+  address = read_url(new.url)
+  database.write(request, caller, (state, tx) => {
+    var row = error.found(state.sources.get(id))
+    if row.pages().has(key_for(address)) { return http.json_of(200, view(id, row)) }
+    if row.other_urls.size >= max_other_urls {
+      fail error.conflict(
+        "a source may have at most {max_other_urls} added addresses",
+        code: "too_many_urls",
+      )
+    }
+
+    check_page_is_free(state, address)
+    row.other_urls.push(OtherUrl { url: address, added_by: tx.user_id, added_at: tx.now })
+    state.sources.put(id, row)
+    http.json_of(200, view(id, row))
   })
 }
 

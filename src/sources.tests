@@ -1,10 +1,9 @@
-import server/scenarios
-import ./desk { new_source, record_citation, record_retraction, staff }
-import ./main { with_server }
-
-fn register_url(address: Str) -> scenarios.Reply {
-  staff("cy").post("/sources", json.object().put("title", "A page").put("url", address).finish())
+import server/scenarios { anonymous, kill, start, wait }
+import ./desk {
+  add_address, claim_backed_by, give_verdict, new_source, record_citation, record_retraction,
+  register_url, sources_at, staff, strike_citation,
 }
+import ./main { with_server }
 
 test "a source needs no URL, and can be read back" with scenarios {
   with_server(() => {
@@ -39,11 +38,6 @@ test "a page can't be made two sources by naming its default port" with scenario
 fn expect_duplicate(address: Str) {
   reply = register_url(address)
   expect reply.status() == 409 and reply.text_at("error") == "duplicate_source"
-}
-
-fn sources_at(address: Str) -> List<Text> {
-  found = staff("cy").get("/sources?url={address.percent_encode()}")
-  List.filled_by(found.int_at("items.size"), at => found.text_at("items.{at}.id"))
 }
 
 test "a page is one source however it's linked to, and keeps its own link" with scenarios {
@@ -257,5 +251,160 @@ test "a retracted source keeps its details, and its page" with scenarios {
     }
 
     expect_duplicate("https://city.example/tunnel")
+  })
+}
+
+fn show_source(id: Str) -> scenarios.Reply { staff("cy").get("/sources/{id}") }
+
+test "added addresses are listed oldest first, outlast a restart, and find their source"
+    with scenarios {
+  with_server(() => {
+    registered = register_url("https://city.example/bridge")
+    a = registered.text_at("id")
+    expect registered.json_at("other_urls") == "[]"
+    wait(1h)
+    expect add_address(a, "HTTPS://Archive.example:443/2026/bridge#top", "di").status() == 200
+    reply = add_address(a, "https://m.city.example/bridge")
+    expect reply.status() == 200
+    kill()
+    start([])
+
+    shown = show_source(a)
+    expect shown.text_at("url") == "https://city.example/bridge"
+    expect shown.int_at("other_urls.size") == 2
+    for at, (link, name) in [
+      ("https://archive.example/2026/bridge", "di"),
+      ("https://m.city.example/bridge", "cy"),
+    ] {
+      expect shown.text_at("other_urls.{at}.url") == link
+      expect shown.text_at("other_urls.{at}.added_by") == name
+      expect shown.text_at("other_urls.{at}.added_at").starts_with("2027-03-01T10:00")
+      expect sources_at(link) == [a]
+    }
+
+    expect sources_at("https://city.example/bridge") == [a]
+    expect sources_at("http://www.archive.example/2026/bridge/?utm_source=x") == [a]
+    expect sources_at("https://archive.example/2026/Bridge") == []
+    expect staff("cy").get("/sources").json_at("items.0") == reply.body
+  })
+}
+
+test "adding a page that the source already has changes nothing" with scenarios {
+  with_server(() => {
+    b = register_url("https://paper.example/a").text_at("id")
+    first = add_address(b, "https://paper.example/b", "di")
+    expect first.int_at("other_urls.size") == 1 and first.text_at("other_urls.0.added_by") == "di"
+    wait(1h)
+    for link in ["http://www.paper.example/a/", "https://paper.example/b?fbclid=1"] {
+      again = add_address(b, link)
+      expect again.status() == 200 and again.body == first.body
+    }
+
+    expect show_source(b).json_at("other_urls") == first.json_at("other_urls")
+  })
+}
+
+test "a retracted source with no URL can be given an address, and stays as it was" with scenarios {
+  with_server(() => {
+    d = new_source()
+    retraction = record_retraction(d, "flo").json_at("retraction")
+    expect add_address(d, "https://radio.example/transcript", "di").status() == 200
+    expect sources_at("https://radio.example/transcript") == [d]
+
+    shown = show_source(d)
+    expect shown.json_at("url") == "null" and shown.json_at("stands") == "false"
+    expect shown.json_at("retraction") == retraction
+  })
+}
+
+test "an address has to be well formed, for a source that exists, and from the staff"
+    with scenarios {
+  with_server(() => {
+    (source, link) = (new_source(), "https://files.example/x")
+    for id in [source, "unknown"] {
+      for bad in ["ftp://files.example/x", "", "{link}?".pad_end(4_000, '%')] {
+        expect add_address(id, bad).status() == 400
+      }
+
+      for body in [`{}`, `{"url":null}`] {
+        expect staff("cy").post("/sources/{id}/urls", body).status() == 400
+      }
+    }
+
+    expect add_address("unknown", link).status() == 404
+    body = json.object().put("url", link).finish()
+    expect anonymous().post("/sources/{source}/urls", body).status() == 401
+    expect sources_at(link) == [] and show_source(source).json_at("other_urls") == "[]"
+  })
+}
+
+test "a source has at most 20 added addresses, and a repeat is still accepted" with scenarios {
+  with_server(() => {
+    e = register_url("https://wire.example/0").text_at("id")
+    for number in 1..=20 {
+      expect add_address(e, "https://wire.example/{number}").status() == 200
+    }
+
+    // The limit comes before the refusal of another source's page.
+    expect register_url("https://wire.example/taken").status() == 201
+    for link in ["https://wire.example/21", "https://wire.example/taken"] {
+      reply = add_address(e, link)
+      expect reply.status() == 409 and reply.text_at("error") == "too_many_urls"
+    }
+
+    expect sources_at("https://wire.example/21") == []
+    for number in [7, 0] {
+      expect add_address(e, "https://wire.example/{number}").status() == 200
+    }
+
+    expect show_source(e).int_at("other_urls.size") == 20
+  })
+}
+
+test "an address involves nobody, and changes no verdict or history" with scenarios {
+  with_server(() => {
+    (w, x) = (new_source(), new_source())
+    c = claim_backed_by([w, x])
+    expect add_address(w, "https://w.example/1", "ed").status() == 200
+    expect give_verdict(c).status() == 201
+    before = staff("cy").get("/claims/{c}")
+    expect add_address(x, "https://x.example/1", "ed").status() == 200
+
+    shown = staff("cy").get("/claims/{c}")
+    expect shown.body == before.body and shown.text_at("status") == "published"
+    expect shown.json_at("verdict.sources") == json.encode([w, x])
+    expect staff("cy").get("/claims/{c}/history").int_at("items.size") == 1
+  })
+}
+
+test "a source keeps its addresses through a citation, a strike and a retraction" with scenarios {
+  with_server(() => {
+    (article, release) = (new_source(), new_source())
+    added = add_address(article, "https://paper.example/a", "di").json_at("other_urls")
+    expect record_citation(article, release).json_at("other_urls") == added
+    expect strike_citation(article, release).json_at("other_urls") == added
+    expect record_retraction(article).json_at("other_urls") == added
+    expect sources_at("https://paper.example/a") == [article]
+  })
+}
+
+test "a page that one source has, either way, is never given to another" (one: Link, other: Link)
+    with scenarios {
+  with_server(() => {
+    owner = register_url(one.to("city.example", "/own", "")).text_at("id")
+    expect add_address(owner, one.to("city.example", "/added", "")).status() == 200
+    if each(false, true) { expect record_retraction(owner).status() == 200 }
+
+    rival = new_source()
+    for path in ["/own", "/added"] {
+      link = other.to("city.example", path, "")
+      expect_duplicate(link)
+      reply = add_address(rival, link)
+      expect reply.status() == 409 and reply.text_at("error") == "duplicate_source"
+      expect add_address(owner, link).int_at("other_urls.size") == 1
+      expect sources_at(link) == [owner]
+    }
+
+    expect show_source(rival).json_at("other_urls") == "[]"
   })
 }

@@ -38,6 +38,11 @@ fn Citation.keeps(self, earlier: Citation) -> Bool {
 
 pub data Retraction { reason: Prose, retracted_by: Text, retracted_at: Moment }
 
+// An address that was added to a source, such as a mobile or an archived copy's.
+pub data OtherUrl { url: Text, added_by: Text, added_at: Moment }
+
+pub const max_other_urls = 20
+
 // How many citations a source may have, apart from those that are struck.
 pub const max_citations = 200
 
@@ -52,6 +57,7 @@ pub data Source {
   added_at: Moment,
   cites: List<Citation> = [],
   retraction: Retraction? = none,
+  other_urls: List<OtherUrl> = [],
 }
 
 fn Source.is_original(self) -> Bool { @cites.all(citation => citation.struck is not none) }
@@ -90,9 +96,14 @@ pub fn Source.cites_further(self, earlier: Source) -> Bool {
   added > 1 or (added == 1 and not earlier.is_original())
 }
 
-// Sources that were saved under an older spelling may share a page, so its index isn't unique.
-fn Source.page(self) -> Text? { address.page_of(try @url) }
+// The pages of its own URL and of the addresses that were added to it.
+pub fn Source.pages(self) -> List<Text> {
+  var pages = @other_urls.filter_map(other => address.page_of(other.url))
+  if @url is some(own) and address.page_of(own) is some(page) { pages.push(page) }
+  pages
+}
 
+// Sources that were saved under an older spelling may share a page, so its index isn't unique.
 pub data SourceIndexes { url: store.Index<Text>, cites: store.Index<Text> }
 
 pub SourceIndexes is store.Indexes<Text, Source> {
@@ -103,7 +114,7 @@ pub SourceIndexes is store.Indexes<Text, Source> {
           or any citation in source.cites { citation.struck is none and citation.source == id })
     }
 
-    if source.page() is some(page) { @url.add(page) }
+    for page in source.pages() { @url.add(page) }
     for citation in source.cites {
       if citation.struck is none { @cites.add(citation.source) }
     }
@@ -501,8 +512,9 @@ pub State is saved_state.Stored {
     proved require kept_citations_are_signed
 
     page_is_new = sources.all_changes(before.sources, (_, old_row, new_row) => {
-      page = new_row?.page() else return true
-      old_row?.page() == page or sources.count_by(it => it.url, page) == 1
+      source = new_row else return true
+      known = old_row?.pages() else []
+      source.pages().all(page => known.has(page) or sources.count_by(it => it.url, page) == 1)
     })
 
     tx.guard_rule("a page is registered once", page_is_new)

@@ -88,6 +88,35 @@ test "a page is registered once" {
   expect broken_rule(before, "ed", 1, state => retract(edit state, "twin")) is none
 }
 
+fn address_by(name: Str, url: Str = "https://archive.example/a") -> OtherUrl {
+  OtherUrl { url, added_by: name, added_at: now }
+}
+
+fn set_addresses(edit state: State, id: Str, addresses: [OtherUrl]) {
+  expect state.sources.update(id, source => { source.other_urls = copy addresses })
+}
+
+test "an added address registers its page too" {
+  rule = "a page is registered once"
+  var before = desk()
+  for id in ["old", "twin"] {
+    before.sources.insert(id, source_at("https://city.example/a"))
+  }
+
+  set_addresses(edit before, "release", [address_by("cy")])
+  for url in ["http://www.city.example/a/", "http://www.archive.example/a/"] {
+    added = [address_by("cy", url)]
+    expect broken_rule(before, "cy", 0, state => set_addresses(edit state, "witness", added))
+      == rule
+    expect broken_rule(before, "cy", 0, state => state.sources.insert("new", source_at(url)))
+      == rule
+  }
+
+  // A source whose page was already there twice can still be given another.
+  fresh = [address_by("cy", "https://city.example/b")]
+  expect broken_rule(before, "cy", 0, state => set_addresses(edit state, "twin", fresh)) is none
+}
+
 fn retract(edit state: State, id: Str) {
   retraction = Retraction { reason: "wrong", retracted_by: "ed", retracted_at: now }
   expect state.sources.update(id, source => { source.retraction = retraction })
