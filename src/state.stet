@@ -511,6 +511,20 @@ pub State is saved_state.Stored {
       tx.keeps_rule("a citation names whoever recorded it", citations_are_signed)
     proved require kept_citations_are_signed
 
+    addresses_are_fixed = sources.all_changes(before.sources, (_, old_row, new_row) => {
+      now = new_row?.other_urls else return true
+      was = old_row?.other_urls else []
+      was.size <= now.size
+        and now[..was.size] == was
+        and now[was.size..].all(other => other.added_by == tx.user_id and other.added_at == tx.now)
+    })
+
+    kept_addresses_are_fixed = tx.keeps_rule(
+      "an added address is signed and dated, and never changed or removed",
+      addresses_are_fixed,
+    )
+    proved require kept_addresses_are_fixed
+
     page_is_new = sources.all_changes(before.sources, (_, old_row, new_row) => {
       source = new_row else return true
       known = old_row?.pages() else []

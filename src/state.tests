@@ -117,6 +117,31 @@ test "an added address registers its page too" {
   expect broken_rule(before, "cy", 0, state => set_addresses(edit state, "twin", fresh)) is none
 }
 
+test "an added address is signed and dated, and never changed or removed" {
+  rule = "an added address is signed and dated, and never changed or removed"
+  (first, second) = (address_by("di"), address_by("cy", "https://m.city.example/a"))
+  var before = desk()
+  set_addresses(edit before, "release", [first])
+  cases: List<(List<OtherUrl>, Text?)> = [
+    ([first, second], none),
+    ([first, OtherUrl { ..second, added_by: "di" }], rule),
+    ([first, OtherUrl { ..second, added_at: now + 1s }], rule),
+    ([OtherUrl { ..first, url: second.url }], rule),
+    ([OtherUrl { ..first, added_by: "cy" }], rule),
+    ([OtherUrl { ..first, added_at: now + 1s }], rule),
+    ([second, first], rule),
+    ([], rule),
+  ]
+
+  for (addresses, broken) in cases {
+    expect broken_rule(before, "cy", 0, state => set_addresses(edit state, "release", addresses))
+      == broken
+  }
+
+  forged = Source { ..source_citing([]), other_urls: [second] }
+  expect broken_rule(before, "di", 0, state => state.sources.insert("new", forged)) == rule
+}
+
 fn retract(edit state: State, id: Str) {
   retraction = Retraction { reason: "wrong", retracted_by: "ed", retracted_at: now }
   expect state.sources.update(id, source => { source.retraction = retraction })
