@@ -6,8 +6,8 @@ import server/rules
 import server/scenarios { Reply, anonymous }
 import ./desk {
   add_address, add_evidence, claim_backed_by, evidence_of, give_verdict, is_published, new_claim,
-  new_source, piece_at, published_on, record_citation, record_retraction, set_minimum, staff,
-  staff_file, strike_citation, strike_piece,
+  new_source, piece_at, published_on, record_citation, record_retraction, register_url, set_minimum,
+  sources_at, staff, staff_file, strike_citation, strike_piece,
 }
 import ./state { Citation, Source, State, Strike }
 
@@ -239,5 +239,46 @@ test "whatever fails, a strike, its reopening and its involvement are saved toge
     expect is_published(slip.claim_id) == not is_struck
     expect give_verdict(slip.claim_id, name: "eve").text_at("error")
       == if is_struck { "involved" } else { "already_published" }
+  })
+}
+
+test "of three sources that are given one page at once, just one gets it" {
+  with_server(() => {
+    (sources, link) = ([new_source(), new_source()], "https://city.example/a")
+    replies = simulate(only: [], () => tasks.map_index(3, at => {
+      if at == 2 { register_url(link) } else { add_address(sources[at], link) }
+    }))
+
+    accepted = replies.filter(reply => reply.status() != 409)
+    expect accepted.size == 1 and sources_at(link) == [accepted[0].text_at("id")]
+  })
+}
+
+test "of two addresses that race a retraction for a source's last place, one is saved" {
+  with_server(() => {
+    source = new_source()
+    for number in 2..=20 { _ = add_address(source, "https://wire.example/{number}") }
+    statuses = simulate(only: [], () => tasks.map_index(3, at => {
+      if at == 2 {
+        record_retraction(source).status()
+      } else {
+        add_address(source, "https://wire.example/{at}").status()
+      }
+    }))
+
+    expect statuses[..2].sorted() == [200, 409] and statuses[2] == 200
+    shown = staff("cy").get("/sources/{source}")
+    expect shown.int_at("other_urls.size") == 20 and shown.json_at("retraction") != "null"
+  })
+}
+
+test "whatever fails, an address is found just if it's listed" {
+  with_server(() => {
+    (source, link) = (new_source(), "https://city.example/a")
+    reply = simulate(() => add_address(source, link))
+
+    is_listed = staff("cy").get("/sources/{source}").int_at("other_urls.size") == 1
+    if reply.end is :status(200) { expect is_listed }
+    expect sources_at(link).has(source) == is_listed
   })
 }

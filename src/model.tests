@@ -3,14 +3,16 @@
 import json
 import server/scenarios { Reply, kill, start }
 import ./desk {
-  add_evidence, evidence_of, give_verdict, new_claim, new_source, record_citation,
-  record_retraction, set_minimum, staff, strike_citation, strike_piece,
+  add_address, add_evidence, evidence_of, give_verdict, new_claim, new_source, record_citation,
+  record_retraction, set_minimum, sources_at, staff, strike_citation, strike_piece,
 }
 import ./main { with_server }
 
 const source_count = 6
+const page_count = 3
 
 type SourceNumber = Int where 0 <= it < source_count
+type PageNumber = Int where 0 <= it < page_count
 type ClaimNumber = Int where 0 <= it < 2
 type Needed = Int where 1 <= it <= 3
 type Place = Int where 0 <= it < 6
@@ -23,6 +25,7 @@ type Action =
   | publish(Person, ClaimNumber, Bool)
   | strike_piece(Person, ClaimNumber, Place)
   | strike_citation(Person, SourceNumber, SourceNumber)
+  | add_address(Alias)
   | need(Needed)
   | crash
 
@@ -30,6 +33,7 @@ type Actions = List<Action> where it.size <= 24
 
 data Piece { by: Person, source: Int, is_for: Bool, struck_by: Person? = none }
 data Link { by: Person, from: Int, to: Int, struck_by: Person? = none }
+data Alias { by: Person, source: SourceNumber, page: PageNumber, is_plain: Bool }
 data Ruling { by: Person, is_true: Bool, needed: Int }
 
 // A reopening has the action that caused it, and how many sources were left.
@@ -48,6 +52,7 @@ data Model {
   cases: List<Case>,
   citations: List<Link> = [],
   retracted: List<Int> = [],
+  aliases: List<Alias> = [],
   needed: Int = 2,
 }
 
@@ -151,6 +156,13 @@ fn Model.apply(edit self, action: Action) -> Int {
       @cases[number].events.push(:published(ruling))
       return 201
     }
+    :add_address(alias) => {
+      if @aliases.first_where(known => known.page == alias.page) is some(known) {
+        return if known.source == alias.source { 200 } else { 409 }
+      }
+
+      @aliases.push(alias)
+    }
     :need(needed) => @needed = needed
     :crash => {}
   }
@@ -177,6 +189,10 @@ fn Model.reopen_what_is_short(edit self, cause: Action) -> List<Int> {
 // seen.
 data Server { claims: List<Text>, sources: List<Text>, histories: List<List<Text>> = [[], []] }
 
+fn link_to(page: Int, is_plain: Bool) -> Text {
+  if is_plain { "https://city.example/{page}" } else { "http://www.city.example/{page}/?gclid=1" }
+}
+
 fn Server.send(self, action: Action) -> Reply {
   match action {
     :cite(by, source, cited) => record_citation(@sources[source], @sources[cited], by.name)
@@ -200,6 +216,8 @@ fn Server.send(self, action: Action) -> Reply {
 
       strike_piece(@claims[number], piece, by.name)
     }
+    :add_address(Alias { by, source, page, is_plain }) =>
+      add_address(@sources[source], link_to(page, is_plain), by.name)
     :need(needed) => set_minimum(needed)
     :crash => {
       kill()
@@ -234,6 +252,24 @@ fn Server.expect_sources(self, model: Model) {
     expect @sources_at(shown, "origins") == model.origins(source)
     links = model.citations.filter(link => link.from == source)
     @expect_listed(shown, "cites", links.map(link => (link.to, link.struck_by)))
+  }
+}
+
+fn Server.expect_addresses(self, model: Model) {
+  listed = staff("cy").get("/sources")
+  for source in 0..source_count {
+    path = "items.{source}.other_urls"
+    aliases = model.aliases.filter(alias => alias.source == source)
+    expect listed.int_at("{path}.size") == aliases.size
+    for at, alias in aliases {
+      expect listed.text_at("{path}.{at}.url") == link_to(alias.page, alias.is_plain)
+      expect listed.text_at("{path}.{at}.added_by") == alias.by.name
+    }
+  }
+
+  for page in 0..page_count {
+    aliases = model.aliases.filter(alias => alias.page == page)
+    expect sources_at(link_to(page, true)) == aliases.map(alias => copy @sources[alias.source])
   }
 }
 
@@ -316,7 +352,9 @@ fn Server.take_step(edit self, edit model: Model, action: Action) {
   reply = @send(action)
   expect reply.status() == model.apply(action)
   reopened = model.reopen_what_is_short(action).map(number => copy @claims[number])
-  if action is not :need(_) | :crash and reply.status() == 200 {
+  if action is :add_address(_) {
+    @expect_addresses(model)
+  } else if action is not :need(_) | :crash and reply.status() == 200 {
     expect reply.json_at("reopened_claims") == json.encode(reopened)
     @expect_sources(model)
   }
@@ -349,6 +387,7 @@ fn compare(actions: [Action]) {
     }
 
     server.expect_sources(model)
+    server.expect_addresses(model)
   })
 }
 
