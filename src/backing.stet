@@ -46,7 +46,7 @@ pub spec fn are_backed_but_for_strike(state: State, claim_id: Text) -> Bool {
 
 // Whether the verdicts that a change reached are still backed by their claims' own evidence, from
 // sources that stand and are independent. It reaches a verdict by editing it, a piece of its
-// claim's evidence, or a source that it rests on.
+// claim's evidence, or the citations or retraction of a source that it rests on.
 pub fn verdicts_are_backed(before: State, after: State) -> Bool {
   // Looking at just those is enough.
   claim if result
@@ -60,8 +60,8 @@ pub fn verdicts_are_backed(before: State, after: State) -> Bool {
   // It never refuses a change that leaves every verdict backed.
   claim if all_are_backed(after) { result }
 
-  edited_sources = changed_keys(before.sources, after.sources).keys()
-  edited_ids = changed_keys(before.verdicts, after.verdicts).keys()
+  edited_sources = changed_keys(before.sources, after.sources, rows.trace_alike).keys()
+  edited_ids = changed_keys(before.verdicts, after.verdicts, (was, now) => was == now).keys()
     + claims_with_edited_evidence(before, after).keys()
   edited = after.verdicts.get_all(edited_ids)
   resting = after.verdicts_resting_on(edited_sources)
@@ -141,21 +141,31 @@ fn claims_with_edited_evidence(before: State, after: State) -> Set<Text> {
   ids
 }
 
+// The keys of the rows that changed, leaving out those whose change `is_harmless`.
 fn changed_keys<V: Copy + Owned + Equal, By: store.Indexes<Text, V>>(
   before: store.Table<Text, V, store.InMemory, By>,
   after: store.Table<Text, V, store.InMemory, By>,
+  is_harmless: pure fn(V?, V?) -> Bool,
 ) -> Set<Text> {
   claim if after.has_same_origin(before) {
-    every key: Text { result.has(key) or after.row(key) == before.row(key) }
+    every key: Text {
+      result.has(key)
+        or after.row(key) == before.row(key)
+        or is_harmless(before.row(key), after.row(key))
+    }
   }
 
   var keys = Set<Text>()
-  _ = after.all_changes(before, (key, _, _) => {
-    keys.add(key)
+  _ = after.all_changes(before, (key, old_row, new_row) => {
+    if not is_harmless(old_row, new_row) { keys.add(key) }
     true
   })
 
   // A proof knows what `all_changes` answers, but not which rows it visits.
-  if not after.all_changes(before, (key, _, _) => keys.has(key)) { panic("an edit was missed") }
+  has_all = after.all_changes(before, (key, old_row, new_row) => {
+    keys.has(key) or is_harmless(old_row, new_row)
+  })
+
+  if not has_all { panic("an edit was missed") }
   keys
 }

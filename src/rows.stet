@@ -91,6 +91,14 @@ pub spec fn has_all_citing(sources: Sources, found: Set<Text>) -> Bool {
   }
 }
 
+// Whether two rows agree on all that tracing reads, as they do if one just has another address.
+pub fn trace_alike(one: Source?, other: Source?) -> Bool {
+  match (one, other) {
+    (some(was), some(now)) => was.cites == now.cites and was.retraction == now.retraction
+    else => one is none and other is none
+  }
+}
+
 pub spec fn differ_only_at(one: Sources, other: Sources, edited: [Text]) -> Bool {
-  every id: Text { edited.has(id) or one.row(id) == other.row(id) }
+  every id: Text { edited.has(id) or trace_alike(one.row(id), other.row(id)) }
 }

@@ -183,7 +183,9 @@ fn add_url(caller: Checker, request: Request, id: Str, new: NewUrl) -> Response 
 
     check_page_is_free(state, address)
     row.other_urls.push(OtherUrl { url: address, added_by: tx.user_id, added_at: tx.now })
+    spec before = state
     state.sources.put(id, row)
+    proof backing.new_address_spares_all(before, state)
     http.json_of(200, view(id, row))
   })
 }

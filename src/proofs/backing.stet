@@ -23,6 +23,19 @@ pub proof fn edit_spares_the_others(before: State, after: State, source: Text) {
   }
 }
 
+// An address isn't evidence.
+pub proof fn new_address_spares_all(before: State, after: State) {
+  require identical(after, State { ..before, sources: after.sources })
+  require rows.differ_only_at(after.sources, before.sources, [])
+  claim if all_are_backed(before) { all_are_backed(after) }
+
+  prove every group: List<Text> {
+    rows.is_support(after.sources, group) == rows.is_support(before.sources, group)
+  } by {
+    rows.is_unaffected(after.sources, before.sources, [], group)
+  }
+}
+
 // Nothing can rest on a source that didn't exist.
 pub proof fn new_source_spares_all(before: State, after: State, source: Text) {
   require saves_one_source(before, after, source), not before.sources.has(source)

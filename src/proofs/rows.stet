@@ -131,13 +131,15 @@ proof fn reach_is_unaffected(
   }
 
   claim every to: Text {
-    if reaches(one, through, from, to) { one.row(to) == other.row(to) }
+    if reaches(one, through, from, to) { trace_alike(one.row(to), other.row(to)) }
   }
 
   prove every length: Length {
     every to: Text {
       leads(one, through, from, to, length.links) == leads(other, through, from, to, length.links)
-        and if leads(one, through, from, to, length.links) { one.row(to) == other.row(to) }
+        and if leads(one, through, from, to, length.links) {
+          trace_alike(one.row(to), other.row(to))
+        }
     }
   } by {
     chains_are_unaffected(one, other, edited, through, from, length.links)
