@@ -96,8 +96,15 @@ pub fn Source.cites_further(self, earlier: Source) -> Bool {
   added > 1 or (added == 1 and not earlier.is_original())
 }
 
+spec fn Source.has_page(self, page: Text) -> Bool {
+  (@url is some(own) and address.page_of(own) == page)
+    or any other in @other_urls { address.page_of(other.url) == page }
+}
+
 // The pages of its own URL and of the addresses that were added to it.
 pub fn Source.pages(self) -> List<Text> {
+  claim every page: Text { result.has(page) == @has_page(page) }
+
   var pages = @other_urls.filter_map(other => address.page_of(other.url))
   if @url is some(own) and address.page_of(own) is some(page) { pages.push(page) }
   pages
@@ -114,7 +121,19 @@ pub SourceIndexes is store.Indexes<Text, Source> {
           or any citation in source.cites { citation.struck is none and citation.source == id })
     }
 
-    for page in source.pages() { @url.add(page) }
+    claim every page: Text {
+      @url.has(page) == ((old @url).has(page) or source.has_page(page))
+    }
+
+    pages = source.pages()
+    for done, page in pages {
+      invariant every key: Text {
+        @url.has(key) == ((old @url).has(key) or pages[..done].has(key))
+      }
+
+      @url.add(page)
+    }
+
     for citation in source.cites {
       if citation.struck is none { @cites.add(citation.source) }
     }
@@ -292,6 +311,12 @@ pub fn State.sources_offered(self, claim_id: Text, stance: Stance) -> List<Text>
   }
 
   pieces.filter(row => row.struck is none and row.stance == stance).map(row => copy row.source)
+}
+
+// The walk that a search by URL takes has just the sources that have that page, either way.
+pub proof fn search_finds_every_address(state: State, page: Text, id: Text) {
+  claim state.sources.all_with_key(it => it.url, page).keys().has(id)
+    == (state.sources.row(id) is some(source) and source.has_page(page))
 }
 
 // These sources, and all that got their information from them, however long the chain.
