@@ -25,6 +25,15 @@ pub fn Desk.source(self, cites: [Text] = []) -> Text {
   @checker.post_json<Created>("/sources", body).id
 }
 
+pub fn Desk.add_address(self, source: Str, address: Str) {
+  body = json.object().put("url", address).finish()
+  _ = @checker.post_json<Created>("/sources/{source}/urls", body)
+}
+
+pub fn Desk.sources_at(self, address: Str) -> List<Text> {
+  @checker.get_json<Listed>("/sources?url={address}").items.map(item => copy item.id)
+}
+
 pub fn Desk.attach(self, claim_id: Str, sources: [Text], stance: Str = "for") {
   for source in sources {
     body = json.object().put("source", source).put("stance", stance).finish()

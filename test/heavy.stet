@@ -45,6 +45,14 @@ fn count_everywhere(desk: Desk, upstream: Text) {
   if desk.retract(witness) != [id] { panic("a verdict that was short wasn't reopened") }
 }
 
+fn fill_addresses(desk: Desk, source: Text) {
+  for number in 0..20 {
+    longest = "https://archive.example/{number}?".pad_end(4_000, '/')
+    desk.add_address(source, longest)
+    if desk.sources_at(longest) != [source] { panic("an address didn't find its source") }
+  }
+}
+
 // Strikes all of a full source's citations while a verdict rests on it, and records as many again
 // as it may list.
 fn strike_everything(desk: Desk) {
@@ -57,6 +65,7 @@ fn strike_everything(desk: Desk) {
     if reopened != [] { panic("a verdict that had enough was reopened") }
   }
 
+  fill_addresses(desk, survey)
   if desk.retract(survey) != [id] { panic("a much corrected source wasn't retracted") }
 }
 
