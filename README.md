@@ -48,8 +48,9 @@ curl -s "127.0.0.1:8080/claims/$claim/history" -H "Authorization: Bearer $CY"
 | `POST /claims/:id/verdicts` | editor | `is_true` |
 | `GET /claims/:id/history` | checker | Each verdict and reopening, with who, when and why |
 | `POST /sources` | checker | `title`, optional `url`, optional `cites` (a list of source ids) |
-| `GET /sources` | checker | Takes `?url=`, in any of the page's spellings (see NOTES.md) |
+| `GET /sources` | checker | Takes `?url=`, a source's own or an added one, in any of the page's spellings (see NOTES.md) |
 | `GET /sources/:id` | checker | Whether it `stands`, and the `origins` that it traces back to |
+| `POST /sources/:id/urls` | checker | `url`, another address for the source |
 | `POST /sources/:id/citations` | checker | `source`, where it got its information |
 | `POST /sources/:id/citations/:cited/strike` | whoever recorded it, or an editor | `reason` |
 | `POST /sources/:id/retraction` | editor | `reason` |
@@ -65,18 +66,28 @@ An editor can't publish on a claim that they submitted or added evidence to. A *
 is a new one for a source that already cites something, counts as adding evidence to each claim whose
 evidence then has that source or anything downstream of it.
 
+## Other addresses
+Every source shows its `other_urls`, oldest first, each with `url`, `added_by` and `added_at`. It may
+have 20, and a 21st gets 409 `too_many_urls`. An address can't be changed or removed. It isn't evidence,
+so adding one changes no verdict and involves nobody.
+
+Adding a page that the source already has changes nothing. A page is only registered once, so one that
+another source has, either way, gets 409 `duplicate_source`, as an added address or as a new source.
+
 ## Strikes
 `:piece` is a piece's id, and `:cited` is the cited source's. Every piece and citation shows `struck`,
 which is null, or has `reason`, `struck_by` and `struck_at`. What's struck stays listed in its place,
-but is ignored in all counting and limits. A strike is final, though the same thing can be added again.
+but is ignored in all counting, and in every limit but one: a source lists at most 300 citations, struck
+ones included, and a new one past that gets 409 `too_many_citations`. A strike is final, though the same
+thing can be added again.
 
 A strike reopens the verdicts that it leaves short, with the cause `evidence_struck` or
 `citation_struck`. It counts as adding evidence to the piece's claim, or to each claim that a further
 citation for the citing source would reach. So it gets 403 `own_verdict` if the striker's verdict is
 out on one of those.
 
-Older data opens with nothing struck. An older build refuses data that this one has saved, so take a
-backup first if you may go back.
+Older data opens with nothing struck and no added addresses. An older build refuses data that this one
+has saved, so take a backup first if you may go back.
 
 ## How sources are counted
 - A source that cites nothing is an *original*. A source *stands* if a chain of citations leads from
@@ -106,6 +117,7 @@ Proved about every route, from an empty store on:
   changed, except that a piece or a citation can be struck once. They only name sources that exist.
 - A strike is by whoever made the entry or by an editor, has their name and the time, and never changes.
 - A citation names whoever recorded it. A source's title and URL, and who added it and when, never change.
+- An added address has the name of whoever added it and the time, and is never changed or removed.
 
 Proved about the counting, for any stored sources, with circles and chains of any length:
 - Struck pieces and struck citations are left out of everything in this list.
@@ -123,10 +135,15 @@ Proved about the limit on evidence:
 - Adding a piece to one side never makes the other side full, and the limit only refuses a piece whose
   own side is full. That a side is full at just 500 unstruck pieces is only tested.
 
+Proved about searching by URL:
+- Looking a page up in the index gives just the sources that have it, as their own or an added address.
+  Which page a URL is, and that the route looks that page up and lists what it finds, are only tested.
+
 Checked on every change, which isn't saved if a check fails:
 - Only an editor publishes or retracts, and in their own name. A verdict is published under the
   desk's minimum, which only a chief sets, and always has at least that many sources.
-- No source is registered for a page that another has. Which URLs are one page is only tested.
+- No source gets a page that another has, at registration or as an added address. Which URLs are one
+  page is only tested.
 - A verdict is only reopened if a recount finds it short. That's the same search, so it can stop early
   in the same way.
 - Each verdict that the change reaches has its support. It's proved that this overlooks no verdict
@@ -136,7 +153,10 @@ Only tested:
 - That valid requests are accepted, sign-in, and the replies, including `reopened_claims`.
 - That a strike takes the entry that was asked for and saves its reason, the order of its refusals, and
   that a struck citation uses none of the 200 and can be recorded again.
-- That nobody else becomes involved in a claim, as by a first or a repeated citation.
+- The limits of 20 addresses and 300 citations, and that a source saved with over 300 can be retracted.
+- That the address that's saved is the one that was sent, that a repeat changes nothing, and that adding
+  one changes no verdict or history.
+- That nobody else becomes involved in a claim, as by an address, or a first or a repeated citation.
 - What a reopening says in the history, and that the history has no entry for what didn't happen.
 - That the search doesn't stop early on sources with one origin each or on small claims, and what the
   second search recovers when it does.
@@ -169,4 +189,4 @@ A further citation that reached 100,000 claims took 3 s, or 5 s when it reopened
 that reopened 33,000 took 1 s.
 
 A source is saved and shown with all of its struck citations, so those add to each change to it. With
-500 of them, each with the longest reason, that takes 0.1 s. NOTES.md says where that ends.
+300 of them, each with the longest reason, and 20 of the longest addresses, that takes under 0.1 s.
