@@ -103,15 +103,15 @@ has saved, so take a backup first if you may go back.
 ## What's proved, and what isn't
 The proofs take the store's library on trust. They end at the rows and the counts, so the JSON that's
 sent is only tested. src/rows.stet defines "stands" and "independent" from the stored rows alone.
+They start from an empty store, so they don't cover opening data that an older build saved.
 
-Proved about every route, from an empty store on:
+Proved about every route:
 - Every published verdict's sources are from its own side of its claim's unstruck evidence. They all
   stand, and no two share anything upstream. So no retraction, citation or strike misses a verdict.
-- No verdict is saved in the name of an editor who submitted the claim or added or struck any of its
-  evidence, and none is added or struck in the name of the editor whose verdict is out.
-- Whoever records a further citation, or strikes any citation, is saved, for good, as involved in each
-  claim that it reaches. None of those has their verdict out at the time, and they publish on none of
-  them afterward.
+- No verdict is published in the name of an editor who submitted the claim, or added or struck any of
+  its evidence. While an editor's verdict is out, they can't add or strike evidence on that claim.
+- Whoever records a further citation, or strikes any citation, can never again publish on a claim that
+  it reaches. Nor can they record or strike it while their own verdict is out on such a claim.
 - Each verdict and each reopening is added to the claim's history, which is never rewritten.
 - Claims and evidence name who added them. No claim, piece, citation or retraction is erased or
   changed, except that a piece or a citation can be struck once. They only name sources that exist.
@@ -121,29 +121,30 @@ Proved about every route, from an empty store on:
 
 Proved about the counting, for any stored sources, with circles and chains of any length:
 - Struck pieces and struck citations are left out of everything in this list.
-- Whether a source stands, and its origins, are as described above. A retracted source never stands,
-  and nor does one whose cited sources have all fallen.
+- Whether a source stands is as described above. A retracted source never stands, and nor does one
+  whose cited sources have all fallen.
+- A source's origins are all the originals that it traces back to, retracted or not.
 - The sources that are counted for a side are in its evidence, stand, and share nothing upstream.
 - When the count says that it's exact, no larger group exists. A count under 4 is always exact.
 - A verdict whose minimum is 4 or less is never reopened while its side's evidence has enough.
 - Under a higher minimum, a verdict is never reopened while its own standing sources are enough, and
   still independent. Its other evidence is fully tried unless the search stops early. If it does,
   **a verdict that needs 5 or more can be reopened though it has enough.**
-- The review after a piece is struck changes no other claim's verdict.
+- Rechecking a claim's verdict after one of its pieces is struck changes no other claim's verdict.
 
 Proved about the limit on evidence:
 - Adding a piece to one side never makes the other side full, and the limit only refuses a piece whose
   own side is full. That a side is full at just 500 unstruck pieces is only tested.
 
 Proved about searching by URL:
-- Looking a page up in the index gives just the sources that have it, as their own or an added address.
-  Which page a URL is, and that the route looks that page up and lists what it finds, are only tested.
+- The lookup behind a search finds every source that has the page, as its own or an added address, and
+  no others. Which URLs are one page, and that `GET /sources?url=` uses that lookup, are only tested.
 
 Checked on every change, which isn't saved if a check fails:
 - Only an editor publishes or retracts, and in their own name. A verdict is published under the
   desk's minimum, which only a chief sets, and always has at least that many sources.
-- No source gets a page that another has, at registration or as an added address. Which URLs are one
-  page is only tested.
+- No source gets a page that another has, at registration or as an added address. Sources that an older
+  build saved for one page still share it, and count apart until one cites the other.
 - A verdict is only reopened if a recount finds it short. That's the same search, so it can stop early
   in the same way.
 - Each verdict that the change reaches has its support. It's proved that this overlooks no verdict
