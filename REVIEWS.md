@@ -1,5 +1,67 @@
 # Reviews
 
+## 2027-01-07, at 909ed0a: one bug
+
+### Bug: a retraction is refused well inside `TIME_LIMIT`, and other writes don't wait for it
+**Input.** The minimum is 2. cy registers and attaches everything, ed publishes, and flo retracts.
+1. Register A, which cites 200 papers that each cite 25 new originals. Register B in the same way, from
+   new sources. Then register 498 articles, of which half cite A alone, and half B alone.
+2. Register the originals R and W. Make N claims with R and W for them, and publish each as true. Then
+   attach all 498 articles for each of those claims.
+3. Make the claims Short and Late, with just R and W for them. Publish Short, but not Late.
+4. Retract R. Where the table says so, ed sends a verdict of true on Late one second later.
+
+**The right answer** is 200, with Short reopened, and then 409 `too_little_support` for Late. Every run
+below ended within its `TIME_LIMIT`. Rule 14 and README.md say that other writes wait for a change.
+README.md gives a 503 only to one that "runs past `TIME_LIMIT`", and says to raise that and send it again.
+
+**What it did:**
+
+| N | `TIME_LIMIT` | The verdict on Late | The retraction |
+|-|-|-|-|
+| 5 | 3m, or the default of 5m | 409, once the retraction was saved | 200 after 27 s, which is right |
+| 5 | 40s, 45s, 60s or 90s | **201** after 10 s | **503** after about 29 s |
+| 40 | the default | none sent, and no other caller | **503** after 228 s |
+| 40 | the default | **201** after 119 s | **503** after 204 s |
+| 41 | 40m, the highest | **201** after 119 s | **503** after 233 s |
+| 50 | 40m | none sent, and no other caller | 200 after 288 s, which is right |
+
+Each 503 is `unavailable`, "it can't be done now", and the work is thrown away. R still stands, Short
+stays published, and Late, where it was sent, is newly published on R. A new claim in place of Late's
+verdict did the same. So while the desk is in use, no setting lets a retraction of over two minutes
+through. The log says that the change "took more than 10 s and other writers that were waiting went
+first", even with no other caller. These times are from 4 cores, with up to three servers running, so on
+a faster machine raise N until the retraction takes over two minutes.
+
+### What else was tried, on the built server
+- While a long retraction ran: reads, which took under 30 ms, 600 waiting writes, a twin with the same
+  `Idempotency-Key`, SIGTERM and a kill. Nothing was half saved or saved twice.
+- Each data file removed, cut short or with a bit flipped, after a clean stop and after a kill. A second
+  server on the folder, the folder linked or replaced while in use, a full disk, and a restart with memory
+  full. README.md's 507 for a retraction, which the last review didn't see, came with `STET_MEMORY=128M`.
+- Data from the first build, both directly and through three later ones, with 25 odd URLs. Its claims,
+  histories, involvement, searches and stored replies all held.
+- Staff files with a byte order mark, CRLF, repeats and odd names. Huge ids, NULs, the longest texts,
+  repeated and unknown JSON fields, one list's cursor on another, and a history of 601 verdicts.
+- 5,000 verdicts on a story of 10,000 articles that cite each other, where a retraction took 8 s, and
+  five tangles of 500 sources, which were each counted exactly in under 0.2 s.
+
+### For the owner to decide
+Each was seen, and none is counted as a bug. The last review's eight are still open. Worst first:
+
+1. **After a kill, a damaged journal can open without saved changes.** A retraction got 200, and the
+   server was killed. With data/state.1 then cut in half, it started with 11 of its 20 claims, and the
+   source stood again. One flipped bit near the file's end also undid the retraction. One line in the
+   log is the only sign. After a clean stop, it refuses such a file. This is the store's way.
+2. **Some evidence is far slower than README.md's table suggests.** Each claim in the bug's input has
+   about 10,000 citations upstream, and takes about 4 s to show, publish or recheck. So 30 of them hold
+   up all writes for 90 s or more, where the table has 20 s for 30 verdicts with 200,000 citations.
+3. **`/healthz` says `ok` while nothing can be saved,** with the disk full or the data folder replaced.
+   The first write after the folder was replaced got 201, and wasn't there after a restart.
+4. **A stray character makes another page.** `https://z.example/x` registers again with a no-break or a
+   zero-width space pasted after it, and `?a=1` registers again as `?a=1&`.
+5. **A text can look blank.** A claim that's only a zero-width space or a NUL gets 201.
+
 ## 2027-01-07, at 05a20c4: no bug found
 
 ### What was tried, on the built server
