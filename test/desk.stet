@@ -13,11 +13,16 @@ data Changed is Json { reopened_claims: List<Text> }
 
 const checker_token = "token-of-cy-0123456789"
 const editor_token = "token-of-ed-0123456789"
+const retractor_token = "token-of-flo-0123456789"
 
-pub data Desk { checker: web.Client, editor: web.Client }
+pub data Desk { checker: web.Client, editor: web.Client, retractor: web.Client }
 
 pub fn Desk.new() -> Desk {
-  Desk { checker: client(checker_token), editor: client(editor_token) }
+  Desk {
+    checker: client(checker_token),
+    editor: client(editor_token),
+    retractor: client(retractor_token),
+  }
 }
 
 pub fn Desk.source(self, cites: [Text] = []) -> Text {
@@ -41,17 +46,23 @@ pub fn Desk.attach(self, claim_id: Str, sources: [Text], stance: Str = "for") {
   }
 }
 
-// Publishes the longest claim on these sources. Returns its id, and how many of them counted.
-pub fn Desk.publish(self, sources: [Text]) -> (Text, Int) {
+// Submits the longest claim, with these sources for it. Returns its id.
+pub fn Desk.submit(self, sources: [Text]) -> Text {
   text = json.object().put("text", "🌉".repeat(4_000)).finish()
   id = @checker.post_json<Created>("/claims", text).id
   @attach(id, sources)
+  id
+}
+
+// Submits a claim and publishes it. Returns its id, and how many of the sources counted.
+pub fn Desk.publish(self, sources: [Text]) -> (Text, Int) {
+  id = @submit(sources)
   (id, @editor.post_json<Published>("/claims/{id}/verdicts", `{"is_true":true}`).sources.size)
 }
 
 // This and the next three return the claims that they reopened.
 pub fn Desk.retract(self, source: Str) -> List<Text> {
-  @editor.post_json<Changed>("/sources/{source}/retraction", `{"reason":"No"}`).reopened_claims
+  @retractor.post_json<Changed>("/sources/{source}/retraction", `{"reason":"No"}`).reopened_claims
 }
 
 pub fn Desk.cite(self, source: Str, cited: Str) -> List<Text> {
@@ -82,7 +93,7 @@ pub fn Desk.papers(self) -> List<Text> {
 
 // Starts the server, and waits until it says that it's ready.
 pub fn start(variables: [exec.EnvVar] = []) -> exec.Child {
-  io.save("staff.txt", "cy 0 {checker_token}\ned 1 {editor_token}\n")
+  io.save("staff.txt", "cy 0 {checker_token}\ned 1 {editor_token}\nflo 1 {retractor_token}\n")
   program = settings.program("PROGRAM") else panic("PROGRAM isn't set")
   options = exec.Start { output: :pipe, settings: variables, overrides: exec.any_environment() }
   :started(server) = exec.start(program, options) else panic("the server didn't start")
