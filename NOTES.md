@@ -24,7 +24,8 @@
 11. Evidence on one side never shuts out the other side's.
 12. A citation names whoever recorded it.
 13. A source's title and URL, and who added it and when, never change.
-14. A change is saved whole with its reopenings, and other writes wait for it.
+14. A change is saved whole with its reopenings, and within the limits that README.md gives, other
+    writes wait for it.
 15. What's struck counts for nothing, so no verdict stays published that needed it.
 16. Nothing struck is erased, altered or restored. It keeps who made it and when, and who struck it,
     when and why.

@@ -162,29 +162,48 @@ Only tested:
 - That the search doesn't stop early on sources with one origin each or on small claims, and what the
   second search recovers when it does.
 - That heavy requests finish, and that a change past the limit on time saves nothing. The scripts in
-  test/ try those on the built server.
+  test/ try those on the built server. How long other writes wait, under "Size", was measured by hand.
 
 The tests compare the server with a plain model, break each rule on purpose, and include races,
 crashes and disk faults.
 
 ## Size
-A retraction, a citation or a strike is saved together with its reopenings. Reads go on while it runs,
-but other writes wait. A change that runs past `TIME_LIMIT` is refused with 503, and nothing is saved,
-so raise that and send it again. A request may use 4 GiB of memory, and save 64 MiB.
+A retraction, a citation or a strike is saved together with its reopenings. Reads go on while it runs.
+Other writes wait, but the store only holds them back for so long, counted from when the change is sent:
+
+| `TIME_LIMIT` | A change is saved, and other writes wait, if it ends within |
+|-|-|
+| 1s to 10s | `TIME_LIMIT` |
+| 10s to 130s | 10 s |
+| 130s to 4m | `TIME_LIMIT` less 2 minutes |
+| 4m to 40m, as by default | 2 minutes |
+
+Past that, **another write may go first, even a verdict on the source that's being retracted.** The long
+change then gets 503, as does one that runs past `TIME_LIMIT`, and none of it is saved. If that happens:
+1. Send it again, under a `TIME_LIMIT` of 4m or more. It reopens any short verdict that went first.
+2. If it needs over 2 minutes, restart the server with a `TIME_LIMIT` of 5m or more and just the sender
+   in the staff file, and send it at once. That gives it nearly 5 minutes. No setting gives it more,
+   since the store makes a write of its own that often.
+3. If it needs more still, have it reach fewer verdicts. Strike the evidence that draws on the source,
+   one claim at a time, and then send it again. Those strikes are final, and involve whoever makes them.
+
+A request may use 4 GiB of memory, and save 64 MiB.
 
 The data is kept in memory. Once three quarters of the server's limit is in use, a write that adds data
 gets 507, and **so can a retraction.** Nothing is saved, so the source stands and its verdicts stay
 published. Restart the server with a higher `STET_MEMORY`, such as `STET_MEMORY=8G`, and send the
 retraction again. If that isn't set, the limit is the container's or the machine's memory, so add to that.
 
-The work grows with the number of sources traced, times the citations upstream of each. These are
-the times of some retractions:
+The work grows with the number of verdicts reached, times the citations upstream of each one's evidence.
+A claim's sources are traced together, though a long circle of citations may be gone round for each. These
+are the times of some retractions:
 
 | It reached | Time |
 |-|-|
 | 100,000 verdicts on originals | 2 s |
-| 1,000 verdicts on 5,000 papers that each cite 20 others | 2.5 s |
-| 30 verdicts that each have 200 sources with 200,000 citations upstream | 20 s |
+| 1,000 verdicts on 5,000 papers that each cite 20 others | 2 s |
+| 30 verdicts that each have 200 sources with 200,000 citations upstream | 0.5 s |
+| 60 verdicts that each have 500 sources with 10,000 others upstream | 0.3 s |
 
 A further citation that reached 100,000 claims took 3 s, or 5 s when it reopened them all. A strike
 that reopened 33,000 took 1 s.

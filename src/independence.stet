@@ -13,32 +13,30 @@ const default_steps = 5_000_000
 // four among 500 takes about a tenth of a second, and each one more takes many times as long.
 pub const sure_count = 4
 
-// `members` are positions in the list of lineages. `is_largest` is false if the search settled.
+// `members` are positions in the table of overlaps. `is_largest` is false if the search settled.
 pub data Group { members: List<Size>, is_largest: Bool }
 
-pub spec fn is_independent(lineages: [Set<Size>], group: [Size]) -> Bool {
-  (every member in group { member < lineages.size }) and every i in 0..group.size {
-    every j in 0..group.size { i == j or not lineages[group[i]].has_any(lineages[group[j]]) }
+pub spec fn is_independent(overlaps: [List<Bool>], group: [Size]) -> Bool {
+  (every member in group { member < overlaps.size }) and every i in 0..group.size {
+    every j in 0..group.size { i == j or not overlap(overlaps, group[i], group[j]) }
   }
 }
 
-// A source's lineage is itself and everything upstream of it.
-pub fn largest_group(lineages: [Set<Size>], steps: Int = default_steps) -> Group {
-  proved require every lineage in lineages { lineage.has_any(lineage) }
-  claim is_independent(lineages, result.members)
+// `overlaps` says of each two sources whether they have anything upstream in common.
+pub fn largest_group(overlaps: [List<Bool>], steps: Int = default_steps) -> Group {
+  proved require is_overlap_table(overlaps)
+  claim is_independent(overlaps, result.members)
   claim result.is_largest or result.members.size >= sure_count
   claim if result.is_largest {
     every group: List<Size> {
-      if is_independent(lineages, group) { group.size <= result.members.size }
+      if is_independent(overlaps, group) { group.size <= result.members.size }
     }
   }
 
-  overlaps = lineages.map(one => lineages.map(other => one.has_any(other)))
-
   // Starting with those that rule out the fewest others makes the first group found a good one.
   rival_counts = overlaps.map(row => row.count(is_rival => is_rival))
-  candidates = List.filled_by(lineages.size, at => Size(at)).sorted_by(at => rival_counts[at])
-  prove every at in 0..lineages.size { candidates.has(at) }
+  candidates = List.filled_by(overlaps.size, at => Size(at)).sorted_by(at => rival_counts[at])
+  prove every at in 0..overlaps.size { candidates.has(at) }
 
   var steps_left = steps
   search(overlaps, candidates, sure_count, edit steps_left)

@@ -1,5 +1,10 @@
+// A source's lineage is itself and everything upstream of it.
+fn overlaps_of(lineages: [List<Size>]) -> List<List<Bool>> {
+  lineages.map(one => lineages.map(other => one.any(origin => other.has(origin))))
+}
+
 fn group_of(lineages: [List<Size>]) -> List<Size> {
-  group = largest_group(lineages.map(lineage => Set.of(lineage)))
+  group = largest_group(overlaps_of(lineages))
   expect group.is_largest
   group.members.sorted()
 }
@@ -27,20 +32,20 @@ test "the largest group is found when the likeliest source isn't in it" {
 }
 
 test "a search that runs out of steps says so, and still gives an independent group" {
-  group = largest_group((misleading() + [[6], [7]]).map(lineage => Set.of(lineage)), steps: 0)
+  group = largest_group(overlaps_of(misleading() + [[6], [7]]), steps: 0)
   expect group == Group { members: [4, 0, 8, 7], is_largest: false }
 }
 
 test "a search that runs out of steps goes on until it has four, or there aren't four" {
   lineages = misleading() + List.filled(each(0, 1), [Size(6)])
-  group = largest_group(lineages.map(lineage => Set.of(lineage)), steps: 0)
+  group = largest_group(overlaps_of(lineages), steps: 0)
   expect group.members.size == lineages.size - 4
 }
 
 test "500 sources with one origin each are counted exactly, even with no steps to spare" {
   origins = each(1, 7, 500)
-  lineages = List.filled_by(500, at => Set.of<Size>([1_000 + at, at % origins]))
-  group = largest_group(lineages, steps: 0)
+  lineages = List.filled_by<List<Size>>(500, at => [1_000 + at, at % origins])
+  group = largest_group(overlaps_of(lineages), steps: 0)
   expect group.members.size == origins and group.is_largest
 }
 

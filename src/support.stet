@@ -1,4 +1,5 @@
 // How much support some sources give: which of them stand, and are independent of each other.
+import ./heirs
 import ./independence { Group, sure_count }
 import ./provenance { Node, is_standing, share_upstream }
 
@@ -23,23 +24,13 @@ pub fn best(graph: [Node], offered: [Size]) -> Group {
   claim if result.is_largest { supports_at_most(graph, offered, result.members.size) }
   claim result.is_largest or result.members.size >= sure_count
 
-  standing = offered.filter(source => provenance.stands(graph, source))
-  prove every source: Size {
-    standing.has(source) == (offered.has(source) and is_standing(graph, source))
+  standing = heirs.standing(graph, offered)
+  overlaps = heirs.overlaps(graph, standing)
+  prove every source in standing { share_upstream(graph, source, source) } by {
+    provenance.reaches_itself(graph, :any_source, source)
   }
 
-  lineages = standing.map(source => provenance.lineage(graph, source))
-  prove every i in 0..standing.size { lineages[i].has(standing[i]) } by {
-    provenance.reaches_itself(graph, :any_source, standing[i])
-  }
-
-  prove every i in 0..standing.size {
-    every j in 0..standing.size {
-      lineages[i].has_any(lineages[j]) == share_upstream(graph, standing[i], standing[j])
-    }
-  }
-
-  found = independence.largest_group(lineages)
+  found = independence.largest_group(overlaps)
   prove every group: List<Size> {
     if found.is_largest
         and is_support(graph, group)
@@ -52,7 +43,7 @@ pub fn best(graph: [Node], offered: [Size]) -> Group {
       positions[i] < standing.size and standing[positions[i]] == group[i]
     }
 
-    prove independence.is_independent(lineages, positions)
+    prove independence.is_independent(overlaps, positions)
   }
 
   Group { members: found.members.map(at => standing[at]), is_largest: found.is_largest }

@@ -22,10 +22,10 @@ fn expect_too_slow(desk: Desk, path: Url, body: Str) {
 fn go_past_the_limit(desk: Desk, edit server: exec.Child) -> List<Url> {
   papers = desk.papers()
 
-  // The first verdict is reopened at once, and each of the others has all those papers to try.
+  // The first verdict is reopened at once, and each of the others has ten of those papers to try.
   (release, witness) = (desk.source(), desk.source())
-  ids = List.filled_by(31, _ => desk.publish([release, witness]).0)
-  for id in ids[1..] { desk.attach(id, papers) }
+  ids = List.filled_by(601, _ => desk.publish([release, witness]).0)
+  for id in ids[1..] { desk.attach(id, papers[..10]) }
 
   var paths: List<Url> = ["/sources/{release}", "/claims/{ids[0]}"]
   for id in ids { paths.push("/claims/{id}/history") }

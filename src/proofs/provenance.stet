@@ -10,7 +10,7 @@ proof fn chain_reaches(graph: [Node], through: Through, from: Size, to: Size, le
   claim reaches(graph, through, from, to)
 }
 
-proof fn one_more_link(graph: [Node], through: Through, from: Size, via: Size, to: Size) {
+pub proof fn one_more_link(graph: [Node], through: Through, from: Size, via: Size, to: Size) {
   require reaches(graph, through, from, via), is_link(graph, through, via, to)
   claim reaches(graph, through, from, to)
   prove every length: Length {
