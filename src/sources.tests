@@ -408,3 +408,43 @@ test "a page that one source has, either way, is never given to another" (one: L
     expect show_source(rival).json_at("other_urls") == "[]"
   })
 }
+
+test "a link to a story keeps its fragment, and other fragments still go" with scenarios {
+  with_server(() => {
+    ids = ["/#/story/1", "/#/story/2", "/#!/story/2", "/"].map(rest => {
+      reply = register_url("https://a.example{rest}")
+      expect reply.status() == 201 and reply.text_at("url") == "https://a.example{rest}"
+      reply.text_at("id")
+    })
+
+    respelled = "http://www.a.example?utm_source=x#/story/1"
+    expect_duplicate(respelled)
+    kill()
+    start([])
+    expect sources_at(respelled) == [ids[0]]
+
+    for front_page in ["https://a.example/#top", "https://a.example/#/", "https://a.example/#!/"] {
+      expect_duplicate(front_page)
+      expect sources_at(front_page) == [ids[3]]
+    }
+
+    for other in ["https://a.example/#/Story/1", "https://a.example/#/story/1/"] {
+      expect register_url(other).status() == 201
+    }
+  })
+}
+
+test "an added address keeps its story's fragment, escaped as a path is" with scenarios {
+  with_server(() => {
+    s = register_url("https://b.example/app").text_at("id")
+    added = add_address(s, "https://b.example/app#/café 1")
+    expect added.status() == 200 and added.int_at("other_urls.size") == 1
+    expect added.text_at("other_urls.0.url") == "https://b.example/app#/caf%C3%A9%201"
+
+    respelled = "https://b.example/app#/caf%c3%a9%201"
+    again = add_address(s, respelled)
+    expect again.status() == 200 and again.body == added.body
+    taken = add_address(new_source(), respelled)
+    expect taken.status() == 409 and taken.text_at("error") == "duplicate_source"
+  })
+}
