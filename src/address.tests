@@ -86,3 +86,52 @@ test "any host that's accepted has a page" {
   host = each("www", "www.", "www..a", "[::1]", "[::1]:443", "10.0.0.1:0", "a:")
   expect normalize("http://{host}") is some(link) and page_of(link) is not none
 }
+
+// What a fragment may be made of, as it's typed and as it should be saved.
+const fragment_pieces: List<(Text, Text)> = [
+  ("/", "/"),
+  ("!", "!"),
+  ("a", "a"),
+  ("A", "A"),
+  ("%61", "a"),
+  ("%2f", "%2F"),
+  ("%21", "%21"),
+  ("é", "%C3%A9"),
+  ("%c3%a9", "%C3%A9"),
+  (" x", "%20x"),
+  ("%z", "%25z"),
+  ("#", "%23"),
+  ("/..", "/.."),
+  ("?", "?"),
+  ("&utm_id=1", "&utm_id=1"),
+]
+
+type Piece = Int where 0 <= it < 15
+data Fragment { pieces: List<Piece> } where pieces.size <= 4
+
+fn Fragment.typed(self) -> Text { "#" + @pieces.map(at => copy fragment_pieces[at].0).join("") }
+
+// It's empty unless the fragment names a story.
+fn Fragment.saved(self) -> Text {
+  text = @pieces.map(at => copy fragment_pieces[at].1).join("")
+  has_mark = text.starts_with("/") or text.starts_with("!")
+  if has_mark and @pieces.any(at => at > 1) { "#{text}" } else { "" }
+}
+
+test "a saved link leads to the story that was given, and only one story is one page" (
+  page: Page,
+  spelling: Spelling,
+  fragment: Fragment,
+  more: Piece,
+) {
+  link = Spelling { ..spelling, has_fragment: false }.of_page(page)
+  story = Fragment { pieces: each([0], [1], []) + fragment.pieces.first_items(2) }
+  expect normalize(link + story.typed()) == normalize(link).map(saved => saved + story.saved())
+
+  // The first two only just differ from it, if at all.
+  for pieces in [story.pieces + [more], story.pieces.first_items(2) + [more], fragment.pieces] {
+    other = Fragment { pieces }
+    expect (page_of(link + story.typed()) == page_of("{link}&gclid=1{other.typed()}"))
+      == (story.saved() == other.saved())
+  }
+}
