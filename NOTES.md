@@ -34,6 +34,7 @@
 18. Only an editor, or whoever added a piece or recorded a citation, strikes it.
 19. A search by any of a source's addresses finds it.
 20. An added address names whoever added it, and is never changed or removed.
+21. A saved link leads to the story that was given.
 
 ## Other rules
 - Only a chief sets the minimum. A verdict keeps the minimum that it was published under.
@@ -69,8 +70,12 @@
   reporting, register that (the interview, say) as a source, and have the article cite it too.
 - A source can't cite itself. Repeating a citation changes nothing, and repeating a retraction gets 409.
 - A retracted or discounted source can be cited or attached, and counts for nothing.
-- A URL is http or https. It's saved without its fragment, user name, default port, `.` and `..`
-  segments and needless escapes, and with its host in lower case.
+- A URL is http or https. It's saved without its user name, default port, `.` and `..` segments and
+  needless escapes, and with its host in lower case.
+- A fragment is saved if it begins with `/` or `!` and has some other character too. It's escaped as a
+  path is, so a second `#` is `%23`, and it tells pages apart exactly as saved. The other rules on
+  spellings apply to what's before it. Any other fragment is dropped, even one that begins with `%2F`.
+- An address that was saved under older rules stays as it is, so it has the page that it now names.
 - URLs are also one page if they differ only by `http` or `https`, one leading `www.`, one final slash
   on the path, an empty query, or the parameters `fbclid`, `gclid` and `utm_…`, in lower case. A
   source's `url` keeps all of those. Other parameters, their order and the path's case tell pages apart.

@@ -1,8 +1,8 @@
 // Tidies URLs and says which of them are one web page, so that one page isn't two sources.
 import url
 
-// Drops the differences that never change where a link goes. Returns none unless it's http or
-// https.
+// Drops the differences that never change which page a link goes to. Returns none unless it's http
+// or https.
 pub fn normalize(address: Str) -> Text? {
   escaped = try url.repair(address)
   parts = try url.parse(escaped)
@@ -13,13 +13,20 @@ pub fn normalize(address: Str) -> Text? {
   default_port = if scheme == "http" { 80 } else { 443 }
   path = url.remove_dot_segments(normalize_escapes(parts.path))
   query = parts.query.map(given => normalize_escapes(given))
+  fragment = normalize_escapes(parts.fragment else "")
   url.Parts {
     raw_scheme: scheme,
     raw_host: host,
     port: if parts.port == default_port { none } else { parts.port },
     path: if path.is_empty() { "/" } else { path },
     query: if query is some(text) { text } else { none },
+    fragment: if names_a_story(fragment) { fragment } else { none },
   }.text()
+}
+
+// Some sites choose the story by a fragment such as #/story/1. Any other is a place in the page.
+fn names_a_story(fragment: Str) -> Bool {
+  fragment.get(0) is some('/' | '!') and fragment.bytes.any(byte => byte is not '/' | '!')
 }
 
 // Returns a key that every link to a page shares. It's only for comparing, since a link may need
@@ -37,7 +44,7 @@ pub fn page_of(address: Str) -> Text? {
   }
 
   query = (parts.query else "").split('&').filter(parameter => not is_tracking(parameter)).join("&")
-  "{host}{port}{parts.path.trim_suffix("/")}?{query}"
+  "{host}{port}{parts.path.trim_suffix("/")}?{query}#{parts.fragment else ""}"
 }
 
 fn is_tracking(parameter: Str) -> Bool {
