@@ -4,12 +4,13 @@ import server/access_test { Customer }
 import server/request_search
 import server/rules
 import server/scenarios { Reply, anonymous }
+import server/store
 import ./desk {
   add_address, add_evidence, claim_backed_by, evidence_of, give_verdict, is_published, new_claim,
   new_source, piece_at, published_on, record_citation, record_retraction, register_url, set_minimum,
   sources_at, staff, staff_file, strike_citation, strike_piece,
 }
-import ./state { Citation, Source, State, Strike }
+import ./state { Citation, Claim, Evidence, Prose, Retraction, Source, Strike }
 
 with scenarios
 
@@ -17,8 +18,23 @@ pub fn with_server(scene: fn()) {
   scenarios.run(main, files: [("staff.txt", staff_file)], scene)
 }
 
+// The store as an older build wrote it, without today's rules.
+type OlderState {
+  claims: store.Table<Text, Claim> = store.Table(),
+  sources: store.Table<Text, Source> = store.Table(),
+  evidence: store.Table<(Text, Text), Evidence> = store.Table(),
+}
+
+OlderState is store.Tables
+
+OlderState is saved_state.Stored {
+  fn rules(_before: OlderState, _after: OlderState, edit _tx: saved_state.Tx) {}
+}
+
+const older_database = saved_state.Database<OlderState>.new()
+
 // Adds what no route would now: "corrected" cites "release", after 350 struck citations of it.
-fn add_older_rows(edit state: State, tx: saved_state.Tx) {
+fn add_older_rows(edit state: OlderState, tx: saved_state.Tx) {
   original = Source { title: "A source", url: none, added_by: tx.user_id, added_at: tx.now }
   citation = Citation { source: "release", recorded_by: tx.user_id, recorded_at: tx.now }
   struck = Strike { reason: "A slip", struck_by: tx.user_id, struck_at: tx.now }
@@ -27,9 +43,34 @@ fn add_older_rows(edit state: State, tx: saved_state.Tx) {
   state.sources.insert("corrected", Source { ..original, cites })
 }
 
+// Adds a text of each kind that's only a zero-width space.
+fn add_unseen_texts(edit state: OlderState, now: Moment) {
+  text: Prose = "\u{200b}"
+  source = Source { title: text, url: none, added_by: "cy", added_at: now }
+  citation = Citation { source: "release", recorded_by: "cy", recorded_at: now }
+  struck = Strike { reason: text, struck_by: "cy", struck_at: now }
+  retraction = Retraction { reason: text, retracted_by: "ed", retracted_at: now }
+  piece = Evidence {
+    source: "unseen",
+    stance: :supports,
+    note: text,
+    added_by: "cy",
+    added_at: now,
+  }
+
+  state.claims.insert("unseen", Claim { text, submitted_by: "cy", submitted_at: now })
+  state.sources.insert("unseen", Source { ..source, cites: [Citation { ..citation, struck }] })
+  state.sources.insert("withdrawn", Source { ..source, cites: [citation], retraction })
+  state.evidence.insert(("unseen", "noted"), piece)
+  state.evidence.insert(("unseen", "struck"), Evidence { ..piece, struck })
+}
+
 fn save_older_data() {
-  with saved_state.Store = database.open() {
-    database.change(rules.no_caller(), (state, tx) => add_older_rows(edit state, tx))
+  with saved_state.Store = older_database.open() {
+    older_database.change(rules.no_caller(), (state, tx) => {
+      add_older_rows(edit state, tx)
+      add_unseen_texts(edit state, tx.now)
+    })
   }
 }
 
