@@ -7,12 +7,18 @@ import ./access
 import ./address
 import ./backing { all_are_backed, reopenings_are_needed, verdicts_are_backed }
 import ./rows
+import ./unseen
 
 // What people write, such as a claim's wording.
 pub type Prose = Text where is_prose(it), "must have 1 to 4,000 characters, and can't be blank"
 
 fn is_prose(text: Str) -> Bool {
   text.char_count() <= 4_000 and not unicode.trim(text).is_empty()
+}
+
+// Whether a text is one that was there before, or has something to see.
+fn is_old_or_seen(was: Prose?, now: Prose?) -> Bool {
+  now == was or not unseen.is_blank(now else return true)
 }
 
 pub data Claim { text: Prose, submitted_by: Text, submitted_at: Moment }
@@ -596,6 +602,28 @@ pub State is saved_state.Stored {
       strikes_are_proper,
     )
     proved require kept_strikes_are_proper
+
+    claims_are_seen = claims.all_changes(before.claims, (_, old_row, new_row) => {
+      is_old_or_seen(old_row?.text, new_row?.text)
+    })
+
+    sources_are_seen = sources.all_changes(before.sources, (_, old_row, new_row) => {
+      source = new_row else return true
+      is_old_or_seen(old_row?.title, source.title)
+        and is_old_or_seen(old_row?.retraction?.reason, source.retraction?.reason)
+        and source.all_citations(old_row, (old_entry, now) => {
+          is_old_or_seen(old_entry?.struck?.reason, now.struck?.reason)
+        })
+    })
+
+    pieces_are_seen = evidence.all_changes(before.evidence, (_, old_row, new_row) => {
+      is_old_or_seen(old_row?.note, new_row?.note)
+        and is_old_or_seen(old_row?.struck?.reason, new_row?.struck?.reason)
+    })
+
+    texts_are_seen = claims_are_seen and sources_are_seen and pieces_are_seen
+    kept_texts_are_seen = tx.keeps_rule("a new text has something to see", texts_are_seen)
+    proved require kept_texts_are_seen
 
     // Tracing panics at a source that's missing, which would block every retraction that led there.
     cited_sources_exist = sources.all_changes(before.sources, (_, old_row, new_row) => {

@@ -518,3 +518,23 @@ test "a citation can't be struck under a verdict that needs it" {
     involve(edit state, "cy")
   }) == support_rule
 }
+
+test "a new text has something to see" {
+  (text, rule): (Prose, Text?) =
+    each(("\u{200b}", some("a new text has something to see")), ("\u{200b}Yes", none))
+  (original, struck) = (source_citing([]), Strike { ..strike_by("ed"), reason: text })
+  retraction = Retraction { reason: text, retracted_by: "ed", retracted_at: now }
+  for kind in 0..6 {
+    expect broken_rule(researched(), "ed", 1, state => match kind {
+      0 => state.claims.insert("d", Claim { ..claim_by("ed"), text })
+      1 => state.sources.insert("blog", Source { ..original, title: text })
+      2 => state.sources.put("witness", Source { ..original, retraction })
+      3 => state.evidence.insert(("c", "1"), Evidence { ..evidence_by("ed"), note: text })
+      4 => strike_piece(edit state, "article", struck)
+      else => {
+        strike_citation(edit state, struck)
+        involve(edit state, "ed")
+      }
+    }) == rule
+  }
+}

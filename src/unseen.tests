@@ -2,8 +2,8 @@
 import json
 import server/scenarios { Reply }
 import ./desk {
-  claim_backed_by, evidence_of, new_source, piece_at, record_retraction, register_url, sources_at,
-  staff, strike_citation, strike_piece,
+  add_address, claim_backed_by, evidence_of, new_source, piece_at, record_retraction, register_url,
+  sources_at, staff, strike_citation, strike_piece,
 }
 import ./main { with_older_data, with_server }
 
@@ -87,5 +87,75 @@ test "unseen texts that are already saved still show, and can be struck and retr
     expect retracted.status() == 200 and retracted.text_at("title") == "\u{200b}"
     expect retracted.text_at("cites.0.struck.reason") == "\u{200b}"
     expect strike_citation("withdrawn", "release", "flo").text_at("retraction.reason") == "\u{200b}"
+  })
+}
+
+// White space, Cc and Cf, from the Unicode standard's own lists.
+const unseen_ranges: List<(Int, Int)> = [
+  (0x0, 0x20),
+  (0x7f, 0xa0),
+  (0xad, 0xad),
+  (0x600, 0x605),
+  (0x61c, 0x61c),
+  (0x6dd, 0x6dd),
+  (0x70f, 0x70f),
+  (0x890, 0x891),
+  (0x8e2, 0x8e2),
+  (0x1680, 0x1680),
+  (0x180e, 0x180e),
+  (0x2000, 0x200f),
+  (0x2028, 0x202f),
+  (0x205f, 0x2064),
+  (0x2066, 0x206f),
+  (0x3000, 0x3000),
+  (0xfeff, 0xfeff),
+  (0xfff9, 0xfffb),
+  (0x110bd, 0x110bd),
+  (0x110cd, 0x110cd),
+  (0x13430, 0x1343f),
+  (0x1bca0, 0x1bca3),
+  (0x1d173, 0x1d17a),
+  (0xe0001, 0xe0001),
+  (0xe0020, 0xe007f),
+]
+
+fn chars_from(first: Int, last: Int) -> List<Char> {
+  List.filled_by(last - first + 1, at => Char.of(u32(first + at))).filter_map(c => c)
+}
+
+const unseen_chars: List<Char> = unseen_ranges.flat_map(((first, last)) => chars_from(first, last))
+
+test "just white space and control and format characters are unseen" {
+  expect chars_from(0, 0x10ffff).filter(c => is_blank("{c}")) == unseen_chars
+}
+
+data Padding { places: List<u8> } where 1 <= places.size <= 4
+
+fn Padding.text(self) -> Text {
+  @places.map(at => "{unseen_chars[at % unseen_chars.size]}").join("")
+}
+
+test "whatever is unseen around a URL, it's the same link" (before: Padding, after: Padding) {
+  with_server(() => {
+    source = new_source()
+
+    // The longest of these is only within the limit without them.
+    for link in [
+      "https://z.example/",
+      "https://z.example/#/a",
+      "https://z.example/".pad_end(4_000, 'a'),
+    ] {
+      pasted = before.text() + link + after.text()
+      expect add_address(source, pasted).status() == 200
+      expect sources_at(link) == [source] and sources_at(pasted) == [source]
+      expect register_url(pasted).text_at("error") == "duplicate_source"
+    }
+  })
+}
+
+test "no text of unseen characters is saved, and none are lost from another" (padding: Padding) {
+  with_server(() => {
+    expect_refused_everywhere(padding.text())
+    expect_saved_everywhere("{padding.text()}.{padding.text()}")
   })
 }
