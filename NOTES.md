@@ -35,6 +35,7 @@
 19. A search by any of a source's addresses finds it.
 20. An added address names whoever added it, and is never changed or removed.
 21. A saved link leads to the story that was given.
+22. No new claim, title, note or reason is made only of unseen characters.
 
 ## Other rules
 - Only a chief sets the minimum. A verdict keeps the minimum that it was published under.
@@ -88,6 +89,11 @@
 - Adding a page that the source already has changes nothing and gets 200, even if its list is full or
   an older source shares the page. Otherwise an address is refused by the first of these: 400, 404,
   409 `too_many_urls` for a 21st, and 409 `duplicate_source`.
+- A character is *unseen* if it's white space, or a control or format character (Unicode's Cc and Cf).
+  Those at a URL's ends are dropped before it's read or measured, but not their escapes. Inside it, an
+  ASCII control character gets 400, and the others are escaped.
+- A text that has only unseen characters gets 400, and any other is saved with all of them. Such texts
+  that are already saved show unchanged, and what has them can still be struck or retracted.
 - Spaces and non-ASCII letters in a URL are escaped, except in its host, which needs its `xn--` form.
 - A person is their name in the staff file, so a new token under the same name keeps their
   involvement. The file is read at startup, so a change to it takes a restart.

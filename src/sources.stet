@@ -11,10 +11,11 @@ import ./backing
 import ./paging { Listing, Wanted }
 import ./reopening
 import ./state {
-  Cause, Citation, FurtherOrigin, OtherUrl, Prose, Retraction, Source, State, database,
+  Cause, Citation, FurtherOrigin, OtherUrl, NewProse, Retraction, Source, State, database,
   max_citations, max_listed_citations, max_other_urls,
 }
 import ./strikes { NewStrike, StrikeView }
+import ./unseen
 import ./upstream { Upstream }
 
 pub fn add_routes(edit router: http.Router<Text>) {
@@ -72,12 +73,13 @@ fn view(id: Str, row: Source) -> SourceView {
   SourceView { id, title, url: address, other_urls, added_by, added_at, cites, retraction }
 }
 
-type Address = Text where it.size <= 4_000
+// What's unseen at its ends is no part of it.
+type Address = Text where unseen.trim(it).size <= 4_000, "must have at most 4000 bytes"
 
 fn read_url(given: Address) -> Text {
   page = error.check_field(
     "url",
-    normalize(given),
+    normalize(unseen.trim(given)),
     "must be an http or https URL, with its host in ASCII",
   )
   error.check_field("url", Address.of(page), "can't be over 4,000 bytes once it's escaped")
@@ -117,7 +119,7 @@ fn cite(state: State, tx: Tx, id: Str, edit row: Source, cited: Str) {
   row.cites.push(Citation { source: cited, recorded_by: tx.user_id, recorded_at: tx.now })
 }
 
-data NewSource is Json { title: Prose, url: Address?, cites: List<Text> = [] }
+data NewSource is Json { title: NewProse, url: Address?, cites: List<Text> = [] }
 
 fn register(caller: Checker, request: Request, new: NewSource) -> Response {
   address = new.url.map(given => read_url(given))
@@ -262,7 +264,7 @@ fn strike(caller: Checker, request: Request, id: Str, cited: Str, new: NewStrike
   })
 }
 
-data NewRetraction is Json { reason: Prose }
+data NewRetraction is Json { reason: NewProse }
 
 fn retract(editor: Editor, request: Request, id: Str, new: NewRetraction) -> Response {
   database.write(request, editor.caller, (state, tx) => {

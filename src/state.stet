@@ -16,6 +16,11 @@ fn is_prose(text: Str) -> Bool {
   text.char_count() <= 4_000 and not unicode.trim(text).is_empty()
 }
 
+// What a request may send as one. Saved texts aren't held to this, since older ones may not meet
+// it.
+pub type NewProse = Prose
+  where not unseen.is_blank(it), "must have 1 to 4,000 characters, and can't be blank"
+
 // Whether a text is one that was there before, or has something to see.
 fn is_old_or_seen(was: Prose?, now: Prose?) -> Bool {
   now == was or not unseen.is_blank(now else return true)

@@ -5,3 +5,5 @@ fn is_unseen(c: Char) -> Bool { c.is_space() or unicode.category(c) is :control 
 
 // Whether a text has nothing but unseen characters.
 pub fn is_blank(text: Str) -> Bool { text.chars.all(c => is_unseen(c)) }
+
+pub fn trim(text: Str) -> Str { unicode.trim_where(text, c => is_unseen(c)) }
