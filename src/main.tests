@@ -10,7 +10,7 @@ import ./desk {
   new_source, piece_at, published_on, record_citation, record_retraction, register_url, set_minimum,
   sources_at, staff, staff_file, strike_citation, strike_piece,
 }
-import ./state { Citation, Claim, Evidence, Prose, Retraction, Source, Strike }
+import ./state { Citation, Claim, Evidence, Prose, Retraction, Source, Strike, Verdict }
 
 with scenarios
 
@@ -23,6 +23,7 @@ type OlderState {
   claims: store.Table<Text, Claim> = store.Table(),
   sources: store.Table<Text, Source> = store.Table(),
   evidence: store.Table<(Text, Text), Evidence> = store.Table(),
+  verdicts: store.Table<Text, Verdict> = store.Table(),
 }
 
 OlderState is store.Tables
@@ -81,6 +82,48 @@ fn main_on_older_data() -> u8 {
 
 pub fn with_older_data(scene: fn()) {
   scenarios.run(main_on_older_data, files: [("staff.txt", staff_file)], scene)
+}
+
+// Saves 200 verdicts that each rest on "article" and on the same 99 originals. Those have long ids,
+// so that the verdicts take 80 MB, as 4,300 full ones do.
+fn save_large_verdicts() {
+  with saved_state.Store = older_database.open() {
+    now = Clock.now()
+    original = Source { title: "A source", url: none, added_by: "cy", added_at: now }
+    citation = Citation { source: "release", recorded_by: "cy", recorded_at: now }
+    backing = List.filled_by(99, at => "{at}".pad_start(4_000, '0')) + ["article"]
+    older_database.change(rules.no_caller(), (state, _) => {
+      for id in backing + ["release"] { state.sources.insert(id, original) }
+      state.sources.put("article", Source { ..original, cites: [citation] })
+    })
+
+    verdict = Verdict { is_true: true, published_by: "ed", published_at: now, minimum: 2, backing }
+    for number in 0..200 {
+      older_database.change(rules.no_caller(), (state, _) => {
+        id = "{number}"
+        state.claims.insert(id, Claim { text: "A claim", submitted_by: "cy", submitted_at: now })
+        state.verdicts.insert(id, verdict)
+        for at, source in backing {
+          piece = Evidence { source, stance: :supports, note: none, added_by: "cy", added_at: now }
+          state.evidence.insert((id, "{at}"), piece)
+        }
+      })
+    }
+  }
+}
+
+fn main_on_large_verdicts() -> u8 {
+  save_large_verdicts() catch _ { panic("the large verdicts weren't saved") }
+  main()
+}
+
+test "a retraction is saved, however large the verdicts that it has to rewrite" {
+  set_time_limit(120s)
+  scenarios.run(main_on_large_verdicts, files: [("staff.txt", staff_file)], () => {
+    reply = record_retraction("release", "flo")
+    expect reply.status() == 200 and reply.json_at("reopened_claims") == "[]"
+    expect staff("cy").get("/claims/199").int_at("verdict.sources.size") == 99
+  })
 }
 
 test "only the desk's staff can sign in" {

@@ -17,11 +17,12 @@ const retractor_token = "token-of-flo-0123456789"
 
 pub data Desk { checker: web.Client, editor: web.Client, retractor: web.Client }
 
-pub fn Desk.new() -> Desk {
+pub fn Desk.new(reply_limit: Duration? = none) -> Desk {
+  timeout = reply_limit else usual_reply_limit()
   Desk {
-    checker: client(checker_token),
-    editor: client(editor_token),
-    retractor: client(retractor_token),
+    checker: client(checker_token, timeout),
+    editor: client(editor_token, timeout),
+    retractor: client(retractor_token, timeout),
   }
 }
 
@@ -103,16 +104,12 @@ pub fn start(variables: [exec.EnvVar] = []) -> exec.Child {
 
 // How long a reply may take. A full build, which `--thorough` tests, has a .needs file beside it.
 // A development build has none, and runs several times slower.
-fn reply_limit() -> Duration {
+fn usual_reply_limit() -> Duration {
   program = settings.path("PROGRAM") else panic("PROGRAM isn't set")
   if io.exists("{program}.needs") { 10s } else { 60s }
 }
 
-fn client(token: Str) -> web.Client {
+fn client(token: Str, timeout: Duration) -> web.Client {
   url = settings.url("URL") else panic("URL isn't set")
-  web.Client {
-    site: web.site(url),
-    auth: web.bearer_from_secret(copy token, url),
-    timeout: reply_limit(),
-  }
+  web.Client { site: web.site(url), auth: web.bearer_from_secret(copy token, url), timeout }
 }
