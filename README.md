@@ -181,10 +181,9 @@ Other writes wait, but the store only holds them back for so long, counted from 
 Past that, **another write may go first, even a verdict on the source that's being retracted.** The long
 change then gets 503, as does one that runs past `TIME_LIMIT`, and none of it is saved. If that happens:
 1. Send it again, under a `TIME_LIMIT` of 4m or more. It reopens any short verdict that went first.
-2. If it needs over 2 minutes, restart the server with a `TIME_LIMIT` of 5m or more and just the sender
-   in the staff file, and send it at once. That gives it nearly 5 minutes. No setting gives it more,
-   since the store makes a write of its own that often.
-3. If it needs more still, have it reach fewer verdicts. Strike the evidence that draws on the source,
+2. If it needs over 2 minutes, restart the server with a `TIME_LIMIT` that's long enough and just the
+   sender in the staff file. That isn't sure to work, since the store's own upkeep can go first too.
+3. If it's still refused, have it reach fewer verdicts. Strike the evidence that draws on the source,
    one claim at a time, and then send it again. Those strikes are final, and involve whoever makes them.
 
 A request may use 4 GiB of memory, and save 64 MiB.
