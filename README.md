@@ -165,7 +165,12 @@ Only tested:
   test/ try those on the built server. How long other writes wait, under "Size", was measured by hand.
 
 The tests compare the server with a plain model, break each rule on purpose, and include races,
-crashes and disk faults.
+crashes and disk faults. slow/widely_used.stet takes minutes, so `stet test` leaves it out. To run it:
+
+```sh
+stet build && stet build slow/widely_used.stet -o tmp/slow
+top=$PWD; (cd "$(mktemp -d)" && PROGRAM=$top/tmp/main PORT=8091 URL=http://127.0.0.1:8091 "$top/tmp/slow")
+```
 
 ## Size
 A retraction, a citation or a strike is saved together with its reopenings. Reads go on while it runs.
@@ -186,7 +191,9 @@ change then gets 503, as does one that runs past `TIME_LIMIT`, and none of it is
 3. If it's still refused, have it reach fewer verdicts. Strike the evidence that draws on the source,
    one claim at a time, and then send it again. Those strikes are final, and involve whoever makes them.
 
-A request may use 4 GiB of memory, and save 64 MiB.
+A change may save any amount, but a request may only use 4 GiB of memory. That's enough for a retraction
+under 30,000 verdicts that each rest on 500 sources, but not 42,000. Past it, the change gets 413
+`over_memory` and nothing is saved. No setting raises that, so have it reach fewer verdicts, as above.
 
 The data is kept in memory. Once three quarters of the server's limit is in use, a write that adds data
 gets 507, and **so can a retraction.** Nothing is saved, so the source stands and its verdicts stay
@@ -203,6 +210,8 @@ are the times of some retractions:
 | 1,000 verdicts on 5,000 papers that each cite 20 others | 2 s |
 | 30 verdicts that each have 200 sources with 200,000 citations upstream | 0.5 s |
 | 60 verdicts that each have 500 sources with 10,000 others upstream | 0.3 s |
+| 4,300 verdicts that each rest on 500 originals | 3.5 s |
+| 13,000 such verdicts under a minimum of 500, which were all reopened | 115 s |
 
 A further citation that reached 100,000 claims took 3 s, or 5 s when it reopened them all. A strike
 that reopened 33,000 took 1 s.

@@ -48,9 +48,12 @@ fn main() {
   time_limit = read_time_limit()
   http_config = http.Config { max_body: 65_536, logged_params: ["id"] }
 
+  // A retraction rewrites every verdict that rests on its source, and has to be saved whole.
+  store_options = saved_state.Options { max_change_bytes: system.no_limit }
+
   // Check the settings first, since opening the data may upgrade it, and that can't be undone.
   http_config.validate(host)
-  with saved_state.Store = database.open() {
+  with saved_state.Store = database.open(store_options) {
     cores.each(config.core_count(port), _ => {
       http.serve(
         host,
