@@ -448,3 +448,17 @@ test "an added address keeps its story's fragment, escaped as a path is" with sc
     expect taken.status() == 409 and taken.text_at("error") == "duplicate_source"
   })
 }
+
+test "a search for an empty URL is refused, and a list with no URL has every source"
+    with scenarios {
+  with_server(() => {
+    ids = [register_url("https://city.example/a").text_at("id"), new_source()]
+    for query in ["url=", "url=&limit=1", "url", "url=%20"] {
+      expect staff("cy").get("/sources?{query}").status() == 400
+    }
+
+    listed = staff("cy").get("/sources")
+    expect listed.int_at("items.size") == 2
+    expect [listed.text_at("items.0.id"), listed.text_at("items.1.id")] == ids
+  })
+}
