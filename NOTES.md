@@ -1,10 +1,8 @@
 # Notes
 
 ## Open questions about the spec
-- **May a source be given an address whose page another source has?** The ticket lets any URL be added
-  to any source, but it doesn't lift rule 10, and that page would be registered twice, for sources that
-  count apart. So here it gets 409 `duplicate_source`. If the two are one source, record that one cites
-  the other. An address is never removed, so one that's added to the wrong source keeps its page there.
+- **Should `GET /claims?status=` with an empty value get 400, as an empty `url` does?** The ticket only
+  names `url`, and a blank status is a usual way to ask for any. So it still lists every claim.
 
 ## Rules that must always hold
 1. No verdict is published, or stays published, without enough independent sources behind it.
@@ -84,6 +82,7 @@
 - A second `www.` or final slash makes another page. What follows `utm_` may be in any case.
 - Two sources that were already saved for one page count apart until someone records that one cites
   the other. A search by URL lists both.
+- A search by an empty or a bad URL gets 400. Only leaving `url` out lists every source.
 - Any checker may add an address to any source, even one that's retracted or has no `url`. It's saved
   in the same form as a `url`. It changes no count, verdict or history, and involves nobody.
 - Adding a page that the source already has changes nothing and gets 200, even if its list is full or

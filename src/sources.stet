@@ -141,7 +141,9 @@ fn register(caller: Checker, request: Request, new: NewSource) -> Response {
   })
 }
 
-data Filter is http.Query { url: Address? }
+// An empty `url` is a bad one, and not one that was left out, or it would match every source.
+data Filter { url: Address? }
+Filter is http.Query { null_is_none = false }
 
 fn list(_: Checker, request: Request, wanted: Wanted, filter: Filter) -> Listing<SourceView> {
   address = filter.url.map(given => read_url(given))
