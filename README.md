@@ -74,6 +74,10 @@ so adding one changes no verdict and involves nobody.
 Adding a page that the source already has changes nothing. A page is only registered once, so one that
 another source has, either way, gets 409 `duplicate_source`, as an added address or as a new source.
 
+A link keeps a fragment that names a story, such as `#/story/1` or `#!/story/1`, and each of those is its
+own page. Characters that can't be seen are dropped from a URL's ends, and a text that has nothing else
+gets 400. NOTES.md has the exact rules.
+
 ## Strikes
 `:piece` is a piece's id, and `:cited` is the cited source's. Every piece and citation shows `struck`,
 which is null, or has `reason`, `struck_by` and `struck_at`. What's struck stays listed in its place,
@@ -100,6 +104,14 @@ has saved, so take a backup first if you may go back.
   never too high. A verdict is then refused unless a large enough group was found. Before a published
   one is reopened, there's a second search, which starts from the sources that it has left.
 
+## Known limits
+- An address that's added to the wrong source keeps its page there.
+- Escaped punctuation, such as `%28` for `(`, and a stray `&` make another page. Recording that one
+  cites the other makes them count once.
+- A `from` that isn't that list's `next` gives its first page.
+- `/healthz` says that the server is up, and not that it can save.
+- "Size", below, has the limits on one change.
+
 ## What's proved, and what isn't
 The proofs take the store's library on trust. They end at the rows and the counts, so the JSON that's
 sent is only tested. src/rows.stet defines "stands" and "independent" from the stored rows alone.
@@ -118,6 +130,8 @@ Proved about every route:
 - A strike is by whoever made the entry or by an editor, has their name and the time, and never changes.
 - A citation names whoever recorded it. A source's title and URL, and who added it and when, never change.
 - An added address has the name of whoever added it and the time, and is never changed or removed.
+- No new claim, title, note or reason is made only of unseen characters. Which characters those are is
+  only tested.
 
 Proved about the counting, for any stored sources, with circles and chains of any length:
 - Struck pieces and struck citations are left out of everything in this list.
@@ -157,6 +171,8 @@ Only tested:
 - The limits of 20 addresses and 300 citations, and that a source saved with over 300 can be retracted.
 - That the address that's saved is the one that was sent, that a repeat changes nothing, and that adding
   one changes no verdict or history.
+- That a saved link keeps its story's fragment and loses what's unseen at its ends, that a search by an
+  empty URL is refused, and that older data with unseen texts still opens.
 - That nobody else becomes involved in a claim, as by an address, or a first or a repeated citation.
 - What a reopening says in the history, and that the history has no entry for what didn't happen.
 - That the search doesn't stop early on sources with one origin each or on small claims, and what the
