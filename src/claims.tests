@@ -1,8 +1,8 @@
 import json { Json }
 import server/scenarios { kill, start }
 import ./desk {
-  add_evidence, claim_backed_by, new_claim, give_verdict, new_source, new_tangle, published_on,
-  record_retraction, set_minimum, staff,
+  add_evidence, claim_backed_by, expect_refusal, give_verdict, new_claim, new_source, new_tangle,
+  published_on, record_retraction, set_minimum, show_claim, show_source, staff,
 }
 import ./main { with_server }
 
@@ -50,7 +50,7 @@ test "claims are listed in pages, oldest first" {
   })
 }
 
-fn count_for(id: Str) -> Int { staff("cy").get("/claims/{id}").int_at("support_for.count") }
+fn count_for(id: Str) -> Int { show_claim(id).int_at("support_for.count") }
 
 test "three articles that repeat one press release count once" {
   with_server(() => {
@@ -69,7 +69,7 @@ test "each side has its own support" {
     id = claim_backed_by([new_source(), new_source()])
     denial = new_source()
     _ = add_evidence(id, denial, "against")
-    against = staff("cy").get("/claims/{id}").json_at("support_against")
+    against = show_claim(id).json_at("support_against")
     expect against == "\{\"count\":1,\"sources\":[\"{denial}\"],\"exact\":true}"
       and count_for(id) == 2
   })
@@ -90,21 +90,21 @@ test "a count that may be too low says so, and still has only independent source
   with_server(() => {
     tangle = new_tangle()
     id = claim_backed_by(tangle.reports + tangle.round_ups)
-    shown = staff("cy").get("/claims/{id}")
+    shown = show_claim(id)
     counted = json.decode<Counted>(shown.json_at("support_for"))
     expect not counted.exact and shown.json_at("support_against.exact") == "true"
 
     // Any group that can't be added to has two of every three reports' worth.
     expect counted.count == counted.sources.size and 32 <= counted.count < 48
     origins = counted.sources.flat_map(source => {
-      json.decode<List<Text>>(staff("cy").get("/sources/{source}").json_at("origins"))
+      json.decode<List<Text>>(show_source(source).json_at("origins"))
     })
 
     expect Set.of(origins).size == origins.size
 
     // Only what was found can be published on.
     _ = set_minimum(counted.count + 1)
-    expect give_verdict(id).text_at("error") == "too_little_support"
+    expect_refusal(give_verdict(id), 409, "too_little_support")
     _ = set_minimum(counted.count)
     expect give_verdict(id).json_at("sources") == json.encode(counted.sources)
   })

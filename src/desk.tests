@@ -1,4 +1,4 @@
-// The desk's staff, and the requests that many tests send.
+// The desk's staff, the requests that many tests send, and what they expect of the replies.
 import json
 import server/scenarios { Reply, TestClient, as_user }
 
@@ -61,6 +61,9 @@ pub fn add_evidence(claim_id: Str, source: Str, stance: Str = "for", name: Str =
   staff(name).post("/claims/{claim_id}/evidence", body)
 }
 
+pub fn show_claim(id: Str) -> Reply { staff("cy").get("/claims/{id}") }
+pub fn show_source(id: Str) -> Reply { staff("cy").get("/sources/{id}") }
+pub fn history_of(claim_id: Str) -> Reply { staff("cy").get("/claims/{claim_id}/history") }
 pub fn evidence_of(claim_id: Str) -> Reply { staff("cy").get("/claims/{claim_id}/evidence") }
 
 // Returns the id of the piece at this position in a claim's evidence.
@@ -93,8 +96,14 @@ pub fn published_on(sources: [Text]) -> Text {
   id
 }
 
-pub fn is_published(claim_id: Str) -> Bool {
-  staff("cy").get("/claims/{claim_id}").json_at("verdict") != "null"
+pub fn is_published(claim_id: Str) -> Bool { show_claim(claim_id).json_at("verdict") != "null" }
+
+pub fn expect_refusal(reply: Reply, status: Int, code: Str) {
+  expect reply.status() == status and reply.text_at("error") == code
+}
+
+pub fn expect_reopened(reply: Reply, claim_ids: [Text]) {
+  expect reply.status() == 200 and reply.json_at("reopened_claims") == json.encode(claim_ids)
 }
 
 // 48 independent reports, and 64 round-ups that mislead the search for them. For each three reports

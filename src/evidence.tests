@@ -1,6 +1,7 @@
 import server/scenarios
 import ./desk {
-  add_evidence, claim_backed_by, give_verdict, new_claim, new_source, piece_at, staff, strike_piece,
+  add_evidence, claim_backed_by, expect_refusal, give_verdict, new_claim, new_source, piece_at,
+  staff, strike_piece,
 }
 import ./main { with_server }
 
@@ -24,7 +25,7 @@ test "evidence needs a claim, a source and a side" {
   with_server(() => {
     (id, source) = (new_claim("cy"), new_source())
     expect add_evidence("unknown", source).status() == 404
-    expect add_evidence(id, "unknown").text_at("error") == "unknown_source"
+    expect_refusal(add_evidence(id, "unknown"), 400, "unknown_source")
     expect add_evidence(id, source, "maybe").status() == 400
     expect staff("cy").get("/claims/unknown/evidence").status() == 404
   })
@@ -34,13 +35,12 @@ test "a side has at most 500 pieces of evidence" {
   with_server(() => {
     (id, source) = (new_claim("cy"), new_source())
     for _ in 0..500 { expect add_evidence(id, source).status() == 201 }
-    expect add_evidence(id, source).text_at("error") == "too_much_evidence"
+    expect_refusal(add_evidence(id, source), 409, "too_much_evidence")
   })
 }
 
 fn expect_full(claim_id: Str, stance: Str) {
-  reply = add_evidence(claim_id, new_source(), stance)
-  expect reply.status() == 409 and reply.text_at("error") == "too_much_evidence"
+  expect_refusal(add_evidence(claim_id, new_source(), stance), 409, "too_much_evidence")
 }
 
 fn count_listed(claim_id: Str) -> Int {

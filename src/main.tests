@@ -6,9 +6,10 @@ import server/rules
 import server/scenarios { Reply, anonymous }
 import server/store
 import ./desk {
-  add_address, add_evidence, claim_backed_by, evidence_of, give_verdict, is_published, new_claim,
-  new_source, piece_at, published_on, record_citation, record_retraction, register_url, set_minimum,
-  sources_at, staff, staff_file, strike_citation, strike_piece,
+  add_address, add_evidence, claim_backed_by, evidence_of, expect_reopened, give_verdict,
+  history_of, is_published, new_claim, new_source, piece_at, published_on, record_citation,
+  record_retraction, register_url, set_minimum, show_claim, show_source, sources_at, staff,
+  staff_file, strike_citation, strike_piece,
 }
 import ./state { Citation, Claim, Evidence, Prose, Retraction, Source, Strike, Verdict }
 
@@ -120,8 +121,7 @@ fn main_on_large_verdicts() -> u8 {
 test "a retraction is saved, however large the verdicts that it has to rewrite" {
   set_time_limit(120s)
   scenarios.run(main_on_large_verdicts, files: [("staff.txt", staff_file)], () => {
-    reply = record_retraction("release", "flo")
-    expect reply.status() == 200 and reply.json_at("reopened_claims") == "[]"
+    expect_reopened(record_retraction("release", "flo"), [])
     expect staff("cy").get("/claims/199").int_at("verdict.sources.size") == 99
   })
 }
@@ -180,7 +180,7 @@ test "a verdict that races a retraction doesn't stay published" {
       if at == 0 { give_verdict(id).status() } else { record_retraction(release).status() }
     }))
 
-    status = staff("cy").get("/claims/{id}").text_at("status")
+    status = show_claim(id).text_at("status")
     expect (statuses == [201, 200] and status == "reopened")
       or (statuses == [409, 200] and status == "open")
   })
@@ -233,12 +233,11 @@ test "whatever fails, a retraction and its reopenings are saved together" {
     ids = [published_on([release, new_source()]), published_on([release, new_source()])]
     reply = simulate(() => record_retraction(release))
 
-    is_retracted = staff("cy").get("/sources/{release}").json_at("retraction") != "null"
+    is_retracted = show_source(release).json_at("retraction") != "null"
     if reply.end is :status(200) { expect is_retracted }
     for id in ids {
       expect is_published(id) == not is_retracted
-      expect staff("cy").get("/claims/{id}/history").int_at("items.size")
-        == if is_retracted { 2 } else { 1 }
+      expect history_of(id).int_at("items.size") == if is_retracted { 2 } else { 1 }
     }
   })
 }
@@ -249,7 +248,7 @@ test "whatever fails, a further citation and its involvement are saved together"
     id = claim_backed_by([article, new_source()])
     reply = simulate(() => record_citation(article, origin, "ed"))
 
-    is_cited = staff("cy").get("/sources/{article}").int_at("cites.size") == 2
+    is_cited = show_source(article).int_at("cites.size") == 2
     if reply.end is :status(200) { expect is_cited }
     expect give_verdict(id).status() == if is_cited { 403 } else { 201 }
   })
@@ -280,7 +279,7 @@ fn Slip.is_struck(self) -> Bool {
     return evidence_of(@claim_id).json_at("items.0.struck") != "null"
   }
 
-  staff("cy").get("/sources/{@article}").json_at("cites.0.struck") != "null"
+  show_source(@article).json_at("cites.0.struck") != "null"
 }
 
 test "an editor who strikes and publishes at once does only one of them" {
@@ -306,7 +305,7 @@ test "of two strikes that race a verdict, one is saved, and the verdict doesn't 
     }))
 
     expect statuses[..2].sorted() == [200, 409]
-    status = staff("cy").get("/claims/{slip.claim_id}").text_at("status")
+    status = show_claim(slip.claim_id).text_at("status")
     expect (statuses[2] == 201 and status == "reopened")
       or (statuses[2] == 409 and status == "open")
   })
@@ -351,7 +350,7 @@ test "of two addresses that race a retraction for a source's last place, one is 
     }))
 
     expect statuses[..2].sorted() == [200, 409] and statuses[2] == 200
-    shown = staff("cy").get("/sources/{source}")
+    shown = show_source(source)
     expect shown.int_at("other_urls.size") == 20 and shown.json_at("retraction") != "null"
   })
 }
@@ -361,7 +360,7 @@ test "whatever fails, an address is found just if it's listed" {
     (source, link) = (new_source(), "https://city.example/a")
     reply = simulate(() => add_address(source, link))
 
-    is_listed = staff("cy").get("/sources/{source}").int_at("other_urls.size") == 1
+    is_listed = show_source(source).int_at("other_urls.size") == 1
     if reply.end is :status(200) { expect is_listed }
     expect sources_at(link).has(source) == is_listed
   })

@@ -3,8 +3,9 @@
 import json
 import server/scenarios { Reply, kill, start }
 import ./desk {
-  add_address, add_evidence, evidence_of, give_verdict, new_claim, new_source, record_citation,
-  record_retraction, set_minimum, sources_at, staff, strike_citation, strike_piece,
+  add_address, add_evidence, evidence_of, give_verdict, history_of, new_claim, new_source,
+  record_citation, record_retraction, set_minimum, show_claim, show_source, sources_at, staff,
+  strike_citation, strike_piece,
 }
 import ./main { with_server }
 
@@ -247,7 +248,7 @@ fn Server.expect_listed(self, reply: Reply, path: Str, entries: [(Int, Person?)]
 
 fn Server.expect_sources(self, model: Model) {
   for source, id in @sources {
-    shown = staff("cy").get("/sources/{id}")
+    shown = show_source(id)
     expect shown.json_at("stands") == "{model.counts(source)}"
     expect @sources_at(shown, "origins") == model.origins(source)
     links = model.citations.filter(link => link.from == source)
@@ -285,7 +286,7 @@ fn Server.expect_claim(self, model: Model, number: Int) {
   pieces = case.evidence.map(piece => (piece.source, piece.struck_by))
   @expect_listed(evidence_of(@claims[number]), "items", pieces)
 
-  shown = staff("cy").get("/claims/{@claims[number]}")
+  shown = show_claim(@claims[number])
   for (side, is_for) in [("support_for", true), ("support_against", false)] {
     counted = @sources_at(shown, "{side}.sources")
     expect shown.int_at("{side}.count") == model.support(case, is_for)
@@ -307,7 +308,7 @@ fn Server.expect_claim(self, model: Model, number: Int) {
 // Each entry is compared with the model when it's new, and has to stay the same from then on.
 fn Server.expect_history(edit self, model: Model, number: Int) {
   case = model.cases[number]
-  shown = staff("cy").get("/claims/{@claims[number]}/history")
+  shown = history_of(@claims[number])
   entries = List.filled_by(shown.int_at("items.size"), at => shown.json_at("items.{at}"))
   seen = @histories[number].size
   expect entries.size == case.events.size and entries.first_items(seen) == @histories[number]

@@ -1,8 +1,9 @@
 import json
 import server/scenarios { kill, start }
 import ./desk {
-  Tangle, add_evidence, give_verdict, is_published, new_ring, new_source, new_tangle, published_on,
-  record_citation, record_retraction, set_minimum, staff,
+  Tangle, add_evidence, expect_refusal, expect_reopened, give_verdict, history_of, is_published,
+  new_ring, new_source, new_tangle, published_on, record_citation, record_retraction, set_minimum,
+  show_claim, staff,
 }
 import ./main { with_server }
 
@@ -21,7 +22,7 @@ test "a retraction reopens every verdict that it leaves short, and no other" {
       published_on([new_source(), witness]),
     ]
 
-    expect record_retraction(release).json_at("reopened_claims") == json.encode(short)
+    expect_reopened(record_retraction(release), short)
     expect not short.any(id => is_published(id)) and enough.all(id => is_published(id))
   })
 }
@@ -34,9 +35,8 @@ test "a verdict moves on to its other evidence, and is reopened when that goes t
     _ = add_evidence(id, new_source(), "against")
 
     _ = record_retraction(first)
-    expect staff("cy").get("/claims/{id}").json_at("verdict.sources")
-      == json.encode([second, later])
-    expect staff("cy").get("/claims/{id}/history").text_at("items.0.sources.0") == first
+    expect show_claim(id).json_at("verdict.sources") == json.encode([second, later])
+    expect history_of(id).text_at("items.0.sources.0") == first
     _ = record_retraction(later)
     expect not is_published(id)
   })
@@ -46,8 +46,8 @@ test "a citation that shows two sources to be one reopens their verdict" {
   with_server(() => {
     (release, wire) = (new_source(), new_source())
     id = published_on([release, new_source([wire])])
-    expect record_citation(wire, release).json_at("reopened_claims") == json.encode([id])
-    expect staff("cy").get("/claims/{id}/history").text_at("items.1.cause") == "citation"
+    expect_reopened(record_citation(wire, release), [id])
+    expect history_of(id).text_at("items.1.cause") == "citation"
   })
 }
 
@@ -56,13 +56,14 @@ test "a reopened claim keeps its history, and waits for an editor to publish it 
     release = new_source()
     id = published_on([release, new_source()])
     _ = record_retraction(release)
-    expect give_verdict(id).text_at("error") == "too_little_support"
+    expect_refusal(give_verdict(id), 409, "too_little_support")
 
     _ = add_evidence(id, new_source(), name: "ed")
-    expect not is_published(id) and give_verdict(id).text_at("error") == "involved"
+    expect not is_published(id)
+    expect_refusal(give_verdict(id), 403, "involved")
     expect give_verdict(id, name: "eve").status() == 201
 
-    history = staff("cy").get("/claims/{id}/history")
+    history = history_of(id)
     events = List.filled_by(history.int_at("items.size"), at => history.text_at("items.{at}.event"))
     expect events == ["published", "reopened", "published"]
     expect history.text_at("items.1.source") == release
@@ -82,7 +83,7 @@ test "a reopening lists the sources that were left, from all of its side's evide
     ]
     _ = [record_retraction(later), record_retraction(release)]
 
-    history = staff("cy").get("/claims/{id}/history")
+    history = history_of(id)
     expect history.json_at("items.1.sources_left") == json.encode([witness, survey])
     expect history.text_at("items.1.cause") == "retraction"
       and history.text_at("items.1.reopened_by") == "eve"
@@ -109,19 +110,19 @@ test "evidence that tangles the search doesn't reopen a verdict that has enough"
     _ = set_minimum(47)
     id = published_on(reports)
     for source in round_ups { _ = add_evidence(id, source) }
-    expect staff("cy").get("/claims/{id}").json_at("support_for.exact") == "false"
+    expect show_claim(id).json_at("support_for.exact") == "false"
 
     // Two of its 48 reports turn out to be one, which leaves enough.
-    expect record_citation(reports[0], reports[3]).json_at("reopened_claims") == "[]"
+    expect_reopened(record_citation(reports[0], reports[3]), [])
 
     // It loses another, and a new witness makes up for that.
     witness = new_source()
     _ = add_evidence(id, witness)
-    expect record_retraction(reports[6]).json_at("reopened_claims") == "[]"
-    expect staff("cy").get("/claims/{id}").text_at("verdict.sources.46") == witness
+    expect_reopened(record_retraction(reports[6]), [])
+    expect show_claim(id).text_at("verdict.sources.46") == witness
 
-    expect record_retraction(witness).json_at("reopened_claims") == json.encode([id])
-    expect staff("cy").get("/claims/{id}/history").int_at("items.1.sources_left.size") == 46
+    expect_reopened(record_retraction(witness), [id])
+    expect history_of(id).int_at("items.1.sources_left.size") == 46
   })
 }
 
@@ -134,8 +135,8 @@ test "a verdict that needs three sources isn't reopened while three are hidden i
     id = published_on([round_ups[0], round_ups[2], witness])
     for source in round_ups + reports { _ = add_evidence(id, source) }
 
-    expect record_retraction(witness).json_at("reopened_claims") == "[]"
-    expect staff("cy").get("/claims/{id}").json_at("verdict.sources") == json.encode(reports)
+    expect_reopened(record_retraction(witness), [])
+    expect show_claim(id).json_at("verdict.sources") == json.encode(reports)
   })
 }
 
@@ -146,11 +147,11 @@ test "a retraction that's retried with its key gets the first reply, even after 
     eve = staff("eve").with_header("idempotency-key", "retraction-1")
     for _ in 0..2 {
       reply = eve.post("/sources/{release}/retraction", `{"reason":"Withdrawn"}`)
-      expect reply.json_at("reopened_claims") == json.encode([id])
+      expect_reopened(reply, [id])
       kill()
       start([])
     }
 
-    expect staff("cy").get("/claims/{id}/history").int_at("items.size") == 2
+    expect history_of(id).int_at("items.size") == 2
   })
 }

@@ -1,7 +1,8 @@
 import server/scenarios { anonymous, kill, start, wait }
 import ./desk {
-  add_address, claim_backed_by, give_verdict, new_source, record_citation, record_retraction,
-  register_url, sources_at, staff, strike_citation,
+  add_address, claim_backed_by, expect_refusal, give_verdict, history_of, new_source,
+  record_citation, record_retraction, register_url, show_claim, show_source, sources_at, staff,
+  strike_citation,
 }
 import ./main { with_server }
 
@@ -19,8 +20,11 @@ test "a page is registered once, and can be found by its URL" with scenarios {
   with_server(() => {
     cy = staff("cy")
     id = cy.post("/sources", `{"title":"Release","url":"https://city.example/a"}`).text_at("id")
-    again = cy.post("/sources", `{"title":"Again","url":"https://CITY.example/a#end"}`)
-    expect again.status() == 409 and again.text_at("error") == "duplicate_source"
+    expect_refusal(
+      cy.post("/sources", `{"title":"Again","url":"https://CITY.example/a#end"}`),
+      409,
+      "duplicate_source",
+    )
     expect cy.post("/sources", `{"title":"Bad","url":"city.example"}`).status() == 400
 
     expect cy.get("/sources?url=https://City.example/a").text_at("items.0.id") == id
@@ -36,8 +40,7 @@ test "a page can't be made two sources by naming its default port" with scenario
 }
 
 fn expect_duplicate(address: Str) {
-  reply = register_url(address)
-  expect reply.status() == 409 and reply.text_at("error") == "duplicate_source"
+  expect_refusal(register_url(address), 409, "duplicate_source")
 }
 
 test "a page is one source however it's linked to, and keeps its own link" with scenarios {
@@ -45,7 +48,7 @@ test "a page is one source however it's linked to, and keeps its own link" with 
     link = "http://www.city.example/bridge/?utm_source=mail"
     id = register_url(link).text_at("id")
     if each(false, true) { expect record_retraction(id).status() == 200 }
-    expect staff("cy").get("/sources/{id}").text_at("url") == link
+    expect show_source(id).text_at("url") == link
 
     for other in [
       link,
@@ -153,7 +156,7 @@ test "a URL has at most 4,000 bytes as it's saved" with scenarios {
   })
 }
 
-fn origins_of(source: Str) -> Text { staff("cy").get("/sources/{source}").json_at("origins") }
+fn origins_of(source: Str) -> Text { show_source(source).json_at("origins") }
 
 test "articles are traced back to their press release" with scenarios {
   with_server(() => {
@@ -177,15 +180,15 @@ test "a circle of citations is recorded, and has no origin" with scenarios {
     first = new_source()
     expect record_citation(first, new_source([first])).status() == 200
     expect origins_of(first) == "[]"
-    expect staff("cy").get("/sources/{first}").json_at("stands") == "false"
+    expect show_source(first).json_at("stands") == "false"
   })
 }
 
 test "a citation is between two sources that exist" with scenarios {
   with_server(() => {
     source = new_source()
-    expect record_citation(source, source).text_at("error") == "cites_itself"
-    expect record_citation(source, "unknown").text_at("error") == "unknown_source"
+    expect_refusal(record_citation(source, source), 400, "cites_itself")
+    expect_refusal(record_citation(source, "unknown"), 400, "unknown_source")
     expect record_citation("unknown", source).status() == 404
     expect staff("cy").post("/sources", `{"title":"a","cites":["unknown"]}`).status() == 400
   })
@@ -194,13 +197,11 @@ test "a citation is between two sources that exist" with scenarios {
 test "a source cites at most 200 others" with scenarios {
   with_server(() => {
     survey = new_source(List.filled_by(200, _ => new_source()))
-    expect record_citation(survey, new_source()).text_at("error") == "too_many_citations"
+    expect_refusal(record_citation(survey, new_source()), 409, "too_many_citations")
   })
 }
 
-fn stands(source: Str) -> Bool {
-  staff("cy").get("/sources/{source}").json_at("stands") == "true"
-}
+fn stands(source: Str) -> Bool { show_source(source).json_at("stands") == "true" }
 
 test "a retraction discounts what relied solely on the source" with scenarios {
   with_server(() => {
@@ -219,7 +220,7 @@ test "only an editor retracts a source, and only once" with scenarios {
     source = new_source()
     expect staff("cy").post("/sources/{source}/retraction", `{"reason":"No"}`).status() == 403
     expect record_retraction(source).status() == 200
-    expect record_retraction(source).text_at("error") == "already_retracted"
+    expect_refusal(record_retraction(source), 409, "already_retracted")
     expect record_retraction("unknown").status() == 404
   })
 }
@@ -230,7 +231,7 @@ test "each citation shows who recorded it" with scenarios {
     article = new_source([release])
     expect record_citation(article, witness, "cleo").status() == 200
 
-    shown = staff("cy").get("/sources/{article}")
+    shown = show_source(article)
     for at, (source, name) in [(release, "cy"), (witness, "cleo")] {
       expect shown.text_at("cites.{at}.source") == source
       expect shown.text_at("cites.{at}.recorded_by") == name
@@ -245,7 +246,7 @@ test "a retracted source keeps its details, and its page" with scenarios {
     id = added.text_at("id")
     expect staff("ed").post("/sources/{id}/retraction", `{"reason":"Withdrawn"}`).status() == 200
 
-    shown = staff("cy").get("/sources/{id}")
+    shown = show_source(id)
     for field in ["title", "url", "added_by", "added_at"] {
       expect shown.text_at(field) == added.text_at(field)
     }
@@ -253,8 +254,6 @@ test "a retracted source keeps its details, and its page" with scenarios {
     expect_duplicate("https://city.example/tunnel")
   })
 }
-
-fn show_source(id: Str) -> scenarios.Reply { staff("cy").get("/sources/{id}") }
 
 test "added addresses are listed oldest first, outlast a restart, and find their source"
     with scenarios {
@@ -348,8 +347,7 @@ test "a source has at most 20 added addresses, and a repeat is still accepted" w
     // The limit comes before the refusal of another source's page.
     expect register_url("https://wire.example/taken").status() == 201
     for link in ["https://wire.example/21", "https://wire.example/taken"] {
-      reply = add_address(e, link)
-      expect reply.status() == 409 and reply.text_at("error") == "too_many_urls"
+      expect_refusal(add_address(e, link), 409, "too_many_urls")
     }
 
     expect sources_at("https://wire.example/21") == []
@@ -367,13 +365,13 @@ test "an address involves nobody, and changes no verdict or history" with scenar
     c = claim_backed_by([w, x])
     expect add_address(w, "https://w.example/1", "ed").status() == 200
     expect give_verdict(c).status() == 201
-    before = staff("cy").get("/claims/{c}")
+    before = show_claim(c)
     expect add_address(x, "https://x.example/1", "ed").status() == 200
 
-    shown = staff("cy").get("/claims/{c}")
+    shown = show_claim(c)
     expect shown.body == before.body and shown.text_at("status") == "published"
     expect shown.json_at("verdict.sources") == json.encode([w, x])
-    expect staff("cy").get("/claims/{c}/history").int_at("items.size") == 1
+    expect history_of(c).int_at("items.size") == 1
   })
 }
 
@@ -399,8 +397,7 @@ test "a page that one source has, either way, is never given to another" (one: L
     for path in ["/own", "/added"] {
       link = other.to("city.example", path, "")
       expect_duplicate(link)
-      reply = add_address(rival, link)
-      expect reply.status() == 409 and reply.text_at("error") == "duplicate_source"
+      expect_refusal(add_address(rival, link), 409, "duplicate_source")
       expect add_address(owner, link).int_at("other_urls.size") == 1
       expect sources_at(link) == [owner]
     }
@@ -444,8 +441,7 @@ test "an added address keeps its story's fragment, escaped as a path is" with sc
     respelled = "https://b.example/app#/caf%c3%a9%201"
     again = add_address(s, respelled)
     expect again.status() == 200 and again.body == added.body
-    taken = add_address(new_source(), respelled)
-    expect taken.status() == 409 and taken.text_at("error") == "duplicate_source"
+    expect_refusal(add_address(new_source(), respelled), 409, "duplicate_source")
   })
 }
 

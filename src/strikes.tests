@@ -1,23 +1,12 @@
 import server/scenarios { Reply, kill, start }
 import ./desk {
-  add_evidence, claim_backed_by, evidence_of, give_verdict, is_published, new_claim, new_source,
-  piece_at, published_on, record_citation, record_retraction, staff, strike_citation, strike_piece,
+  add_evidence, claim_backed_by, evidence_of, expect_refusal, expect_reopened, give_verdict,
+  history_of, is_published, new_claim, new_source, piece_at, published_on, record_citation,
+  record_retraction, show_claim, show_source, strike_citation, strike_piece,
 }
 import ./main { with_older_data, with_server }
 
 with scenarios
-
-fn expect_refusal(reply: Reply, status: Int, code: Str) {
-  expect reply.status() == status and reply.text_at("error") == code
-}
-
-fn expect_reopened(reply: Reply, claim_ids: [Text]) {
-  expect reply.status() == 200 and reply.json_at("reopened_claims") == json.encode(claim_ids)
-}
-
-fn show_claim(id: Str) -> Reply { staff("cy").get("/claims/{id}") }
-fn show_source(id: Str) -> Reply { staff("cy").get("/sources/{id}") }
-fn history_of(id: Str) -> Reply { staff("cy").get("/claims/{id}/history") }
 
 test "striking a piece reopens its own claim alone, and stays on the record" {
   with_server(() => {

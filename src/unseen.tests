@@ -2,8 +2,8 @@
 import json
 import server/scenarios { Reply }
 import ./desk {
-  add_address, claim_backed_by, evidence_of, new_source, piece_at, record_retraction, register_url,
-  sources_at, staff, strike_citation, strike_piece,
+  add_address, claim_backed_by, evidence_of, expect_refusal, new_source, piece_at,
+  record_retraction, register_url, sources_at, staff, strike_citation, strike_piece,
 }
 import ./main { with_older_data, with_server }
 
@@ -14,8 +14,7 @@ test "unseen characters at a URL's ends don't make another page" {
     link = "https://z.example/x"
     id = register_url(link).text_at("id")
     for pasted in ["{link}\u{a0}", "{link}\u{200b} ", "\u{feff}{link}"] {
-      again = register_url(pasted)
-      expect again.status() == 409 and again.text_at("error") == "duplicate_source"
+      expect_refusal(register_url(pasted), 409, "duplicate_source")
       expect sources_at(pasted) == [id]
     }
 
@@ -148,7 +147,7 @@ test "whatever is unseen around a URL, it's the same link" (before: Padding, aft
       pasted = before.text() + link + after.text()
       expect add_address(source, pasted).status() == 200
       expect sources_at(link) == [source] and sources_at(pasted) == [source]
-      expect register_url(pasted).text_at("error") == "duplicate_source"
+      expect_refusal(register_url(pasted), 409, "duplicate_source")
     }
   })
 }

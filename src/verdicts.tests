@@ -1,7 +1,8 @@
 import server/scenarios { kill, start }
 import ./desk {
-  add_evidence, claim_backed_by, give_verdict, is_published, new_claim, new_source, published_on,
-  record_citation, record_retraction, set_minimum, staff,
+  add_evidence, claim_backed_by, expect_refusal, give_verdict, history_of, is_published, new_claim,
+  new_source, published_on, record_citation, record_retraction, set_minimum, show_claim,
+  show_source, staff,
 }
 import ./main { with_server }
 
@@ -16,12 +17,12 @@ test "a verdict needs the desk's minimum of independent sources on its own side"
       == "the verdict needs 2 independent sources, and has 1"
 
     _ = add_evidence(id, new_source())
-    expect give_verdict(id, false).text_at("error") == "too_little_support"
+    expect_refusal(give_verdict(id, false), 409, "too_little_support")
     _ = set_minimum(3)
-    expect give_verdict(id).text_at("error") == "too_little_support"
+    expect_refusal(give_verdict(id), 409, "too_little_support")
     _ = set_minimum(2)
     expect give_verdict(id).int_at("sources.size") == 2
-    expect staff("cy").get("/claims/{id}").text_at("verdict.published_by") == "ed"
+    expect show_claim(id).text_at("verdict.published_by") == "ed"
   })
 }
 
@@ -33,7 +34,7 @@ test "only an editor who isn't involved may publish" {
 
     expect give_verdict(id, name: "cleo").status() == 403
     for name in ["ed", "chief"] {
-      expect give_verdict(id, name: name).text_at("error") == "involved"
+      expect_refusal(give_verdict(id, name: name), 403, "involved")
     }
 
     expect give_verdict("unknown").status() == 404
@@ -45,7 +46,7 @@ test "an editor can't add evidence under their own verdict" {
   with_server(() => {
     id = claim_backed_by([new_source(), new_source()])
     expect give_verdict(id).status() == 201
-    expect add_evidence(id, new_source(), name: "ed").text_at("error") == "own_verdict"
+    expect_refusal(add_evidence(id, new_source(), name: "ed"), 403, "own_verdict")
     expect add_evidence(id, new_source(), name: "eve").status() == 201
   })
 }
@@ -57,12 +58,11 @@ test "an editor who gave a claim's evidence a further origin can't publish on it
     id = claim_backed_by([new_source([article]), new_source()])
     expect record_retraction(release).status() == 200
     expect record_citation(article, new_source(), "ed").status() == 200
-    expect staff("cy").get("/claims/{id}").int_at("support_for.count") == 2
+    expect show_claim(id).int_at("support_for.count") == 2
 
     kill()
     start([])
-    refused = give_verdict(id)
-    expect refused.status() == 403 and refused.text_at("error") == "involved"
+    expect_refusal(give_verdict(id), 403, "involved")
     expect give_verdict(id, name: "eve").status() == 201
     expect staff("cy").get("/claims/{id}/evidence").int_at("items.size") == 2
   })
@@ -74,14 +74,13 @@ test "under their own verdict, an editor can record any citation but a further o
     article = new_source([release])
     id = published_on([article, witness])
 
-    refused = record_citation(article, new_source(), "ed")
-    expect refused.status() == 403 and refused.text_at("error") == "own_verdict"
-    shown = staff("cy").get("/sources/{article}")
+    expect_refusal(record_citation(article, new_source(), "ed"), 403, "own_verdict")
+    shown = show_source(article)
     expect shown.int_at("cites.size") == 1 and shown.text_at("cites.0.source") == release
 
     expect record_citation(article, release, "ed").status() == 200
     expect record_citation(witness, release, "ed").status() == 200
-    expect staff("cy").get("/claims/{id}").text_at("status") == "reopened"
+    expect show_claim(id).text_at("status") == "reopened"
     expect add_evidence(id, new_source()).status() == 201
     expect give_verdict(id).status() == 201
   })
@@ -94,8 +93,7 @@ test "a further citation goes by the evidence at that moment, on either side" {
     expect record_citation(article, new_source(), "ed").status() == 200
 
     for source in [witness, new_source()] { expect add_evidence(id, source).status() == 201 }
-    refused = give_verdict(id)
-    expect refused.status() == 403 and refused.text_at("error") == "involved"
+    expect_refusal(give_verdict(id), 403, "involved")
     expect give_verdict(claim_backed_by([article, witness])).status() == 201
   })
 }
@@ -123,11 +121,11 @@ test "a verdict can be corrected, but not published twice" {
   with_server(() => {
     id = claim_backed_by([new_source(), new_source()])
     expect give_verdict(id).status() == 201
-    expect give_verdict(id, name: "eve").text_at("error") == "already_published"
+    expect_refusal(give_verdict(id, name: "eve"), 409, "already_published")
 
     for _ in 0..2 { _ = add_evidence(id, new_source(), "against") }
     expect give_verdict(id, false, "eve").status() == 201
-    expect staff("cy").get("/claims/{id}").json_at("verdict.is_true") == "false"
+    expect show_claim(id).json_at("verdict.is_true") == "false"
   })
 }
 
@@ -137,7 +135,7 @@ test "a claim's history has each verdict, in order" {
     for _ in 0..2 { _ = add_evidence(id, new_source(), "against") }
     _ = [give_verdict(id), give_verdict(id), give_verdict(id, false, "eve")]
 
-    listed = staff("cy").get("/claims/{id}/history")
+    listed = history_of(id)
     expect listed.int_at("items.size") == 2 and listed.text_at("items.0.event") == "published"
     expect listed.json_at("items.0.is_true") == "true"
     expect listed.text_at("items.1.published_by") == "eve"
