@@ -2,9 +2,8 @@ import json { Json }
 import server/scenarios { kill, start }
 import ./desk {
   add_evidence, claim_backed_by, expect_refusal, give_verdict, new_claim, new_source, new_tangle,
-  published_on, record_retraction, set_minimum, show_claim, show_source, staff,
+  published_on, record_retraction, set_minimum, show_claim, show_source, staff, with_server,
 }
-import ./main { with_server }
 
 with scenarios
 

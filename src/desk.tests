@@ -1,6 +1,7 @@
-// The desk's staff, the requests that many tests send, and what they expect of the replies.
+// What the tests share: a server, its staff, their requests, and what's expected of the replies.
 import json
 import server/scenarios { Reply, TestClient, as_user }
+import ./main
 
 pub const staff_file = """
   cy 0 token-of-cy-0123456789
@@ -13,6 +14,11 @@ pub const staff_file = """
   chief 2 token-of-chief-0123456789
 
   """
+
+// Runs a scene against the real server, on a simulated network, disk and clock.
+pub fn with_server(scene: fn()) {
+  scenarios.run(main.main, files: [("staff.txt", staff_file)], scene)
+}
 
 pub fn staff(name: Str) -> TestClient {
   as_user(name).with_header("authorization", "Bearer token-of-{name}-0123456789")
@@ -133,4 +139,32 @@ pub fn new_ring() -> Tangle {
       new_source(shared_with_reports[at % 5] + [links[at % 5], links[(at + 1) % 5]])
     }),
   }
+}
+
+// A claim with just enough support, which it loses if the article's piece or its citation of the
+// witness is struck. A test that makes one runs once for each of those.
+pub data Slip { claim_id: Text, piece: Text, article: Text, witness: Text, is_piece: Bool }
+
+pub fn Slip.new() -> Slip {
+  (release, witness) = (new_source(), new_source())
+  article = new_source([witness, release])
+  _ = record_retraction(release)
+  claim_id = claim_backed_by([article, new_source()])
+  Slip { claim_id, piece: piece_at(claim_id, 0), article, witness, is_piece: each(true, false) }
+}
+
+pub fn Slip.strike(self, name: Str) -> Reply {
+  if @is_piece {
+    strike_piece(@claim_id, @piece, name)
+  } else {
+    strike_citation(@article, @witness, name)
+  }
+}
+
+pub fn Slip.is_struck(self) -> Bool {
+  if @is_piece {
+    return evidence_of(@claim_id).json_at("items.0.struck") != "null"
+  }
+
+  show_source(@article).json_at("cites.0.struck") != "null"
 }

@@ -1,9 +1,8 @@
 import server/scenarios
 import ./desk {
   add_evidence, claim_backed_by, expect_refusal, give_verdict, new_claim, new_source, piece_at,
-  staff, strike_piece,
+  staff, strike_piece, with_server,
 }
-import ./main { with_server }
 
 with scenarios
 

@@ -5,9 +5,8 @@ import server/scenarios { Reply, kill, start }
 import ./desk {
   add_address, add_evidence, evidence_of, give_verdict, history_of, new_claim, new_source,
   record_citation, record_retraction, set_minimum, show_claim, show_source, sources_at, staff,
-  strike_citation, strike_piece,
+  strike_citation, strike_piece, with_server,
 }
-import ./main { with_server }
 
 const source_count = 6
 const page_count = 3

@@ -1,6 +1,5 @@
 import server/scenarios { kill, start }
-import ./desk { set_minimum, staff }
-import ./main { with_server }
+import ./desk { set_minimum, staff, with_server }
 
 test "the minimum is 2 until a chief changes it" with scenarios {
   with_server(() => {

@@ -3,9 +3,9 @@ import server/scenarios { kill, start }
 import ./desk {
   Tangle, add_evidence, expect_refusal, expect_reopened, give_verdict, history_of, is_published,
   new_ring, new_source, new_tangle, published_on, record_citation, record_retraction, set_minimum,
-  show_claim, staff,
+  show_claim, staff, with_server,
 }
-import ./main { with_server }
+import ./seeded { with_large_verdicts }
 
 with scenarios
 
@@ -153,5 +153,13 @@ test "a retraction that's retried with its key gets the first reply, even after 
     }
 
     expect history_of(id).int_at("items.size") == 2
+  })
+}
+
+test "a retraction is saved, however large the verdicts that it has to rewrite" {
+  set_time_limit(120s)
+  with_large_verdicts(() => {
+    expect_reopened(record_retraction("release", "flo"), [])
+    expect staff("cy").get("/claims/199").int_at("verdict.sources.size") == 99
   })
 }

@@ -2,9 +2,8 @@ import server/scenarios { anonymous, kill, start, wait }
 import ./desk {
   add_address, claim_backed_by, expect_refusal, give_verdict, history_of, new_source,
   record_citation, record_retraction, register_url, show_claim, show_source, sources_at, staff,
-  strike_citation,
+  strike_citation, with_server,
 }
-import ./main { with_server }
 
 test "a source needs no URL, and can be read back" with scenarios {
   with_server(() => {

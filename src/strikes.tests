@@ -2,9 +2,9 @@ import server/scenarios { Reply, kill, start }
 import ./desk {
   add_evidence, claim_backed_by, evidence_of, expect_refusal, expect_reopened, give_verdict,
   history_of, is_published, new_claim, new_source, piece_at, published_on, record_citation,
-  record_retraction, show_claim, show_source, strike_citation, strike_piece,
+  record_retraction, show_claim, show_source, strike_citation, strike_piece, with_server,
 }
-import ./main { with_older_data, with_server }
+import ./seeded { with_older_data }
 
 with scenarios
 

@@ -3,9 +3,9 @@ import json
 import server/scenarios { Reply }
 import ./desk {
   add_address, claim_backed_by, evidence_of, expect_refusal, new_source, piece_at,
-  record_retraction, register_url, sources_at, staff, strike_citation, strike_piece,
+  record_retraction, register_url, sources_at, staff, strike_citation, strike_piece, with_server,
 }
-import ./main { with_older_data, with_server }
+import ./seeded { with_older_data }
 
 with scenarios
 

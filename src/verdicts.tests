@@ -2,9 +2,8 @@ import server/scenarios { kill, start }
 import ./desk {
   add_evidence, claim_backed_by, expect_refusal, give_verdict, history_of, is_published, new_claim,
   new_source, published_on, record_citation, record_retraction, set_minimum, show_claim,
-  show_source, staff,
+  show_source, staff, with_server,
 }
-import ./main { with_server }
 
 with scenarios
 
