@@ -3,7 +3,7 @@
 import exec
 import json { Json }
 import tasks
-import ../test/desk { Desk, start }
+import ../test/desk { Desk, start, stop }
 
 data Verdict is Json { sources: List<Text> }
 data Claim is Json { status: Text, verdict: Verdict }
@@ -29,5 +29,5 @@ fn main() {
     }
   }
 
-  if exec.stop(server, :term, 60s) is not :exited(0) { panic("the server didn't stop cleanly") }
+  stop(server, grace: 60s)
 }

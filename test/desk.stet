@@ -11,6 +11,9 @@ data Published is Json { sources: List<Text> }
 data Listed is Json { items: List<Created> }
 data Changed is Json { reopened_claims: List<Text> }
 
+pub data Counted is Json { count: Int }
+pub data ShownClaim is Json { status: Text, support_for: Counted, support_against: Counted }
+
 const checker_token = "token-of-cy-0123456789"
 const editor_token = "token-of-ed-0123456789"
 const retractor_token = "token-of-flo-0123456789"
@@ -61,6 +64,10 @@ pub fn Desk.publish(self, sources: [Text]) -> (Text, Int) {
   (id, @editor.post_json<Published>("/claims/{id}/verdicts", `{"is_true":true}`).sources.size)
 }
 
+pub fn Desk.show_claim(self, id: Str) -> ShownClaim {
+  @checker.get_json<ShownClaim>("/claims/{id}")
+}
+
 // This and the next three return the claims that they reopened.
 pub fn Desk.retract(self, source: Str) -> List<Text> {
   @retractor.post_json<Changed>("/sources/{source}/retraction", `{"reason":"No"}`).reopened_claims
@@ -100,6 +107,11 @@ pub fn start(variables: [exec.EnvVar] = []) -> exec.Child {
   :started(server) = exec.start(program, options) else panic("the server didn't start")
   if Exec.stream(server, :output)?.next() is none { panic("the server didn't start") }
   server
+}
+
+// Asks the server to stop, and checks that it does so cleanly.
+pub fn stop(server: exec.Child, grace: Duration = 10s) {
+  if exec.stop(server, :term, grace) is not :exited(0) { panic("the server didn't stop cleanly") }
 }
 
 // How long a reply may take. A full build, which `--thorough` tests, has a .needs file beside it.

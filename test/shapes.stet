@@ -1,12 +1,7 @@
 // Checks on the built server that a full claim takes about as long to count as its upstream takes
 // to read, whatever shape that has. Otherwise a few such claims would make a change run too long.
-import exec
-import json { Json }
 import tasks
-import ./desk { Desk, start }
-
-data Counted is Json { count: Int }
-data Shown is Json { support_for: Counted }
+import ./desk { Desk, start, stop }
 
 // How the 3,000 or so sources behind one story cite each other.
 type Shape = fan | chain | circle | web
@@ -33,9 +28,7 @@ fn time_to_count(desk: Desk, sources: [Text]) -> Duration {
   id = desk.submit(sources)
   times = List.filled_by(9, _ => {
     began = Clock.monotonic()
-    if desk.checker.get_json<Shown>("/claims/{id}").support_for.count != 2 {
-      panic("two stories didn't count as two")
-    }
+    if desk.show_claim(id).support_for.count != 2 { panic("two stories didn't count as two") }
 
     Clock.monotonic() - began
   })
@@ -62,5 +55,5 @@ fn main() {
     }
   }
 
-  if exec.stop(server, :term, 10s) is not :exited(0) { panic("the server didn't stop cleanly") }
+  stop(server)
 }

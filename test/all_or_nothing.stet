@@ -1,10 +1,9 @@
-// Tries the built server on real sockets and files, at sizes that the simulated tests don't reach.
+// Checks on the built server that a large retraction is saved with all of its reopenings, and that
+// a change which runs past TIME_LIMIT saves nothing. Both still hold after the server is killed.
 import exec
-import json { Json }
+import json
 import web
-import ./desk { Desk, start }
-
-data Shown is Json { status: Text }
+import ./desk { Desk, start, stop }
 
 // Returns these pages as the server shows them now.
 fn pages(desk: Desk, paths: [Url]) -> List<List<u8>> {
@@ -79,10 +78,8 @@ fn main() {
   // That's really what is on the disk.
   _ = exec.stop(server, :kill, 0s)
   server = start()
-  if desk.checker.get_json<Shown>("/claims/{chained}").status != "reopened" {
-    panic("a reopening is lost")
-  }
+  if desk.show_claim(chained).status != "reopened" { panic("a reopening is lost") }
 
   if pages(desk, untouched) != before { panic("part of a slow change was on the disk") }
-  if exec.stop(server, :term, 10s) is not :exited(0) { panic("the server didn't stop cleanly") }
+  stop(server)
 }

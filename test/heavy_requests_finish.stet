@@ -1,11 +1,7 @@
-// Tries the built server on requests that take it seconds, which still have to get their answers.
-import exec
-import json { Json }
+// Checks that the built server's heaviest requests finish with the right answers: those on full
+// claims with a large upstream, and on a source with all the citations and addresses it may have.
 import tasks
-import ./desk { Desk, start }
-
-data Counted is Json { count: Int }
-data Shown is Json { support_for: Counted, support_against: Counted }
+import ./desk { Desk, start, stop }
 
 // Each verdict that the retraction reaches has many papers to try in place of the press release.
 fn retract_under(desk: Desk, papers: [Text]) {
@@ -32,7 +28,7 @@ fn count_everywhere(desk: Desk, upstream: Text) {
   evidence = List.filled_by(498, _ => desk.source([wire])) + [witness, other]
   (id, count) = desk.publish(evidence)
   desk.attach(id, evidence, "against")
-  shown = desk.checker.get_json<Shown>("/claims/{id}")
+  shown = desk.show_claim(id)
   if [count, shown.support_for.count, shown.support_against.count] != [3, 3, 3] {
     panic("repeats didn't count once")
   }
@@ -79,5 +75,5 @@ fn main() {
   count_everywhere(desk, desk.source(papers))
   count_everywhere(desk, end_of_chains(desk))
   strike_everything(desk)
-  if exec.stop(server, :term, 10s) is not :exited(0) { panic("the server didn't stop cleanly") }
+  stop(server)
 }

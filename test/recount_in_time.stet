@@ -1,13 +1,13 @@
-// Tries the built server on a retraction that recounts many full claims, while an editor sends a
-// verdict on the source that's being withdrawn.
+// Checks that the built server recounts many full claims in time for a retraction to be saved. It
+// has to reopen just the verdict that's short, and a verdict on its source that's sent 1 s later
+// has to be refused. The retraction normally ends well before that, so this doesn't show that
+// writes wait.
 import exec
 import json { Json }
 import tasks
 import web
-import ./desk { Desk, start }
+import ./desk { Desk, start, stop }
 
-data Counted is Json { count: Int }
-data Shown is Json { status: Text, support_for: Counted }
 data Refusal is Json { error: Text }
 
 // Returns 249 articles on one story, which cites 200 papers that each cite 25 originals.
@@ -23,13 +23,14 @@ fn articles_on_a_story(desk: Desk) -> List<Text> {
 fn expect_too_little_support(desk: Desk, claim_id: Str) {
   call = web.Request { method: "POST", body: :bytes("application/json", `{"is_true":true}`.bytes) }
   :response(response) = desk.editor.send("/claims/{claim_id}/verdicts", call)
-    else panic("a verdict behind a retraction got no reply")
+    else panic("a verdict after a retraction got no reply")
   if response.status != 409 or json.decode<Refusal>(response.body).error != "too_little_support" {
-    panic("a verdict behind a retraction got {response.status}")
+    panic("a verdict after a retraction got {response.status}")
   }
 }
 
-// A reply may take 10 s, which is as long as other writes are sure to wait under a low TIME_LIMIT.
+// The clients give a full build 10 s to reply. Under a low TIME_LIMIT, a retraction that took
+// longer could be overtaken by another write, and refused.
 fn retract_under(desk: Desk, articles: [Text], claim_count: Int) {
   (release, witness) = (desk.source(), desk.source())
   full = tasks.map_index(claim_count, _ => {
@@ -50,7 +51,7 @@ fn retract_under(desk: Desk, articles: [Text], claim_count: Int) {
 
   if reopened != [short] { panic("a retraction reopened the wrong verdicts") }
   for id in full {
-    shown = desk.checker.get_json<Shown>("/claims/{id}")
+    shown = desk.show_claim(id)
     if shown.status != "published" or shown.support_for.count != 3 {
       panic("a full claim was miscounted")
     }
@@ -66,5 +67,5 @@ fn main() {
   _ = exec.stop(server, :kill, 0s)
   server = start()
   retract_under(desk, articles, 60)
-  if exec.stop(server, :term, 10s) is not :exited(0) { panic("the server didn't stop cleanly") }
+  stop(server)
 }
