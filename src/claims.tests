@@ -125,6 +125,15 @@ test "claims can be listed by status" {
       expect listed.text_at("items.0.status") == status
     }
 
-    expect staff("cy").get("/claims?status=closed").status() == 400
+    for status in ["closed", "Open"] {
+      expect staff("cy").get("/claims?status={status}").status() == 400
+    }
+
+    // An empty status asks for any.
+    all = staff("cy").get("/claims?status=")
+    expect all.int_at("items.size") == 3
+    for at, (status, id) in claims {
+      expect all.text_at("items.{at}.id") == id and all.text_at("items.{at}.status") == status
+    }
   })
 }

@@ -11,6 +11,7 @@ pub const staff_file = """
   eve 1 token-of-eve-0123456789
   flo 1 token-of-flo-0123456789
   gus 1 token-of-gus-0123456789
+  hal 2 token-of-hal-0123456789
   chief 2 token-of-chief-0123456789
 
   """
@@ -43,10 +44,13 @@ pub fn add_address(source: Str, address: Str, name: Str = "cy") -> Reply {
   staff(name).post("/sources/{source}/urls", json.object().put("url", address).finish())
 }
 
+pub fn ids_in(list: Reply) -> List<Text> {
+  List.filled_by(list.int_at("items.size"), at => list.text_at("items.{at}.id"))
+}
+
 // Returns the ids that a search by this address lists.
 pub fn sources_at(address: Str) -> List<Text> {
-  found = staff("cy").get("/sources?url={address.percent_encode()}")
-  List.filled_by(found.int_at("items.size"), at => found.text_at("items.{at}.id"))
+  ids_in(staff("cy").get("/sources?url={address.percent_encode()}"))
 }
 
 pub fn record_citation(source: Str, cited: Str, name: Str = "cy") -> Reply {

@@ -1,9 +1,9 @@
 import json
 import server/scenarios { kill, start }
 import ./desk {
-  Tangle, add_evidence, expect_refusal, expect_reopened, give_verdict, history_of, is_published,
-  new_ring, new_source, new_tangle, published_on, record_citation, record_retraction, set_minimum,
-  show_claim, staff, with_server,
+  Tangle, add_evidence, claim_backed_by, expect_refusal, expect_reopened, give_verdict, history_of,
+  is_published, new_ring, new_source, new_tangle, published_on, record_citation, record_retraction,
+  set_minimum, show_claim, staff, with_server,
 }
 import ./seeded { with_large_verdicts }
 
@@ -162,4 +162,27 @@ test "a retraction is saved, however large the verdicts that it has to rewrite" 
     expect_reopened(record_retraction("release", "flo"), [])
     expect staff("cy").get("/claims/199").int_at("verdict.sources.size") == 99
   })
+}
+
+// The claim has 16 sources or 17, which is on each side of where they start to be traced together.
+test "a circle counts once with its original, and falls with it" {
+  others = each(13, 14)
+  with_server(() => {
+    original = new_source()
+    p = new_source([original])
+    q = new_source([p])
+    expect_reopened(record_citation(p, q), [])
+    id = claim_backed_by([original, p, q] + List.filled_by(others, _ => new_source()))
+    expect_exact_count(id, others + 1)
+
+    expect set_minimum(others + 1, "hal").status() == 200
+    expect give_verdict(id).status() == 201
+    expect_reopened(record_retraction(original, "flo"), [id])
+    expect_exact_count(id, others)
+  })
+}
+
+fn expect_exact_count(claim_id: Str, count: Int) {
+  shown = show_claim(claim_id)
+  expect shown.int_at("support_for.count") == count and shown.json_at("support_for.exact") == "true"
 }

@@ -1,8 +1,8 @@
 import server/scenarios { anonymous, kill, start, wait }
 import ./desk {
-  add_address, claim_backed_by, expect_refusal, give_verdict, history_of, new_source,
-  record_citation, record_retraction, register_url, show_claim, show_source, sources_at, staff,
-  strike_citation, with_server,
+  add_address, claim_backed_by, expect_refusal, expect_reopened, give_verdict, history_of, ids_in,
+  new_source, published_on, record_citation, record_retraction, register_url, show_claim,
+  show_source, sources_at, staff, strike_citation, with_server,
 }
 
 test "a source needs no URL, and can be read back" with scenarios {
@@ -455,5 +455,33 @@ test "a search for an empty URL is refused, and a list with no URL has every sou
     listed = staff("cy").get("/sources")
     expect listed.int_at("items.size") == 2
     expect [listed.text_at("items.0.id"), listed.text_at("items.1.id")] == ids
+  })
+}
+
+test "sources are listed 50 at a time, unless the limit says otherwise" with scenarios {
+  with_server(() => {
+    (cy, ids) = (staff("cy"), List.filled_by(51, _ => new_source()))
+    first = cy.get("/sources")
+    last = cy.get("/sources?from={first.text_at("next")}")
+    expect ids_in(first) == ids[..50]
+    expect ids_in(last) == ids[50..] and last.json_at("next") == "null"
+
+    expect ids_in(cy.get("/sources?from=zzz")) == ids[..50]
+    expect ids_in(cy.get("/sources?limit=200")) == ids
+    for limit in [0, 201] { expect cy.get("/sources?limit={limit}").status() == 400 }
+  })
+}
+
+test "escaped punctuation makes another page, until one source cites the other" with scenarios {
+  with_server(() => {
+    ids = ["https://en.example/Bridge_(city)", "https://en.example/Bridge_%28city%29"].map(sent => {
+      reply = register_url(sent)
+      expect reply.status() == 201 and reply.text_at("url") == sent
+      reply.text_at("id")
+    })
+
+    id = published_on(ids)
+    expect_reopened(record_citation(ids[1], ids[0]), [id])
+    expect show_claim(id).int_at("support_for.count") == 1
   })
 }

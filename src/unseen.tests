@@ -31,6 +31,17 @@ test "unseen characters at a URL's ends don't make another page" {
   })
 }
 
+test "inside a URL, an ASCII control character is refused and a no-break space is escaped" {
+  with_server(() => {
+    for control in ["\t", "\u{0}"] {
+      expect register_url("https://z.example/a{control}b").status() == 400
+    }
+
+    reply = register_url("https://z.example/a\u{a0}b")
+    expect reply.status() == 201 and reply.text_at("url") == "https://z.example/a%C2%A0b"
+  })
+}
+
 // Sends this text everywhere that people write one. Returns each reply, with its field's path.
 fn write_everywhere(text: Str, claim_id: Str, article: Str, release: Str) -> List<(Reply, Text)> {
   cy = staff("cy")

@@ -1,8 +1,10 @@
-import server/scenarios { kill, start }
+import codec
+import sha256
+import server/scenarios { as_user, kill, start, wait, write_file }
 import ./desk {
   add_evidence, claim_backed_by, expect_refusal, give_verdict, history_of, is_published, new_claim,
   new_source, published_on, record_citation, record_retraction, set_minimum, show_claim,
-  show_source, staff, with_server,
+  show_source, staff, staff_file, with_server,
 }
 
 with scenarios
@@ -139,5 +141,54 @@ test "a claim's history has each verdict, in order" {
     expect listed.json_at("items.0.is_true") == "true"
     expect listed.text_at("items.1.published_by") == "eve"
     expect staff("cy").get("/claims/unknown/history").status() == 404
+  })
+}
+
+test "a long history is read a few entries at a time, in the order that it happened" {
+  with_server(() => {
+    id = claim_backed_by([new_source(), new_source()])
+    for _ in 0..2 {
+      expect add_evidence(id, new_source(), "against").status() == 201
+    }
+
+    published = List.filled_by(12, at => {
+      wait(1s)
+      give_verdict(id, at % 2 == 0).json_at("published_at")
+    })
+
+    var from = ""
+    for (first, size) in [(0, 5), (5, 5), (10, 2)] {
+      listed = staff("cy").get("/claims/{id}/history?limit=5&from={from}")
+      expect listed.int_at("items.size") == size
+      for at in 0..size {
+        expect listed.json_at("items.{at}.is_true") == "{(first + at) % 2 == 0}"
+        expect listed.json_at("items.{at}.published_at") == published[first + at]
+      }
+
+      if size == 5 {
+        from = listed.text_at("next")
+      } else {
+        expect listed.json_at("next") == "null"
+      }
+    }
+  })
+}
+
+test "a new token takes a restart, and its owner stays involved" {
+  with_server(() => {
+    id = new_claim("ed")
+    for _ in 0..2 { expect add_evidence(id, new_source()).status() == 201 }
+
+    token = "new-token-of-ed-0123456789"
+    hashed = "sha256:{codec.hex(sha256.sha256(token))}"
+    write_file("staff.txt", staff_file.replace("token-of-ed-0123456789", hashed))
+    renewed = as_user("ed").with_header("authorization", "Bearer {token}")
+    expect renewed.post("/claims/{id}/verdicts", `{"is_true":true}`).status() == 401
+    expect_refusal(give_verdict(id), 403, "involved")
+
+    start([])
+    expect give_verdict(id).status() == 401
+    expect_refusal(renewed.post("/claims/{id}/verdicts", `{"is_true":true}`), 403, "involved")
+    expect give_verdict(id, name: "flo").status() == 201
   })
 }

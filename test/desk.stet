@@ -99,9 +99,13 @@ pub fn Desk.papers(self) -> List<Text> {
   papers.last_items(200)
 }
 
+pub fn save_staff_file() {
+  io.save("staff.txt", "cy 0 {checker_token}\ned 1 {editor_token}\nflo 1 {retractor_token}\n")
+}
+
 // Starts the server, and waits until it says that it's ready.
 pub fn start(variables: [exec.EnvVar] = []) -> exec.Child {
-  io.save("staff.txt", "cy 0 {checker_token}\ned 1 {editor_token}\nflo 1 {retractor_token}\n")
+  save_staff_file()
   program = settings.program("PROGRAM") else panic("PROGRAM isn't set")
   options = exec.Start { output: :pipe, settings: variables, overrides: exec.any_environment() }
   :started(server) = exec.start(program, options) else panic("the server didn't start")
