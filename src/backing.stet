@@ -1,5 +1,5 @@
-// The checks that `State.rules` makes of the verdicts after every change: that those which are
-// published have their support, and that those which were reopened didn't.
+// The checks that rules/verdicts.stet makes of the verdicts after every change: that those which
+// are published have their support, and that those which were reopened didn't.
 part proofs/backing
 
 import server/store

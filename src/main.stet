@@ -1,5 +1,5 @@
-// A fact-checking desk's HTTP service. state.stet has the stored data and the rules on every change
-// to it, and access.stet says who may do what. NOTES.md lists what must always hold.
+// A fact-checking desk's HTTP service. state.stet has the stored data, rules.stet has the rules on
+// every change to it, and access.stet says who may do what. NOTES.md lists what must always hold.
 
 import cores
 import settings

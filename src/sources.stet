@@ -214,9 +214,12 @@ fn involve_citer(edit state: State, tx: Tx, source: Text) {
     }
   }
 
+  claim only_adds_rows_for(tx.user_id, old state, state)
+
   claim_ids = state.claims_drawing_on(source)
   for done, claim_id in claim_ids {
     invariant every id in claim_ids[..done] { is_involved_with_no_verdict(state, tx.user_id, id) }
+    invariant only_adds_rows_for(tx.user_id, old state, state)
 
     if state.verdicts.get(claim_id)?.published_by == tx.user_id {
       fail error.forbidden(
@@ -233,6 +236,13 @@ fn involve_citer(edit state: State, tx: Tx, source: Text) {
 
 spec fn is_involved_with_no_verdict(state: State, name: Text, claim_id: Text) -> Bool {
   state.further_origins.has((claim_id, name)) and state.verdicts.row(claim_id)?.published_by != name
+}
+
+spec fn only_adds_rows_for(name: Text, before: State, after: State) -> Bool {
+  every key: (Text, Text) {
+    after.further_origins.row(key) == before.further_origins.row(key)
+      or (key.1 == name and not before.further_origins.has(key))
+  }
 }
 
 data NewCitation is Json { source: Text }

@@ -1,4 +1,6 @@
-// The stored data, and the rules that every change to it has to pass.
+// The stored data. rules.stet has the rules that every change to it has to pass.
+part rules, rules/entries, rules/involvement, rules/sources, rules/verdicts
+
 import json { Json }
 import unicode
 import server/saved_state { Tx }
@@ -21,31 +23,13 @@ fn is_prose(text: Str) -> Bool {
 pub type NewProse = Prose
   where not unseen.is_blank(it), "must have 1 to 4,000 characters, and can't be blank"
 
-// Whether a text is one that was there before, or has something to see.
-fn is_old_or_seen(was: Prose?, now: Prose?) -> Bool {
-  now == was or not unseen.is_blank(now else return true)
-}
-
 pub data Claim { text: Prose, submitted_by: Text, submitted_at: Moment }
 
 // A record that a piece of evidence or a citation was a mistake. It then counts for nothing.
 pub data Strike { reason: Prose, struck_by: Text, struck_at: Moment }
 
-// Whether an entry that `made_by` added has the strike that it had, or one that this user may make.
-fn is_struck_properly(was: Strike?, now: Strike?, made_by: Str, tx: Tx) -> Bool {
-  now == was
-    or (now is some(strike)
-      and strike.struck_by == tx.user_id
-      and strike.struck_at == tx.now
-      and (made_by == tx.user_id or tx.role >= access.editor_role))
-}
-
 // A record that a source got its information from another.
 pub data Citation { source: Text, recorded_by: Text, recorded_at: Moment, struck: Strike? = none }
-
-fn Citation.keeps(self, earlier: Citation) -> Bool {
-  self == Citation { ..earlier, struck: earlier.struck else @struck }
-}
 
 pub data Retraction { reason: Prose, retracted_by: Text, retracted_at: Moment }
 
@@ -72,29 +56,6 @@ pub data Source {
 }
 
 fn Source.is_original(self) -> Bool { @cites.all(citation => citation.struck is not none) }
-
-fn Source.keeps(self, earlier: Source) -> Bool {
-  @cites.size >= earlier.cites.size
-    and @all_citations(earlier, (old_entry, now) => now.keeps(old_entry else return true))
-    and (earlier.retraction is none or @retraction == earlier.retraction)
-}
-
-// Tests each citation along with the one that was in its place, which is none if it's new.
-fn Source.all_citations(
-  self,
-  old_row: Source?,
-  is_allowed: fn(Citation?, Citation) -> Bool,
-) -> Bool {
-  for at, citation in @cites {
-    if not is_allowed(old_row?.cites.get(at), citation) { return false }
-  }
-
-  true
-}
-
-fn Source.has_new_strike(self, earlier: Source) -> Bool {
-  not @all_citations(earlier, (old_entry, now) => now.struck == old_entry?.struck)
-}
 
 // A citation is *further* if it's newly recorded for a source that already cites something.
 pub fn Source.cites_further(self, earlier: Source) -> Bool {
@@ -175,10 +136,6 @@ pub data Evidence {
   added_by: Text,
   added_at: Moment,
   struck: Strike? = none,
-}
-
-fn Evidence.keeps(self, earlier: Evidence) -> Bool {
-  self == Evidence { ..earlier, struck: earlier.struck else @struck }
 }
 
 // Finds evidence by its claim's id and who added or struck it. Unless it's struck, it's also found
@@ -500,230 +457,3 @@ pub spec fn State.names_known_sources(self) -> Bool {
 pub proof fn new_state_is_valid() { claim State {}.is_valid() }
 
 pub const database = saved_state.Database<State>.new()
-
-pub State is saved_state.Stored {
-  // This runs after every change, whichever route made it. If a rule is broken, nothing is saved.
-  fn rules(before: State, after: State, edit tx: Tx) {
-    // A new table won't compile until it's listed here.
-    State { minimum, claims, sources, evidence, further_origins, verdicts, history } = after
-
-    only_chief = minimum == before.minimum or tx.role >= access.chief_role
-    tx.guard_rule("only a chief sets the minimum", only_chief)
-
-    claims_are_fixed = claims.all_changes(before.claims, (_, old_row, new_row) => {
-      old_row is none and new_row?.submitted_by == tx.user_id
-    })
-
-    kept_claims_are_fixed =
-      tx.keeps_rule("a claim names its submitter, and is never changed", claims_are_fixed)
-    proved require kept_claims_are_fixed
-
-    provenance_is_kept = sources.all_changes(before.sources, (_, old_row, new_row) => {
-      new_row is some(now) and (old_row is none or (old_row is some(was) and now.keeps(was)))
-    })
-
-    kept_provenance_is_kept =
-      tx.keeps_rule("what's known of a source is never taken back", provenance_is_kept)
-    proved require kept_provenance_is_kept
-
-    details_are_fixed = sources.all_changes(before.sources, (_, old_row, new_row) => {
-      (was, now) = (old_row else return true, new_row else return true)
-      (now.title, now.url, now.added_by, now.added_at)
-        == (was.title, was.url, was.added_by, was.added_at)
-    })
-
-    kept_details_are_fixed =
-      tx.keeps_rule("a source keeps the details that it was registered with", details_are_fixed)
-    proved require kept_details_are_fixed
-
-    citations_are_signed = sources.all_changes(before.sources, (_, old_row, new_row) => {
-      source = new_row else return true
-      source.all_citations(old_row, (old_entry, now) => {
-        now.recorded_by == (old_entry?.recorded_by else tx.user_id)
-      })
-    })
-
-    kept_citations_are_signed =
-      tx.keeps_rule("a citation names whoever recorded it", citations_are_signed)
-    proved require kept_citations_are_signed
-
-    addresses_are_fixed = sources.all_changes(before.sources, (_, old_row, new_row) => {
-      now = new_row?.other_urls else return true
-      was = old_row?.other_urls else []
-      was.size <= now.size
-        and now[..was.size] == was
-        and now[was.size..].all(other => other.added_by == tx.user_id and other.added_at == tx.now)
-    })
-
-    kept_addresses_are_fixed = tx.keeps_rule(
-      "an added address is signed and dated, and never changed or removed",
-      addresses_are_fixed,
-    )
-    proved require kept_addresses_are_fixed
-
-    page_is_new = sources.all_changes(before.sources, (_, old_row, new_row) => {
-      source = new_row else return true
-      known = old_row?.pages() else []
-      source.pages().all(page => known.has(page) or sources.count_by(it => it.url, page) == 1)
-    })
-
-    tx.guard_rule("a page is registered once", page_is_new)
-
-    // This covers a source that's retracted from the start, too.
-    editor_retracts = sources.all_changes(before.sources, (_, old_row, new_row) => {
-      retraction = new_row?.retraction else return true
-      old_row?.retraction is not none
-        or (retraction.retracted_by == tx.user_id and tx.role >= access.editor_role)
-    })
-
-    tx.guard_rule("a source is retracted by an editor, in their own name", editor_retracts)
-
-    evidence_is_fixed = evidence.all_changes(before.evidence, (_, old_row, new_row) => {
-      now = new_row else return false
-      if old_row is some(was) { now.keeps(was) } else { now.added_by == tx.user_id }
-    })
-
-    kept_evidence_is_fixed = tx.keeps_rule(
-      "evidence names who added it, and only changes by one strike",
-      evidence_is_fixed,
-    )
-    proved require kept_evidence_is_fixed
-
-    pieces_are_struck_properly = evidence.all_changes(before.evidence, (_, old_row, new_row) => {
-      now = new_row else return true
-      is_struck_properly(old_row?.struck, now.struck, now.added_by, tx)
-    })
-
-    citations_are_struck_properly = sources.all_changes(before.sources, (_, old_row, new_row) => {
-      source = new_row else return true
-      source.all_citations(old_row, (old_entry, now) => {
-        is_struck_properly(old_entry?.struck, now.struck, now.recorded_by, tx)
-      })
-    })
-
-    strikes_are_proper = pieces_are_struck_properly and citations_are_struck_properly
-    kept_strikes_are_proper = tx.keeps_rule(
-      "a strike is signed and dated by the entry's maker or an editor",
-      strikes_are_proper,
-    )
-    proved require kept_strikes_are_proper
-
-    claims_are_seen = claims.all_changes(before.claims, (_, old_row, new_row) => {
-      is_old_or_seen(old_row?.text, new_row?.text)
-    })
-
-    sources_are_seen = sources.all_changes(before.sources, (_, old_row, new_row) => {
-      source = new_row else return true
-      is_old_or_seen(old_row?.title, source.title)
-        and is_old_or_seen(old_row?.retraction?.reason, source.retraction?.reason)
-        and source.all_citations(old_row, (old_entry, now) => {
-          is_old_or_seen(old_entry?.struck?.reason, now.struck?.reason)
-        })
-    })
-
-    pieces_are_seen = evidence.all_changes(before.evidence, (_, old_row, new_row) => {
-      is_old_or_seen(old_row?.note, new_row?.note)
-        and is_old_or_seen(old_row?.struck?.reason, new_row?.struck?.reason)
-    })
-
-    texts_are_seen = claims_are_seen and sources_are_seen and pieces_are_seen
-    kept_texts_are_seen = tx.keeps_rule("a new text has something to see", texts_are_seen)
-    proved require kept_texts_are_seen
-
-    // Tracing panics at a source that's missing, which would block every retraction that led there.
-    cited_sources_exist = sources.all_changes(before.sources, (_, old_row, new_row) => {
-      source = new_row else return true
-      source.all_citations(old_row, (old_entry, now) => {
-        old_entry?.source == now.source or sources.has(now.source)
-      })
-    })
-
-    sources_exist = cited_sources_exist
-      and evidence.all_new_values(before.evidence, row => copy row.source, id => sources.has(id))
-
-    kept_sources_exist =
-      tx.keeps_rule("citations and evidence name sources that exist", sources_exist)
-    proved require kept_sources_exist
-
-    by_an_editor = verdicts.all_changes(before.verdicts, (_, old_row, new_row) => {
-      verdict = new_row else return true
-      if verdict.continues(old_row) { return true }
-      verdict.published_by == tx.user_id
-        and tx.role >= access.editor_role
-        and verdict.minimum == before.minimum
-    })
-
-    tx.guard_rule("a verdict is published by an editor, under the desk's minimum", by_an_editor)
-
-    // It goes by the verdicts that were out before, since the citation may reopen some.
-    citer_is_involved = sources.all_changes(before.sources, (id, old_row, new_row) => {
-      (was, now) = (old_row else return true, new_row else return true)
-      if not now.cites_further(was) and not now.has_new_strike(was) { return true }
-      before.claims_drawing_on(id).all(claim_id => {
-        further_origins.has((claim_id, tx.user_id))
-          and before.verdicts.get(claim_id)?.published_by != tx.user_id
-      })
-    })
-
-    kept_citer_is_involved =
-      tx.keeps_rule("a further or struck citation counts as adding evidence", citer_is_involved)
-    proved require kept_citer_is_involved
-
-    origins_are_fixed = further_origins.all_changes(
-      before.further_origins,
-      ((_, name), old_row, _) => old_row is none and name == tx.user_id,
-    )
-
-    kept_origins_are_fixed =
-      tx.keeps_rule("a further origin names who gave it, and is never changed", origins_are_fixed)
-    proved require kept_origins_are_fixed
-
-    // This can be broken by publishing, or by adding or striking evidence afterward.
-    publisher_is_uninvolved = verdicts.all_changes(before.verdicts, (id, old_row, new_row) => {
-      verdict = new_row else return true
-      verdict.continues(old_row) or not after.is_involved(verdict.published_by, id)
-    })
-
-    publisher_stays_out = evidence.all_changes(before.evidence, ((id, _), old_row, new_row) => {
-      verdict = verdicts.get(id) else return true
-      old_row is not none or new_row?.added_by != verdict.published_by
-    })
-
-    // This goes by the verdict that was out before, since the strike may reopen it.
-    publisher_strikes_nothing = evidence.all_changes(before.evidence, ((id, _), _, new_row) => {
-      strike = new_row?.struck else return true
-      before.verdicts.get(id)?.published_by != strike.struck_by
-    })
-
-    editor_is_uninvolved =
-      publisher_is_uninvolved and publisher_stays_out and publisher_strikes_nothing
-    kept_editor_is_uninvolved =
-      tx.keeps_rule("a verdict's editor isn't involved in its claim", editor_is_uninvolved)
-    proved require kept_editor_is_uninvolved
-
-    is_recorded = verdicts.all_changes(before.verdicts, (id, old_row, new_row) => {
-      if new_row is some(verdict) and verdict.continues(old_row) { return true }
-
-      event = history.get((id, before.history.count_under(id))) else return false
-      if new_row is some(verdict) { event == :published(verdict) } else { event is :reopened(_) }
-    })
-
-    kept_is_recorded = tx.keeps_rule("a change of verdict is added to the history", is_recorded)
-    proved require kept_is_recorded
-
-    history_is_fixed = history.all_old_rows(before.history, _ => false)
-    kept_history_is_fixed = tx.keeps_rule("the history is never rewritten", history_is_fixed)
-    proved require kept_history_is_fixed
-
-    tx.guard_rule("a published verdict has its support", verdicts_are_backed(before, after))
-    tx.guard_rule(
-      "a verdict with enough support stays published",
-      reopenings_are_needed(before, after),
-    )
-
-    // No route needs the check on support, since each of them keeps every verdict backed.
-    if not tx.skips_proof {
-      proved require if before.is_valid() { after.is_valid() }
-    }
-  }
-}
