@@ -1,5 +1,7 @@
-// The stored data. rules.stet has the rules that every change to it has to pass.
+// The stored data: its rows, their indexes and the tables. rules.stet lists the rules that every
+// change to it has to pass, and walks/ has the questions that take more than one row to answer.
 part rules, rules/entries, rules/involvement, rules/sources, rules/verdicts
+part walks/downstream, walks/lookups
 
 import json { Json }
 import unicode
@@ -236,207 +238,6 @@ pub State is store.Tables
 
 pub fn State.add_to_history(edit self, claim_id: Str, take event: Event) {
   @history.insert((claim_id, @history.count_under(claim_id)), event)
-}
-
-pub spec fn State.is_offered(self, claim_id: Text, stance: Stance, source: Text) -> Bool {
-  any id: Text {
-    @evidence.row((claim_id, id)) is some(row)
-      and row.struck is none
-      and row.stance == stance
-      and row.source == source
-  }
-}
-
-// No more than `size` sources of a claim's evidence on one side stand and are independent.
-pub spec fn State.has_at_most(self, claim_id: Text, stance: Stance, size: Int) -> Bool {
-  every group: List<Text> {
-    if rows.is_support(@sources, group)
-        and (every source in group { @is_offered(claim_id, stance, source) }) {
-      group.size <= size
-    }
-  }
-}
-
-// The sources of a claim's unstruck evidence on one side, whether or not they still stand.
-pub fn State.sources_offered(self, claim_id: Text, stance: Stance) -> List<Text> {
-  claim every source: Text { result.has(source) == @is_offered(claim_id, stance, source) }
-
-  pieces = @evidence.all().under(claim_id).values()
-  prove every piece in pieces {
-    any key: (Text, Text) { key.0 == claim_id and @evidence.row(key) == some(piece) }
-  }
-
-  prove every key: (Text, Text) {
-    if key.0 == claim_id and @evidence.row(key) is some(row) and row.struck is none {
-      @is_offered(claim_id, row.stance, row.source)
-    }
-  } by {
-    prove @evidence.row((claim_id, key.1)) == @evidence.row(key)
-  }
-
-  prove every piece in pieces {
-    if piece.struck is none { @is_offered(claim_id, piece.stance, piece.source) }
-  }
-
-  pieces.filter(row => row.struck is none and row.stance == stance).map(row => copy row.source)
-}
-
-// The walk that a search by URL takes has just the sources that have that page, either way.
-pub proof fn search_finds_every_address(state: State, page: Text, id: Text) {
-  claim state.sources.all_with_key(it => it.url, page).keys().has(id)
-    == (state.sources.row(id) is some(source) and source.has_page(page))
-}
-
-// These sources, and all that got their information from them, however long the chain.
-fn State.downstream_of(self, sources: [Text]) -> Set<Text> {
-  claim every source in sources { result.has(source) }
-  claim rows.has_all_citing(@sources, result)
-  claim every from: Text {
-    if result.has(from) { rows.comes_from(@sources, from, sources) }
-  }
-
-  proof rows.citing_passes_on(@sources, sources)
-  var found = Set.of(sources), done = 0
-  while done < found.size {
-    invariant every from: Text {
-      if found.has(from) { rows.comes_from(@sources, from, sources) }
-    }
-
-    invariant every at in 0..done {
-      every from: Text {
-        if rows.is_link(@sources, :any_source, from, found.key_at(at)) { found.has(from) }
-      }
-    }
-
-    found.extend(@citing(found.key_at(done)))
-    done += 1
-  }
-
-  found
-}
-
-fn State.citing(self, source: Text) -> List<Text> {
-  claim every from: Text {
-    result.has(from) == rows.is_link(@sources, :any_source, from, source)
-  }
-
-  @sources.all_with_key(it => it.cites, source).keys()
-}
-
-fn State.claims_backed_by(self, source: Text) -> List<Text> {
-  claim every id: Text {
-    if @verdicts.row(id) is some(verdict) and verdict.backing.has(source) { result.has(id) }
-  }
-
-  @verdicts.all_with_key(it => it.backing, source).keys()
-}
-
-// The published verdicts that rest on one of these sources, or on anything downstream of them.
-pub fn State.verdicts_resting_on(self, sources: [Text]) -> List<(Text, Verdict)> {
-  claim every id: Text {
-    if @verdicts.row(id) is some(verdict) and rows.rests_on(@sources, verdict.backing, sources) {
-      any found in result { found.0 == id }
-    }
-  }
-
-  claim every found in result { @verdicts.row(found.0) == some(found.1) }
-
-  downstream = @downstream_of(sources)
-  proof rows.nothing_enters(@sources, downstream)
-
-  var claim_ids = Set<Text>()
-  for source in downstream {
-    invariant every id: Text {
-      if @verdicts.row(id) is some(verdict) {
-        every backer in verdict.backing {
-          if downstream.has(backer) and not _rest.has(backer) { claim_ids.has(id) }
-        }
-      }
-    }
-
-    claim_ids.extend(@claims_backed_by(source))
-  }
-
-  prove every id: Text {
-    if @verdicts.row(id) is some(verdict) and rows.rests_on(@sources, verdict.backing, sources) {
-      claim_ids.has(id)
-    }
-  }
-
-  in_order = claim_ids.keys().sorted()
-  prove every id: Text { in_order.has(id) == claim_ids.has(id) }
-  @verdicts.get_all(in_order)
-}
-
-// Whether a claim's unstruck evidence, on either side, has this source or anything downstream.
-pub spec fn State.draws_on(self, claim_id: Text, source: Text) -> Bool {
-  any key: (Text, Text) {
-    key.0 == claim_id
-      and @evidence.row(key) is some(row)
-      and row.struck is none
-      and rows.reaches(@sources, :any_source, row.source, source)
-  }
-}
-
-pub fn State.claims_drawing_on(self, source: Text) -> List<Text> {
-  claim every id: Text { result.has(id) == @draws_on(id, source) }
-
-  downstream = @downstream_of([source])
-  proof rows.nothing_enters(@sources, downstream)
-  prove every from: Text {
-    downstream.has(from) == rows.reaches(@sources, :any_source, from, source)
-  }
-
-  var claim_ids = Set<Text>()
-  for offered in downstream {
-    invariant every id: Text {
-      if claim_ids.has(id) { @draws_on(id, source) }
-    }
-
-    invariant every key: (Text, Text) {
-      if @evidence.row(key) is some(row)
-          and row.struck is none
-          and downstream.has(row.source)
-          and not _rest.has(row.source) {
-        claim_ids.has(key.0)
-      }
-    }
-
-    claim_ids.extend(@claims_offering(offered))
-  }
-
-  claim_ids.keys()
-}
-
-fn State.claims_offering(self, source: Text) -> List<Text> {
-  claim every id: Text {
-    result.has(id) == any key: (Text, Text) {
-      key.0 == id
-        and @evidence.row(key) is some(row)
-        and row.struck is none
-        and row.source == source
-    }
-  }
-
-  @evidence.all_with_key(it => it.source, source).keys().map(key => copy key.0)
-}
-
-// Whether someone submitted a claim, added or struck its evidence, or changed its origins.
-pub fn State.is_involved(self, name: Str, claim_id: Str) -> Bool {
-  // The routes and the rules both rely on this, so it's tied to the rows and not just to the index.
-  claim if @claims.row(claim_id) is some(row) and row.submitted_by == name { result }
-  claim every evidence_id: Text {
-    if @evidence.row((claim_id, evidence_id)) is some(row)
-        and (row.added_by == name or row.struck?.struck_by == name) {
-      result
-    }
-  }
-
-  claim if @further_origins.row((claim_id, name)) is not none { result }
-
-  @claims.get(claim_id)?.submitted_by == name
-    or @evidence.count_by(it => it.author, (claim_id, name)) > 0
-    or @further_origins.has((claim_id, name))
 }
 
 // What's true of all the rows after every change: each source that they name exists, and each
