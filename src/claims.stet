@@ -6,7 +6,7 @@ import server/http { Created, Reply, Request, Response }
 import server/verbs { Verbs }
 import ./access { Checker }
 import ./paging { Listing, Wanted }
-import ./state { Claim, NewProse, Stance, State, database }
+import ./state { Claim, VisibleProse, Stance, State, database }
 import ./upstream
 import ./verdicts { VerdictView }
 
@@ -40,7 +40,7 @@ fn view(state: State, id: Str, row: Claim) -> ClaimView {
   ClaimView { id, text, submitted_by, submitted_at, status: status_of(state, id), verdict }
 }
 
-data NewClaim is Json { text: NewProse }
+data NewClaim is Json { text: VisibleProse }
 
 fn submit(caller: Checker, request: Request, new: NewClaim) -> Response {
   database.write(request, caller, (state, tx) => {

@@ -8,7 +8,7 @@ import server/verbs { Verbs }
 import ./access { Checker }
 import ./paging { Listing, Wanted }
 import ./reopening
-import ./state { Evidence, NewProse, Stance, State, database, max_evidence }
+import ./state { Evidence, VisibleProse, Stance, State, database, max_evidence }
 import ./strikes { NewStrike, StrikeView }
 
 pub fn add_routes(edit router: http.Router<Text>) {
@@ -65,7 +65,7 @@ fn refuse_publisher(state: State, tx: Tx, claim_id: Str) {
   }
 }
 
-data NewEvidence is Json { source: Text, stance: Stance, note: NewProse? }
+data NewEvidence is Json { source: Text, stance: Stance, note: VisibleProse? }
 
 fn attach(caller: Checker, request: Request, id: Str, new: NewEvidence) -> Response {
   database.write(request, caller, (state, tx) => {

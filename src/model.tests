@@ -42,7 +42,7 @@ type Entry = published(Ruling) | reopened(Action, Int)
 data Case {
   by: Person,
   evidence: List<Piece> = [],
-  gave_origins: List<Person> = [],
+  further_citers: List<Person> = [],
   strikers: List<Person> = [],
   ruling: Ruling? = none,
   events: List<Entry> = [],
@@ -112,7 +112,7 @@ fn Model.apply(edit self, action: Action) -> Int {
       if not known.is_empty() and not known.has(cited) {
         reached = @reached_by(source)
         if reached.any(number => @cases[number].ruling?.by == by) { return 403 }
-        for number in reached { @cases[number].gave_origins.push(by) }
+        for number in reached { @cases[number].further_citers.push(by) }
       }
 
       if not known.has(cited) { @citations.push(Link { by, from: source, to: cited }) }
@@ -149,7 +149,7 @@ fn Model.apply(edit self, action: Action) -> Int {
         return 403
       }
 
-      if case.gave_origins.has(by) or case.strikers.has(by) { return 403 }
+      if case.further_citers.has(by) or case.strikers.has(by) { return 403 }
       if case.ruling?.is_true == is_true or @support(case, is_true) < @needed { return 409 }
       ruling = Ruling { by, is_true, needed: @needed }
       @cases[number].ruling = ruling

@@ -17,7 +17,7 @@ pub State is saved_state.Stored {
       claims: _,
       sources: _,
       evidence: _,
-      further_origins: _,
+      citation_changes: _,
       verdicts: _,
       history: _,
     } = after
@@ -38,8 +38,8 @@ pub State is saved_state.Stored {
     named_sources_exist(before, after, edit tx)
 
     // rules/involvement.stet
-    citer_is_involved(before, after, edit tx)
-    origins_are_fixed(before, after, edit tx)
+    citation_changes_involve(before, after, edit tx)
+    citation_changes_are_fixed(before, after, edit tx)
     editor_is_uninvolved(before, after, edit tx)
 
     // rules/verdicts.stet

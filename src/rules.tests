@@ -271,7 +271,7 @@ fn give_origin(edit state: State, id: Str, name: Str) {
 }
 
 fn involve(edit state: State, name: Str, source: Str = "article") {
-  state.further_origins.put(("c", name), FurtherOrigin { source })
+  state.citation_changes.put(("c", name), CitationChange { source })
 }
 
 test "a further citation counts as adding evidence" {
@@ -292,13 +292,13 @@ test "a further citation counts as adding evidence" {
   }
 }
 
-test "a further origin names who gave it, and is never changed" {
-  rule = "a further origin names who gave it, and is never changed"
+test "a citation change names who made it, and stays on the record" {
+  rule = "a citation change names who made it, and stays on the record"
   var before = researched()
   involve(edit before, "ed")
   expect broken_rule(before, "ed", 1, state => involve(edit state, "eve")) == rule
   expect broken_rule(before, "ed", 1, state => involve(edit state, "ed", "witness")) == rule
-  expect broken_rule(before, "ed", 1, state => state.further_origins.remove(("c", "ed"))) == rule
+  expect broken_rule(before, "ed", 1, state => state.citation_changes.remove(("c", "ed"))) == rule
 }
 
 test "a change of verdict is added to the history" {

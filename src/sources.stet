@@ -11,7 +11,7 @@ import ./backing
 import ./paging { Listing, Wanted }
 import ./reopening
 import ./state {
-  Cause, Citation, FurtherOrigin, OtherUrl, NewProse, Retraction, Source, State, database,
+  Cause, Citation, CitationChange, OtherUrl, VisibleProse, Retraction, Source, State, database,
   max_citations, max_listed_citations, max_other_urls,
 }
 import ./strikes { NewStrike, StrikeView }
@@ -119,7 +119,7 @@ fn cite(state: State, tx: Tx, id: Str, edit row: Source, cited: Str) {
   row.cites.push(Citation { source: cited, recorded_by: tx.user_id, recorded_at: tx.now })
 }
 
-data NewSource is Json { title: NewProse, url: Address?, cites: List<Text> = [] }
+data NewSource is Json { title: VisibleProse, url: Address?, cites: List<Text> = [] }
 
 fn register(caller: Checker, request: Request, new: NewSource) -> Response {
   address = new.url.map(given => read_url(given))
@@ -207,7 +207,7 @@ data ChangedSource is Json { source: format.Flat<SourceView>, reopened_claims: L
 
 // Recording a further citation for `source`, or striking any of its citations, counts as adding
 // evidence to each claim that draws on it now.
-fn involve_citer(edit state: State, tx: Tx, source: Text) {
+fn record_citation_change(edit state: State, tx: Tx, source: Text) {
   claim every id: Text {
     if succeeds and (old state).draws_on(id, source) {
       is_involved_with_no_verdict(state, tx.user_id, id)
@@ -228,20 +228,21 @@ fn involve_citer(edit state: State, tx: Tx, source: Text) {
       )
     }
 
-    if not state.further_origins.has((claim_id, tx.user_id)) {
-      state.further_origins.insert((claim_id, tx.user_id), FurtherOrigin { source })
+    if not state.citation_changes.has((claim_id, tx.user_id)) {
+      state.citation_changes.insert((claim_id, tx.user_id), CitationChange { source })
     }
   }
 }
 
 spec fn is_involved_with_no_verdict(state: State, name: Text, claim_id: Text) -> Bool {
-  state.further_origins.has((claim_id, name)) and state.verdicts.row(claim_id)?.published_by != name
+  state.citation_changes.has((claim_id, name))
+    and state.verdicts.row(claim_id)?.published_by != name
 }
 
 spec fn only_adds_rows_for(name: Text, before: State, after: State) -> Bool {
   every key: (Text, Text) {
-    after.further_origins.row(key) == before.further_origins.row(key)
-      or (key.1 == name and not before.further_origins.has(key))
+    after.citation_changes.row(key) == before.citation_changes.row(key)
+      or (key.1 == name and not before.citation_changes.has(key))
   }
 }
 
@@ -252,7 +253,7 @@ fn add_citation(caller: Checker, request: Request, id: Str, new: NewCitation) ->
     earlier = error.found(state.sources.get(id))
     var row = copy earlier
     cite(state, tx, id, edit row, new.source)
-    if row.cites_further(earlier) { involve_citer(edit state, tx, id) }
+    if row.cites_further(earlier) { record_citation_change(edit state, tx, id) }
     reopened_claims = save_edit(edit state, tx, id, row, :citation)
     http.json_of(200, ChangedSource { source: format.Flat(view(id, row)), reopened_claims })
   })
@@ -270,13 +271,13 @@ fn strike(caller: Checker, request: Request, id: Str, cited: Str, new: NewStrike
     var row = error.found(state.sources.get(id))
     at = citation_to_strike(row, cited)
     row.cites[at].struck = new.sign(tx, row.cites[at].recorded_by)
-    involve_citer(edit state, tx, id)
+    record_citation_change(edit state, tx, id)
     reopened_claims = save_edit(edit state, tx, id, row, :citation_struck)
     http.json_of(200, ChangedSource { source: format.Flat(view(id, row)), reopened_claims })
   })
 }
 
-data NewRetraction is Json { reason: NewProse }
+data NewRetraction is Json { reason: VisibleProse }
 
 fn retract(editor: Editor, request: Request, id: Str, new: NewRetraction) -> Response {
   database.write(request, editor.caller, (state, tx) => {

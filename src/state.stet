@@ -13,17 +13,18 @@ import ./backing { all_are_backed, reopenings_are_needed, verdicts_are_backed }
 import ./rows
 import ./unseen
 
-// What people write, such as a claim's wording.
-pub type Prose = Text where is_prose(it), "must have 1 to 4,000 characters, and can't be blank"
+// What people write, such as a claim's wording, as it may be saved.
+pub type Prose = Text where is_prose(it)
 
 fn is_prose(text: Str) -> Bool {
   text.char_count() <= 4_000 and not unicode.trim(text).is_empty()
 }
 
-// What a request may send as one. Saved texts aren't held to this, since older ones may not meet
-// it.
-pub type NewProse = Prose
-  where not unseen.is_blank(it), "must have 1 to 4,000 characters, and can't be blank"
+// Prose with something to see, which is all that a request may send. Saved texts aren't held to
+// this, since older ones may not meet it.
+pub type VisibleProse = Text
+  where is_prose(it) and not unseen.is_blank(it),
+    "must have 1 to 4,000 characters, and can't be blank"
 
 pub data Claim { text: Prose, submitted_by: Text, submitted_at: Moment }
 
@@ -160,10 +161,10 @@ pub EvidenceIndexes is store.Indexes<(Text, Text), Evidence> {
   }
 }
 
-// A record that someone gave a claim's evidence a further origin, by a further citation for
-// `source`. Striking one of its citations counts as the same. It's saved since it goes by the
-// evidence that the claim had at that moment.
-pub data FurtherOrigin { source: Text }
+// A record that someone changed where a claim's evidence came from, which involves them in it. They
+// recorded a further citation for `source`, or struck one of its citations. It's saved since it
+// goes by the evidence that the claim had at that moment.
+pub data CitationChange { source: Text }
 
 // How many independent sources a verdict needs. No claim could meet a higher one.
 pub type Minimum = Int where 1 <= it <= max_evidence
@@ -200,9 +201,11 @@ pub VerdictIndexes is store.Indexes<Text, Verdict> {
   }
 }
 
-// What happened to a source. A new citation can show that it wasn't independent after all.
+// The kind of change that left a verdict short. Even a new citation can, by showing that a source
+// wasn't independent after all.
 pub type Cause = retraction | citation | evidence_struck | citation_struck
 
+// `source` is the one that was retracted, whose citations changed, or that the struck piece named.
 pub data Reopening {
   cause: Cause,
   source: Text,
@@ -223,9 +226,8 @@ pub type State {
   pub evidence: store.Table<(Text, Text), Evidence, store.InMemory, EvidenceIndexes> =
     store.Table(),
 
-  // The key is the claim's id, and then who recorded or struck a citation. Only their first is
-  // kept.
-  pub further_origins: store.Table<(Text, Text), FurtherOrigin> = store.Table(),
+  // The key is the claim's id, and then who made the change. Only their first is kept.
+  pub citation_changes: store.Table<(Text, Text), CitationChange> = store.Table(),
 
   // The verdicts that are published now, by their claims' ids.
   pub verdicts: store.Table<Text, Verdict, store.InMemory, VerdictIndexes> = store.Table(),
@@ -234,7 +236,10 @@ pub type State {
   pub history: store.Table<(Text, Int), Event> = store.Table(),
 }
 
-pub State is store.Tables
+pub State is store.Tables {
+  // Saved data has this table under the name that it had before citations could be struck.
+  citation_changes as "further_origins"
+}
 
 pub fn State.add_to_history(edit self, claim_id: Str, take event: Event) {
   @history.insert((claim_id, @history.count_under(claim_id)), event)

@@ -3,7 +3,7 @@ import error
 import json { Json }
 import server/saved_state { Tx }
 import ./access
-import ./state { NewProse, Strike }
+import ./state { VisibleProse, Strike }
 
 pub data StrikeView { reason: Text, struck_by: Text, struck_at: Moment }
 
@@ -12,7 +12,7 @@ pub fn view(struck: Strike?) -> StrikeView? {
   StrikeView { reason, struck_by, struck_at }
 }
 
-pub data NewStrike is Json { reason: NewProse }
+pub data NewStrike is Json { reason: VisibleProse }
 
 // Returns this user's strike of an entry that `made_by` added, or fails if they may not make it.
 pub fn NewStrike.sign(self, tx: Tx, made_by: Str) -> Strike {

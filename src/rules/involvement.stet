@@ -1,13 +1,14 @@
 // The rules that keep a verdict's editor apart from its claim.
 part of state
 
-// It goes by the verdicts that were out before, since the citation may reopen some.
-fn citer_is_involved(before: State, after: State, edit tx: Tx) {
+// Whoever records a further citation, or strikes any, is involved in each claim that it reaches.
+// This goes by the verdicts that were out before, since the change may reopen some.
+fn citation_changes_involve(before: State, after: State, edit tx: Tx) {
   holds = after.sources.all_changes(before.sources, (id, old_row, new_row) => {
     (was, now) = (old_row else return true, new_row else return true)
     if not now.cites_further(was) and not has_new_strike(was, now) { return true }
     before.claims_drawing_on(id).all(claim_id => {
-      after.further_origins.has((claim_id, tx.user_id))
+      after.citation_changes.has((claim_id, tx.user_id))
         and before.verdicts.get(claim_id)?.published_by != tx.user_id
     })
   })
@@ -20,13 +21,13 @@ fn has_new_strike(was: Source, now: Source) -> Bool {
   not all_citations(was, now, (old_entry, entry) => entry.struck == old_entry?.struck)
 }
 
-fn origins_are_fixed(before: State, after: State, edit tx: Tx) {
-  holds = after.further_origins.all_changes(
-    before.further_origins,
+fn citation_changes_are_fixed(before: State, after: State, edit tx: Tx) {
+  holds = after.citation_changes.all_changes(
+    before.citation_changes,
     ((_, name), old_row, _) => old_row is none and name == tx.user_id,
   )
 
-  kept = tx.keeps_rule("a further origin names who gave it, and is never changed", holds)
+  kept = tx.keeps_rule("a citation change names who made it, and stays on the record", holds)
   proved require kept
 }
 

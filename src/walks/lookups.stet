@@ -51,7 +51,7 @@ pub proof fn search_finds_every_address(state: State, page: Text, id: Text) {
     == (state.sources.row(id) is some(source) and source.has_page(page))
 }
 
-// Whether someone submitted a claim, added or struck its evidence, or changed its origins.
+// Whether someone submitted a claim, added or struck its evidence, or changed its citations.
 pub fn State.is_involved(self, name: Str, claim_id: Str) -> Bool {
   // The routes and the rules both rely on this, so it's tied to the rows and not just to the index.
   claim if @claims.row(claim_id) is some(row) and row.submitted_by == name { result }
@@ -62,9 +62,9 @@ pub fn State.is_involved(self, name: Str, claim_id: Str) -> Bool {
     }
   }
 
-  claim if @further_origins.row((claim_id, name)) is not none { result }
+  claim if @citation_changes.row((claim_id, name)) is not none { result }
 
   @claims.get(claim_id)?.submitted_by == name
     or @evidence.count_by(it => it.author, (claim_id, name)) > 0
-    or @further_origins.has((claim_id, name))
+    or @citation_changes.has((claim_id, name))
 }
