@@ -55,12 +55,12 @@ data Filter is http.Query { status: Status? }
 
 fn list(_: Checker, request: Request, wanted: Wanted, filter: Filter) -> Listing<ClaimView> {
   database.read(request, state => {
-    page = state.claims.all().page(wanted.from, wanted.limit, (id, row) => {
+    batch = state.claims.all().page(wanted.from, wanted.limit, (id, row) => {
       if filter.status is some(status) and status_of(state, id) != status { return none }
       some(view(state, id, row))
     })
 
-    Listing { items: page.items, next: page.next }
+    Listing { items: batch.items, next: batch.next }
   })
 }
 

@@ -85,8 +85,8 @@ fn list(_: Checker, request: Request, id: Str, wanted: Wanted) -> Listing<Eviden
   database.read(request, state => {
     if not state.claims.has(id) { fail error.not_found() }
     rows = state.evidence.all().under(id)
-    page = rows.page(wanted.from, wanted.limit, ((_, evidence_id), row) => view(evidence_id, row))
-    Listing { items: page.items, next: page.next }
+    batch = rows.page(wanted.from, wanted.limit, ((_, evidence_id), row) => view(evidence_id, row))
+    Listing { items: batch.items, next: batch.next }
   })
 }
 

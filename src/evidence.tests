@@ -45,10 +45,10 @@ fn expect_full(claim_id: Str, stance: Str) {
 fn count_listed(claim_id: Str) -> Int {
   var count = 0, from = ""
   loop {
-    page = staff("cy").get("/claims/{claim_id}/evidence?limit=200&from={from}")
-    count += page.int_at("items.size")
-    if page.json_at("next") == "null" { return count }
-    from = page.text_at("next")
+    batch = staff("cy").get("/claims/{claim_id}/evidence?limit=200&from={from}")
+    count += batch.int_at("items.size")
+    if batch.json_at("next") == "null" { return count }
+    from = batch.text_at("next")
   }
 }
 

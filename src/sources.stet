@@ -6,7 +6,6 @@ import server/http { Created, Reply, Request, Response }
 import server/saved_state { Tx }
 import server/verbs { Verbs }
 import ./access { Checker, Editor }
-import ./address { normalize, page_of }
 import ./backing
 import ./paging { Listing, Wanted }
 import ./reopening
@@ -15,8 +14,8 @@ import ./state {
   max_citations, max_listed_citations, max_other_urls,
 }
 import ./strikes { NewStrike, StrikeView }
-import ./unseen
 import ./upstream { Upstream }
+import ./urls
 
 pub fn add_routes(edit router: http.Router<Text>) {
   router.write("POST /sources", register)
@@ -49,7 +48,7 @@ data SourceView {
 SourceView is Json { writes_null = true }
 
 fn view(id: Str, row: Source) -> SourceView {
-  Source { title, url: address, added_by, added_at, .. } = row
+  Source { title, url, added_by, added_at, .. } = row
   other_urls = row.other_urls.map(other => OtherUrlView {
     url: other.url,
     added_by: other.added_by,
@@ -70,29 +69,12 @@ fn view(id: Str, row: Source) -> SourceView {
       retracted_at,
     }
   )
-  SourceView { id, title, url: address, other_urls, added_by, added_at, cites, retraction }
-}
-
-// What's unseen at its ends is no part of it.
-type Address = Text where unseen.trim(it).size <= 4_000, "must have at most 4000 bytes"
-
-fn read_url(given: Address) -> Text {
-  page = error.check_field(
-    "url",
-    normalize(unseen.trim(given)),
-    "must be an http or https URL, with its host in ASCII",
-  )
-  error.check_field("url", Address.of(page), "can't be over 4,000 bytes once it's escaped")
-}
-
-// Returns the key in the index of a URL from `read_url`.
-fn key_for(address: Str) -> Text {
-  page_of(address) else panic("a normalized URL is still valid")
+  SourceView { id, title, url, other_urls, added_by, added_at, cites, retraction }
 }
 
 // Fails if a source has this page, as its own or as an added address.
-fn check_page_is_free(state: State, address: Str) {
-  if state.sources.count_by(it => it.url, key_for(address)) > 0 {
+fn check_page_is_free(state: State, page: Text) {
+  if state.sources.count_by(it => it.url, page) > 0 {
     fail error.conflict("a source already has this URL", code: "duplicate_source")
   }
 }
@@ -119,14 +101,14 @@ fn cite(state: State, tx: Tx, id: Str, edit row: Source, cited: Str) {
   row.cites.push(Citation { source: cited, recorded_by: tx.user_id, recorded_at: tx.now })
 }
 
-data NewSource is Json { title: VisibleProse, url: Address?, cites: List<Text> = [] }
+data NewSource is Json { title: VisibleProse, url: urls.Given?, cites: List<Text> = [] }
 
 fn register(caller: Checker, request: Request, new: NewSource) -> Response {
-  address = new.url.map(given => read_url(given))
+  address = new.url.map(given => urls.read(given))
   database.write(request, caller, (state, tx) => {
     id = tx.new_id()
-    var row = Source { title: new.title, url: address, added_by: tx.user_id, added_at: tx.now }
-    if address is some(link) { check_page_is_free(state, link) }
+    var row = Source { title: new.title, url: address?.url, added_by: tx.user_id, added_at: tx.now }
+    if address?.page is some(page) { check_page_is_free(state, page) }
 
     for cited in new.cites {
       invariant every citation in row.cites { state.sources.has(citation.source) }
@@ -142,21 +124,21 @@ fn register(caller: Checker, request: Request, new: NewSource) -> Response {
 }
 
 // An empty `url` is a bad one, and not one that was left out, or it would match every source.
-data Filter { url: Address? }
+data Filter { url: urls.Given? }
 Filter is http.Query { null_is_none = false }
 
 fn list(_: Checker, request: Request, wanted: Wanted, filter: Filter) -> Listing<SourceView> {
-  address = filter.url.map(given => read_url(given))
+  address = filter.url.map(given => urls.read(given))
   database.read(request, state => {
-    page = if address is some(link) {
+    batch = if address?.page is some(page) {
       state.sources
-        .all_with_key(it => it.url, key_for(link))
+        .all_with_key(it => it.url, page)
         .page(wanted.from, wanted.limit, (id, row) => view(id, row))
     } else {
       state.sources.all().page(wanted.from, wanted.limit, (id, row) => view(id, row))
     }
 
-    Listing { items: page.items, next: page.next }
+    Listing { items: batch.items, next: batch.next }
   })
 }
 
@@ -170,14 +152,14 @@ fn show(_: Checker, request: Request, id: Str) -> TracedSource {
   })
 }
 
-data NewUrl is Json { url: Address }
+data NewUrl is Json { url: urls.Given }
 
 // An address isn't evidence, so this reviews no verdict and involves nobody.
 fn add_url(caller: Checker, request: Request, id: Str, new: NewUrl) -> Response {
-  address = read_url(new.url)
+  address = urls.read(new.url)
   database.write(request, caller, (state, tx) => {
     var row = error.found(state.sources.get(id))
-    if row.pages().has(key_for(address)) { return http.json_of(200, view(id, row)) }
+    if row.pages().has(address.page) { return http.json_of(200, view(id, row)) }
     if row.other_urls.size >= max_other_urls {
       fail error.conflict(
         "a source may have at most {max_other_urls} added addresses",
@@ -185,8 +167,8 @@ fn add_url(caller: Checker, request: Request, id: Str, new: NewUrl) -> Response 
       )
     }
 
-    check_page_is_free(state, address)
-    row.other_urls.push(OtherUrl { url: address, added_by: tx.user_id, added_at: tx.now })
+    check_page_is_free(state, address.page)
+    row.other_urls.push(OtherUrl { url: address.url, added_by: tx.user_id, added_at: tx.now })
     spec before = state
     state.sources.put(id, row)
     proof backing.new_address_spares_all(before, state)

@@ -8,10 +8,10 @@ import unicode
 import server/saved_state { Tx }
 import server/store
 import ./access
-import ./address
 import ./backing { all_are_backed, reopenings_are_needed, verdicts_are_backed }
 import ./rows
 import ./unseen
+import ./urls
 
 // What people write, such as a claim's wording, as it may be saved.
 pub type Prose = Text where is_prose(it)
@@ -72,16 +72,16 @@ pub fn Source.cites_further(self, earlier: Source) -> Bool {
 }
 
 spec fn Source.has_page(self, page: Text) -> Bool {
-  (@url is some(own) and address.page_of(own) == page)
-    or any other in @other_urls { address.page_of(other.url) == page }
+  (@url is some(own) and urls.page_of(own) == page)
+    or any other in @other_urls { urls.page_of(other.url) == page }
 }
 
 // The pages of its own URL and of the addresses that were added to it.
 pub fn Source.pages(self) -> List<Text> {
   claim every page: Text { result.has(page) == @has_page(page) }
 
-  var pages = @other_urls.filter_map(other => address.page_of(other.url))
-  if @url is some(own) and address.page_of(own) is some(page) { pages.push(page) }
+  var pages = @other_urls.filter_map(other => urls.page_of(other.url))
+  if @url is some(own) and urls.page_of(own) is some(page) { pages.push(page) }
   pages
 }
 

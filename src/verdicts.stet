@@ -89,7 +89,7 @@ fn history(_: Checker, request: Request, id: Str, wanted: Wanted) -> Listing<Eve
   database.read(request, state => {
     if not state.claims.has(id) { fail error.not_found() }
     events = state.history.all().under(id)
-    page = events.page(wanted.from, wanted.limit, (_, event) => event_view(event))
-    Listing { items: page.items, next: page.next }
+    batch = events.page(wanted.from, wanted.limit, (_, event) => event_view(event))
+    Listing { items: batch.items, next: batch.next }
   })
 }

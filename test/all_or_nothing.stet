@@ -5,8 +5,8 @@ import json
 import web
 import ./desk { Desk, start, stop }
 
-// Returns these pages as the server shows them now.
-fn pages(desk: Desk, paths: [Url]) -> List<List<u8>> {
+// Returns what the server now shows at these paths.
+fn replies(desk: Desk, paths: [Url]) -> List<List<u8>> {
   paths.map(path => copy desk.checker.request(path, web.Request {}).body)
 }
 
@@ -17,7 +17,7 @@ fn expect_too_slow(desk: Desk, path: Url, body: Str) {
 }
 
 // Sends a retraction and a citation that each need many times the shortest time limit, and checks
-// that neither leaves a trace. Returns the pages that would show one.
+// that neither leaves a trace. Returns the paths that would show one.
 fn go_past_the_limit(desk: Desk, edit server: exec.Child) -> List<Url> {
   papers = desk.papers()
 
@@ -28,7 +28,7 @@ fn go_past_the_limit(desk: Desk, edit server: exec.Child) -> List<Url> {
 
   var paths: List<Url> = ["/sources/{release}", "/claims/{ids[0]}"]
   for id in ids { paths.push("/claims/{id}/history") }
-  before = pages(desk, paths)
+  before = replies(desk, paths)
 
   _ = exec.stop(server, :kill, 0s)
   server = start([exec.EnvVar { name: "TIME_LIMIT", value: "1s" }])
@@ -38,7 +38,7 @@ fn go_past_the_limit(desk: Desk, edit server: exec.Child) -> List<Url> {
     "/sources/{release}/citations",
     json.object().put("source", witness).finish(),
   )
-  if pages(desk, paths) != before { panic("part of a slow change was saved") }
+  if replies(desk, paths) != before { panic("part of a slow change was saved") }
   paths
 }
 
@@ -72,7 +72,7 @@ fn main() {
   if desk.retract(release) != short { panic("the wrong verdicts were reopened") }
 
   untouched = go_past_the_limit(desk, edit server)
-  before = pages(desk, untouched)
+  before = replies(desk, untouched)
   _ = desk.source()  // The store still takes changes.
 
   // That's really what is on the disk.
@@ -80,6 +80,6 @@ fn main() {
   server = start()
   if desk.show_claim(chained).status != "reopened" { panic("a reopening is lost") }
 
-  if pages(desk, untouched) != before { panic("part of a slow change was on the disk") }
+  if replies(desk, untouched) != before { panic("part of a slow change was on the disk") }
   stop(server)
 }

@@ -1,9 +1,32 @@
-// Tidies URLs and says which of them are one web page, so that one page isn't two sources.
+// All the rules for a URL: which are accepted, how one is saved, and which lead to one web page, so
+// that one page isn't two sources. A *page* is always the key that `page_of` gives.
+import error
 import url
+import ./unseen
+
+// A URL as a request gives it. What's unseen at its ends is no part of it.
+pub type Given = Text where unseen.trim(it).size <= 4_000, "must have at most 4000 bytes"
+
+// A URL that was accepted, in the form that's saved, and the page that it leads to.
+pub type Address { pub readonly url: Text, pub readonly page: Text }
+  claim page_of(@url) == @page
+
+// Fails with a 400 unless the URL is one that the desk accepts.
+pub fn read(given: Given) -> Address {
+  normal = error.check_field(
+    "url",
+    normalize(unseen.trim(given)),
+    "must be an http or https URL, with its host in ASCII",
+  )
+
+  saved = error.check_field("url", Given.of(normal), "can't be over 4,000 bytes once it's escaped")
+  page = page_of(saved) else panic("a normalized URL is still valid")
+  Address { url: saved, page }
+}
 
 // Drops the differences that never change which page a link goes to. Returns none unless it's http
 // or https.
-pub fn normalize(address: Str) -> Text? {
+fn normalize(address: Str) -> Text? {
   escaped = try url.repair(address)
   parts = try url.parse(escaped)
   scheme = try parts.normalized_scheme()
