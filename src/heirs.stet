@@ -1,12 +1,10 @@
 // Traces many sources at once. A claim's sources often have most of their upstream in common, so
-// each source on the way is visited for all of them together, and not once for each.
+// each source on the way is visited for all of them together, and not once for each. tracing.stet
+// says when to use this.
 part proofs/heirs
 
 import bitset { BitSet }
 import ./provenance { Length, Node, Through, is_link, is_standing, reaches, share_upstream }
-
-// Up to this many sources are quicker to trace one by one.
-const few = 16
 
 // A source's heirs are those of the traced sources that lead to it, by their positions among them.
 type Heirs = Map<Size, BitSet>
@@ -163,10 +161,6 @@ pub fn standing(graph: [Node], sources: [Size]) -> List<Size> {
     result.has(source) == (sources.has(source) and is_standing(graph, source))
   }
 
-  if sources.size <= few {
-    return sources.filter(source => provenance.stands(graph, source))
-  }
-
   heirs = trace(graph, sources, :unretracted)
   originals =
     heirs.keys().filter(source => graph[source].cites.is_empty() and not graph[source].is_retracted)
@@ -188,15 +182,7 @@ pub fn standing(graph: [Node], sources: [Size]) -> List<Size> {
 
 // Returns whether each two of `sources` have anything upstream in common.
 pub fn overlaps(graph: [Node], sources: [Size]) -> List<List<Bool>> {
-  claim result.size == sources.size and every i, row in result {
-    row.size == sources.size
-      and every j in 0..sources.size { row[j] == share_upstream(graph, sources[i], sources[j]) }
-  }
-
-  if sources.size <= few {
-    lineages = sources.map(source => provenance.lineage(graph, source))
-    return lineages.map(one => lineages.map(other => one.has_any(other)))
-  }
+  claim provenance.is_table_of_overlaps(graph, sources, result)
 
   heirs = trace(graph, sources, :any_source)
   origins = heirs.keys()

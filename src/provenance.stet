@@ -1,5 +1,6 @@
 // Where sources got their information, as a graph in which a source is its position in a list.
 // Citations may go round in circles, and chains may be of any length, so no code here recurses.
+// This traces one source at a time, and tracing.stet says when that's the way to use.
 part proofs/provenance
 
 pub data Node { cites: List<Size>, is_retracted: Bool }
@@ -33,6 +34,14 @@ pub spec fn reaches(graph: [Node], through: Through, from: Size, to: Size) -> Bo
 pub spec fn share_upstream(graph: [Node], one: Size, other: Size) -> Bool {
   any origin: Size {
     reaches(graph, :any_source, one, origin) and reaches(graph, :any_source, other, origin)
+  }
+}
+
+// `rows` says of each two of `sources` whether they have anything upstream in common.
+pub spec fn is_table_of_overlaps(graph: [Node], sources: [Size], rows: [List<Bool>]) -> Bool {
+  rows.size == sources.size and every i, row in rows {
+    row.size == sources.size
+      and every j in 0..sources.size { row[j] == share_upstream(graph, sources[i], sources[j]) }
   }
 }
 
@@ -116,4 +125,20 @@ pub fn stands(graph: [Node], source: Size) -> Bool {
 
   trace_back(graph, source, :unretracted)
     .any(reached => graph[reached].cites.is_empty() and not graph[reached].is_retracted)
+}
+
+// Returns those of `sources` that stand, in the same order.
+pub fn standing(graph: [Node], sources: [Size]) -> List<Size> {
+  claim every source: Size {
+    result.has(source) == (sources.has(source) and is_standing(graph, source))
+  }
+
+  sources.filter(source => stands(graph, source))
+}
+
+pub fn overlaps(graph: [Node], sources: [Size]) -> List<List<Bool>> {
+  claim is_table_of_overlaps(graph, sources, result)
+
+  lineages = sources.map(source => lineage(graph, source))
+  lineages.map(one => lineages.map(other => one.has_any(other)))
 }

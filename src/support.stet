@@ -1,7 +1,7 @@
 // How much support some sources give: which of them stand, and are independent of each other.
-import ./heirs
 import ./independence { Group, sure_count }
 import ./provenance { Node, is_standing, share_upstream }
+import ./tracing
 
 // Every one of these sources stands, and no two of them share anything upstream.
 pub spec fn is_support(graph: [Node], group: [Size]) -> Bool {
@@ -24,8 +24,8 @@ pub fn best(graph: [Node], offered: [Size]) -> Group {
   claim if result.is_largest { supports_at_most(graph, offered, result.members.size) }
   claim result.is_largest or result.members.size >= sure_count
 
-  standing = heirs.standing(graph, offered)
-  overlaps = heirs.overlaps(graph, standing)
+  standing = tracing.standing(graph, offered)
+  overlaps = tracing.overlaps(graph, standing)
   prove every source in standing { share_upstream(graph, source, source) } by {
     provenance.reaches_itself(graph, :any_source, source)
   }
@@ -49,7 +49,8 @@ pub fn best(graph: [Node], offered: [Size]) -> Group {
   Group { members: found.members.map(at => standing[at]), is_largest: found.is_largest }
 }
 
-// Checks a group without searching for one.
+// Checks a group without searching for one. It traces one source at a time, and stops at the first
+// that shares anything, so little is walked twice.
 pub fn holds(graph: [Node], sources: [Size]) -> Bool {
   claim result == is_support(graph, sources)
 
@@ -82,6 +83,7 @@ pub fn renew(graph: [Node], backing: [Size], offered: [Size], minimum: Int) -> G
     result.members.size >= minimum
   }
 
+  // These were independent until this change, so tracing them together would save next to nothing.
   left = backing.filter(source => provenance.stands(graph, source))
   if left.size >= minimum and holds(graph, left) {
     return Group { members: left, is_largest: false }
@@ -98,6 +100,9 @@ pub fn renew(graph: [Node], backing: [Size], offered: [Size], minimum: Int) -> G
 }
 
 // Keeps as many of `left` as it can, and adds those of `offered` that are independent of them.
+//
+// It traces one source at a time, since it compares each with all that the kept ones cover, and
+// needs no table of overlaps. That can be slow, but it only runs after a search has stopped early.
 fn build_on(graph: [Node], left: [Size], offered: [Size]) -> List<Size> {
   claim is_support(graph, result)
   claim every source in result { left.has(source) or offered.has(source) }
