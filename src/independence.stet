@@ -13,8 +13,9 @@ const default_steps = 5_000_000
 // four among 500 takes about a tenth of a second, and each one more takes many times as long.
 pub const sure_count = 4
 
-// `members` are positions in the table of overlaps. `is_largest` is false if the search settled.
-pub data Group { members: List<Size>, is_largest: Bool }
+// `members` are positions in the table of overlaps. `is_exact` is false if the search settled, so
+// that there might be a larger group.
+pub data Group { members: List<Size>, is_exact: Bool }
 
 pub spec fn is_independent(overlaps: [List<Bool>], group: [Size]) -> Bool {
   (every member in group { member < overlaps.size }) and every i in 0..group.size {
@@ -26,8 +27,8 @@ pub spec fn is_independent(overlaps: [List<Bool>], group: [Size]) -> Bool {
 pub fn largest_group(overlaps: [List<Bool>], steps: Int = default_steps) -> Group {
   proved require is_overlap_table(overlaps)
   claim is_independent(overlaps, result.members)
-  claim result.is_largest or result.members.size >= sure_count
-  claim if result.is_largest {
+  claim result.is_exact or result.members.size >= sure_count
+  claim if result.is_exact {
     every group: List<Size> {
       if is_independent(overlaps, group) { group.size <= result.members.size }
     }
@@ -47,18 +48,18 @@ pub fn largest_group(overlaps: [List<Bool>], steps: Int = default_steps) -> Grou
 fn search(overlaps: [List<Bool>], candidates: [Size], wanted: Int, edit steps_left: Int) -> Group {
   proved require is_overlap_table(overlaps), every each in candidates { each < overlaps.size }
   claim is_group_of(overlaps, candidates, result.members)
-  claim if result.is_largest { none_is_larger(overlaps, candidates, result.members.size) }
-  claim result.is_largest or result.members.size >= wanted
+  claim if result.is_exact { none_is_larger(overlaps, candidates, result.members.size) }
+  claim result.is_exact or result.members.size >= wanted
   claim terminates
 
-  first = candidates.first() else return Group { members: [], is_largest: true }
+  first = candidates.first() else return Group { members: [], is_exact: true }
   rest = candidates[1..]
   steps_left -= candidates.size
 
   compatible = rest.filter(other => not overlaps[first][other])
 
   // allow(deep-input): there's one level for each candidate, and a side is limited to 500.
-  Group { members: others, is_largest: others_are_most } =
+  Group { members: others, is_exact: others_are_most } =
     search(overlaps, compatible, wanted - 1, edit steps_left)
   with_first = others + [first]
 
@@ -70,16 +71,16 @@ fn search(overlaps: [List<Bool>], candidates: [Size], wanted: Int, edit steps_le
       first_is_as_good(overlaps, candidates, compatible, rivals, with_first.size - 1)
     }
 
-    return Group { members: with_first, is_largest: others_are_most }
+    return Group { members: with_first, is_exact: others_are_most }
   }
 
   has_enough = with_first.size >= wanted
-  if steps_left <= 0 and has_enough { return Group { members: with_first, is_largest: false } }
+  if steps_left <= 0 and has_enough { return Group { members: with_first, is_exact: false } }
 
   without = search(overlaps, rest, if has_enough { 0 } else { wanted }, edit steps_left)
-  is_largest = others_are_most and without.is_largest
+  is_exact = others_are_most and without.is_exact
   members = if without.members.size > with_first.size { without.members } else { with_first }
-  prove if is_largest { none_is_larger(overlaps, candidates, members.size) } by {
+  prove if is_exact { none_is_larger(overlaps, candidates, members.size) } by {
     with_first_or_without(
       overlaps,
       candidates,
@@ -89,7 +90,7 @@ fn search(overlaps: [List<Bool>], candidates: [Size], wanted: Int, edit steps_le
     )
   }
 
-  Group { members, is_largest }
+  Group { members, is_exact }
 }
 
 fn all_overlap(overlaps: [List<Bool>], sources: [Size], edit steps_left: Int) -> Bool {

@@ -5,7 +5,7 @@ fn overlaps_of(lineages: [List<Size>]) -> List<List<Bool>> {
 
 fn group_of(lineages: [List<Size>]) -> List<Size> {
   group = largest_group(overlaps_of(lineages))
-  expect group.is_largest
+  expect group.is_exact
   group.members.sorted()
 }
 
@@ -33,7 +33,7 @@ test "the largest group is found when the likeliest source isn't in it" {
 
 test "a search that runs out of steps says so, and still gives an independent group" {
   group = largest_group(overlaps_of(misleading() + [[6], [7]]), steps: 0)
-  expect group == Group { members: [4, 0, 8, 7], is_largest: false }
+  expect group == Group { members: [4, 0, 8, 7], is_exact: false }
 }
 
 test "a search that runs out of steps goes on until it has four, or there aren't four" {
@@ -46,7 +46,7 @@ test "500 sources with one origin each are counted exactly, even with no steps t
   origins = each(1, 7, 500)
   lineages = List.filled_by<List<Size>>(500, at => [1_000 + at, at % origins])
   group = largest_group(overlaps_of(lineages), steps: 0)
-  expect group.members.size == origins and group.is_largest
+  expect group.members.size == origins and group.is_exact
 }
 
 type Origin = Int where 0 <= it < 8

@@ -5,10 +5,11 @@ import ./backing { all_are_backed, are_backed_but_for_strike, others_are_backed 
 import ./independence { sure_count }
 import ./rows
 import ./state { Cause, Reopening, Stance, State, Verdict }
-import ./upstream { Support, Upstream }
+import ./support { Support }
+import ./upstream { Upstream }
 
 // What a claim's verdict can rest on now, and whether that's enough.
-data Finding { claim_id: Text, support: Support, is_enough: Bool }
+data Finding { claim_id: Text, support: Support<Text>, is_enough: Bool }
 
 // Call this after editing `source`. Returns the ids of the claims that were reopened.
 pub fn review(edit state: State, tx: Tx, source: Text, cause: Cause) -> List<Text> {

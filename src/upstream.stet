@@ -6,7 +6,7 @@ import ./independence { sure_count }
 import ./provenance { Length, Node, Through }
 import ./rows { Sources }
 import ./state { Source, Stance, State }
-import ./support
+import ./support { Support }
 
 // A source's position in `ids` is its position in `graph`.
 pub type Upstream { ids: Set<Text>, graph: List<Node>, pub readonly sources: ProofOnly<Sources> }
@@ -115,7 +115,7 @@ pub fn Upstream.holds(self, backing: [Text]) -> Bool {
   support.holds(@graph, positions)
 }
 
-pub fn Upstream.renew(self, backing: [Text], offered: [Text], minimum: Int) -> Support {
+pub fn Upstream.renew(self, backing: [Text], offered: [Text], minimum: Int) -> Support<Text> {
   claim rows.is_support(@sources, result.sources)
   claim every source in result.sources { backing.has(source) or offered.has(source) }
   claim if result.is_exact {
@@ -131,15 +131,15 @@ pub fn Upstream.renew(self, backing: [Text], offered: [Text], minimum: Int) -> S
     support.still_standing(@graph, own),
     rows.still_standing(@sources, backing),
   )
-  group = support.renew(@graph, own, positions, minimum)
-  prove if group.is_largest { rows.supports_at_most(@sources, offered, group.members.size) } by {
-    @bounds_the_same(positions, offered, group.members.size)
+  found = support.renew(@graph, own, positions, minimum)
+  prove if found.is_exact { rows.supports_at_most(@sources, offered, found.sources.size) } by {
+    @bounds_the_same(positions, offered, found.sources.size)
   }
 
-  Support { sources: @ids_at(group.members), is_exact: group.is_largest }
+  Support { sources: @ids_at(found.sources), is_exact: found.is_exact }
 }
 
-fn Upstream.best(self, offered: [Text]) -> Support {
+fn Upstream.best(self, offered: [Text]) -> Support<Text> {
   claim rows.is_support(@sources, result.sources)
   claim every source in result.sources { offered.has(source) }
   claim if result.is_exact {
@@ -149,20 +149,16 @@ fn Upstream.best(self, offered: [Text]) -> Support {
   claim result.is_exact or result.sources.size >= sure_count
 
   positions = @positions(offered)
-  group = support.best(@graph, positions)
-  prove if group.is_largest { rows.supports_at_most(@sources, offered, group.members.size) } by {
-    @bounds_the_same(positions, offered, group.members.size)
+  found = support.best(@graph, positions)
+  prove if found.is_exact { rows.supports_at_most(@sources, offered, found.sources.size) } by {
+    @bounds_the_same(positions, offered, found.sources.size)
   }
 
-  Support { sources: @ids_at(group.members), is_exact: group.is_largest }
+  Support { sources: @ids_at(found.sources), is_exact: found.is_exact }
 }
 
-// Independent sources that stand, oldest first. `is_exact` is false if there might be a larger
-// group, which the search didn't have time to find.
-pub data Support { sources: List<Text>, is_exact: Bool }
-
 // The support that a claim's evidence gives to one side.
-pub fn support_for(state: State, claim_id: Text, stance: Stance) -> Support {
+pub fn support_for(state: State, claim_id: Text, stance: Stance) -> Support<Text> {
   claim rows.is_support(state.sources, result.sources)
   claim every source in result.sources { state.is_offered(claim_id, stance, source) }
   claim if result.is_exact { state.has_at_most(claim_id, stance, result.sources.size) }
