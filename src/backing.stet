@@ -60,9 +60,12 @@ pub fn verdicts_are_backed(before: State, after: State) -> Bool {
   // It never refuses a change that leaves every verdict backed.
   claim if all_are_backed(after) { result }
 
-  edited_sources = changed_keys(before.sources, after.sources, rows.trace_alike).keys()
-  edited_ids = changed_keys(before.verdicts, after.verdicts, (was, now) => was == now).keys()
-    + claims_with_edited_evidence(before, after).keys()
+  edited_sources = changed_keys(before.sources, after.sources, rows.trace_alike)
+  edited_verdicts = changed_keys(before.verdicts, after.verdicts, (was, now) => was == now)
+
+  // A new piece can't weaken a verdict, so only those that were there before count.
+  edited_pieces = changed_keys(before.evidence, after.evidence, (was, _) => was is none)
+  edited_ids = edited_verdicts + edited_pieces.map(((claim_id, _)) => copy claim_id)
   edited = after.verdicts.get_all(edited_ids)
   resting = after.verdicts_resting_on(edited_sources)
   touched = Map.of_pairs(edited + resting)
@@ -116,56 +119,32 @@ pub fn reopenings_are_needed(before: State, after: State) -> Bool {
   })
 }
 
-// A new piece can't weaken a verdict, so this only looks at those that were there before.
-fn claims_with_edited_evidence(before: State, after: State) -> Set<Text> {
-  claim if after.evidence.has_same_origin(before.evidence) {
-    every key: (Text, Text) {
-      if before.evidence.row(key) is some(row) {
-        result.has(key.0) or after.evidence.row(key) == some(row)
-      }
-    }
-  }
-
-  var ids = Set<Text>()
-  _ = after.evidence.all_changes(before.evidence, ((id, _), old_row, _) => {
-    if old_row is not none { ids.add(id) }
-    true
-  })
-
-  // As in `changed_keys`, this is for the proof.
-  has_all = after.evidence.all_changes(before.evidence, ((id, _), old_row, _) => {
-    old_row is none or ids.has(id)
-  })
-
-  if not has_all { panic("an edit was missed") }
-  ids
-}
-
 // The keys of the rows that changed, leaving out those whose change `is_harmless`.
-fn changed_keys<V: Copy + Owned + Equal, By: store.Indexes<Text, V>>(
-  before: store.Table<Text, V, store.InMemory, By>,
-  after: store.Table<Text, V, store.InMemory, By>,
+fn changed_keys<K: store.SavedKey + Key, V: Copy + Owned + Equal, By: store.Indexes<K, V>>(
+  before: store.Table<K, V, store.InMemory, By>,
+  after: store.Table<K, V, store.InMemory, By>,
   is_harmless: pure fn(V?, V?) -> Bool,
-) -> Set<Text> {
+) -> List<K> {
   claim if after.has_same_origin(before) {
-    every key: Text {
+    every key: K {
       result.has(key)
         or after.row(key) == before.row(key)
         or is_harmless(before.row(key), after.row(key))
     }
   }
 
-  var keys = Set<Text>()
+  var keys = Set<K>()
   _ = after.all_changes(before, (key, old_row, new_row) => {
     if not is_harmless(old_row, new_row) { keys.add(key) }
     true
   })
 
-  // A proof knows what `all_changes` answers, but not which rows it visits.
+  // A proof knows what `all_changes` answers, but not which rows it visits. This second walk
+  // tells it that the first one missed nothing, and never panics.
   has_all = after.all_changes(before, (key, old_row, new_row) => {
     keys.has(key) or is_harmless(old_row, new_row)
   })
 
   if not has_all { panic("an edit was missed") }
-  keys
+  keys.keys()
 }
