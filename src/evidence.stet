@@ -102,7 +102,7 @@ fn strike(caller: Checker, request: Request, id: Str, piece: Str, new: NewStrike
     row.struck = new.sign(tx, row.added_by)
     refuse_publisher(state, tx, id)
     state.evidence.put((id, piece), row)
-    reopened_claims = reopening.review_claim(edit state, tx, id, row.source)
+    reopened_claims = reopening.after_piece_strike(edit state, tx, id, row.source)
     http.json_of(200, StruckPiece { piece: format.Flat(view(piece, row)), reopened_claims })
   })
 }

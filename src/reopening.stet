@@ -11,8 +11,9 @@ import ./upstream { Upstream }
 // What a claim's verdict can rest on now, and whether that's enough.
 data Finding { claim_id: Text, support: Support<Text>, is_enough: Bool }
 
-// Call this after editing `source`. Returns the ids of the claims that were reopened.
-pub fn review(edit state: State, tx: Tx, source: Text, cause: Cause) -> List<Text> {
+// Rechecks the verdicts that rest on `source`, which has been retracted or has had a citation
+// recorded or struck. Returns the ids of the claims that were reopened.
+pub fn after_source_edit(edit state: State, tx: Tx, source: Text, cause: Cause) -> List<Text> {
   claim if others_are_backed(old state, source) { all_are_backed(state) }
   claim every id: Text {
     if (old state).verdicts.row(id) is some(verdict)
@@ -29,13 +30,14 @@ pub fn review(edit state: State, tx: Tx, source: Text, cause: Cause) -> List<Tex
     }
   }
 
-  findings = reassess(state, source)
+  findings = recount_verdicts_on(state, source)
   record(edit state, tx, findings, source, cause)
   claims_left_short(findings)
 }
 
-// The same, after striking one claim's piece of evidence from `source`.
-pub fn review_claim(edit state: State, tx: Tx, claim_id: Text, source: Text) -> List<Text> {
+// Rechecks one claim's verdict, after a piece of its evidence from `source` has been struck.
+// Returns the claim's id if it was reopened.
+pub fn after_piece_strike(edit state: State, tx: Tx, claim_id: Text, source: Text) -> List<Text> {
   claim if are_backed_but_for_strike(old state, claim_id) { all_are_backed(state) }
   claim every id: Text {
     id == claim_id or state.verdicts.row(id) == (old state).verdicts.row(id)
@@ -60,8 +62,7 @@ pub fn review_claim(edit state: State, tx: Tx, claim_id: Text, source: Text) -> 
   left = verdict.backing_among(offered)
   if left == verdict.backing { return [] }
 
-  support = Upstream(state, offered).renew(left, offered, verdict.minimum)
-  findings = [Finding { claim_id, is_enough: support.sources.size >= verdict.minimum, support }]
+  findings = [recount(Upstream(state, offered), claim_id, left, offered, verdict.minimum)]
   record(edit state, tx, findings, source, :evidence_struck)
   claims_left_short(findings)
 }
@@ -74,7 +75,7 @@ fn claims_left_short(findings: [Finding]) -> List<Text> {
   findings.filter(finding => not finding.is_enough).map(finding => copy finding.claim_id)
 }
 
-fn reassess(state: State, source: Text) -> List<Finding> {
+fn recount_verdicts_on(state: State, source: Text) -> List<Finding> {
   claim every finding in result { is_right(state, finding) }
   claim every id: Text {
     if state.verdicts.row(id) is some(verdict)
@@ -87,29 +88,22 @@ fn reassess(state: State, source: Text) -> List<Finding> {
   offers =
     resting.map(((id, verdict)) => state.sources_offered(id, Stance.backing(verdict.is_true)))
   traced = Upstream(state, offers.flat_map(offered => copy offered))
-  List.filled_by(
-    resting.size,
-    at => assess(state, traced, resting[at].0, resting[at].1, offers[at]),
-  )
+  List.filled_by(resting.size, at => {
+    (claim_id, verdict) = resting[at]
+    recount(traced, claim_id, verdict.backing, offers[at], verdict.minimum)
+  })
 }
 
-fn assess(
-  state: State,
+// `left` is those of the verdict's sources that are still among its side's evidence, `offered`.
+fn recount(
   traced: Upstream,
   claim_id: Text,
-  verdict: Verdict,
+  left: [Text],
   offered: [Text],
+  minimum: Int,
 ) -> Finding {
-  proved require identical(traced.sources, state.sources),
-    state.verdicts.row(claim_id) == some(verdict)
-  proved require every source: Text {
-    offered.has(source) == state.is_offered(claim_id, Stance.backing(verdict.is_true), source)
-  }
-
-  claim result.claim_id == claim_id and is_right(state, result)
-
-  support = traced.renew(verdict.backing, offered, verdict.minimum)
-  Finding { claim_id, is_enough: support.sources.size >= verdict.minimum, support }
+  support = traced.renew(left, offered, minimum)
+  Finding { claim_id, is_enough: support.sources.size >= minimum, support }
 }
 
 // A finding's sources count, and it only says that a verdict is short if its own sources are.

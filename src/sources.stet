@@ -154,7 +154,7 @@ fn show(_: Checker, request: Request, id: Str) -> TracedSource {
 
 data NewUrl is Json { url: urls.Given }
 
-// An address isn't evidence, so this reviews no verdict and involves nobody.
+// An address isn't evidence, so this rechecks no verdict and involves nobody.
 fn add_url(caller: Checker, request: Request, id: Str, new: NewUrl) -> Response {
   address = urls.read(new.url)
   database.write(request, caller, (state, tx) => {
@@ -182,7 +182,7 @@ fn save_edit(edit state: State, tx: Tx, id: Text, row: Source, cause: Cause) -> 
 
   state.sources.put(id, row)
   proof backing.edit_spares_the_others(old state, state, id)
-  reopening.review(edit state, tx, id, cause)
+  reopening.after_source_edit(edit state, tx, id, cause)
 }
 
 data ChangedSource is Json { source: format.Flat<SourceView>, reopened_claims: List<Text> }
