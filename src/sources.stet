@@ -72,9 +72,9 @@ fn view(id: Str, row: Source) -> SourceView {
   SourceView { id, title, url, other_urls, added_by, added_at, cites, retraction }
 }
 
-// Fails if a source has this page, as its own or as an added address.
-fn check_page_is_free(state: State, page: Text) {
-  if state.sources.count_by(it => it.url, page) > 0 {
+// Fails if a source has this address's page, as its own or as an added address.
+fn check_page_is_free(state: State, address: Str) {
+  if state.sources.count_by(it => it.url, urls.page_of_accepted(address)) > 0 {
     fail error.conflict("a source already has this URL", code: "duplicate_source")
   }
 }
@@ -107,8 +107,8 @@ fn register(caller: Checker, request: Request, new: NewSource) -> Response {
   address = new.url.map(given => urls.read(given))
   database.write(request, caller, (state, tx) => {
     id = tx.new_id()
-    var row = Source { title: new.title, url: address?.url, added_by: tx.user_id, added_at: tx.now }
-    if address?.page is some(page) { check_page_is_free(state, page) }
+    var row = Source { title: new.title, url: address, added_by: tx.user_id, added_at: tx.now }
+    if address is some(own) { check_page_is_free(state, own) }
 
     for cited in new.cites {
       invariant every citation in row.cites { state.sources.has(citation.source) }
@@ -130,9 +130,9 @@ Filter is http.Query { null_is_none = false }
 fn list(_: Checker, request: Request, wanted: Wanted, filter: Filter) -> Listing<SourceView> {
   address = filter.url.map(given => urls.read(given))
   database.read(request, state => {
-    batch = if address?.page is some(page) {
+    batch = if address is some(sought) {
       state.sources
-        .all_with_key(it => it.url, page)
+        .all_with_key(it => it.url, urls.page_of_accepted(sought))
         .page(wanted.from, wanted.limit, (id, row) => view(id, row))
     } else {
       state.sources.all().page(wanted.from, wanted.limit, (id, row) => view(id, row))
@@ -159,7 +159,7 @@ fn add_url(caller: Checker, request: Request, id: Str, new: NewUrl) -> Response 
   address = urls.read(new.url)
   database.write(request, caller, (state, tx) => {
     var row = error.found(state.sources.get(id))
-    if row.pages().has(address.page) { return http.json_of(200, view(id, row)) }
+    if row.pages().has(urls.page_of_accepted(address)) { return http.json_of(200, view(id, row)) }
     if row.other_urls.size >= max_other_urls {
       fail error.conflict(
         "a source may have at most {max_other_urls} added addresses",
@@ -167,8 +167,8 @@ fn add_url(caller: Checker, request: Request, id: Str, new: NewUrl) -> Response 
       )
     }
 
-    check_page_is_free(state, address.page)
-    row.other_urls.push(OtherUrl { url: address.url, added_by: tx.user_id, added_at: tx.now })
+    check_page_is_free(state, address)
+    row.other_urls.push(OtherUrl { url: address, added_by: tx.user_id, added_at: tx.now })
     spec before = state
     state.sources.put(id, row)
     proof backing.new_address_spares_all(before, state)

@@ -7,21 +7,20 @@ import ./unseen
 // A URL as a request gives it. What's unseen at its ends is no part of it.
 pub type Given = Text where unseen.trim(it).size <= 4_000, "must have at most 4000 bytes"
 
-// A URL that was accepted, in the form that's saved, and the page that it leads to.
-pub type Address { pub readonly url: Text, pub readonly page: Text }
-  claim page_of(@url) == @page
-
-// Fails with a 400 unless the URL is one that the desk accepts.
-pub fn read(given: Given) -> Address {
+// Returns the URL in the form that's saved, or fails with a 400 if the desk doesn't accept it.
+pub fn read(given: Given) -> Text {
   normal = error.check_field(
     "url",
     normalize(unseen.trim(given)),
     "must be an http or https URL, with its host in ASCII",
   )
 
-  saved = error.check_field("url", Given.of(normal), "can't be over 4,000 bytes once it's escaped")
-  page = page_of(saved) else panic("a normalized URL is still valid")
-  Address { url: saved, page }
+  error.check_field("url", Given.of(normal), "can't be over 4,000 bytes once it's escaped")
+}
+
+// The page of a URL that `read` returned, which always has one.
+pub fn page_of_accepted(address: Str) -> Text {
+  page_of(address) else panic("a normalized URL is still valid")
 }
 
 // Drops the differences that never change which page a link goes to. Returns none unless it's http
