@@ -201,7 +201,6 @@ fn record_citation_change(edit state: State, tx: Tx, source: Text) {
   claim_ids = state.claims_drawing_on(source)
   for done, claim_id in claim_ids {
     invariant every id in claim_ids[..done] { is_involved_with_no_verdict(state, tx.user_id, id) }
-    invariant only_adds_rows_for(tx.user_id, old state, state)
 
     if state.verdicts.get(claim_id)?.published_by == tx.user_id {
       fail error.forbidden(

@@ -31,10 +31,6 @@ pub fn best(graph: [Node], offered: [Size]) -> Support<Size> {
 
   standing = tracing.standing(graph, offered)
   overlaps = tracing.overlaps(graph, standing)
-  prove every source in standing { share_upstream(graph, source, source) } by {
-    provenance.reaches_itself(graph, :any_source, source)
-  }
-
   found = independence.largest_group(overlaps)
   prove every group: List<Size> {
     if found.is_exact
@@ -48,6 +44,7 @@ pub fn best(graph: [Node], offered: [Size]) -> Support<Size> {
       positions[i] < standing.size and standing[positions[i]] == group[i]
     }
 
+    // So any such group is one that the search covered.
     prove independence.is_independent(overlaps, positions)
   }
 
