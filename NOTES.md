@@ -75,11 +75,3 @@
   the parameters `fbclid`, `gclid` and `utm_…`. Those names are in lower case, but what follows `utm_` may
   be in any. Every other difference makes another page, such as a second `www.` or final slash, the path's
   case, other parameters or their order, or any difference in a story's fragment.
-
-### Limits
-- Each side of a claim has at most 500 pieces of evidence, repeats included, so the minimum is 1 to 500.
-- A source cites at most 200 others. A text has at most 4,000 characters, and a URL 4,000 bytes once
-  it's escaped.
-- The limit of 300 listed citations only refuses a new citation, and never a repeat, a strike or a
-  retraction, even if more are saved.
-- The staff file is read at startup, so a change to it takes a restart.

@@ -1,196 +1,205 @@
 # Independent Source Verdict Desk
 
-An HTTP service for a newsroom's fact-checking desk. Checkers gather evidence and record where each
-source got its information. An editor who had no part in a claim publishes a verdict once enough
-independent sources back it, and a retraction reopens the verdicts that it leaves short.
-A mistaken piece of evidence or citation can be struck out, on the record.
+This HTTP service runs a newsroom's fact-checking desk. Checkers gather evidence for and against a claim,
+and record where each source got its information, so that three articles which repeat one press release
+count once. An editor who had no part in the claim publishes a verdict when enough independent sources
+back it. If a source is later retracted, every verdict that's left with too little support is reopened.
 
-## Running it
-List the staff in a file, each with a role (0 checker, 1 editor, 2 chief) and a token. A role
-includes those below it. A token can also be given as `sha256:` and its hash in hex.
+## From a claim to a retraction
+The server reads its staff from a file when it starts, so a change to that file takes a restart. Each
+line has a name, a role and a token, which may be written as `sha256:` and its hash in hex. Role 0 is a
+checker, 1 is an editor and 2 is a chief, and each includes those below it. These commands start an empty
+desk with the checker cy and the editor ed:
 
 ```sh
-CY=$(openssl rand -hex 16) ED=$(openssl rand -hex 16)
-printf 'cy 0 %s\ned 1 %s\n' "$CY" "$ED" > staff.txt
+CY=$(openssl rand -hex 16) ED=$(openssl rand -hex 16) demo=$(mktemp -d)
+printf 'cy 0 %s\ned 1 %s\n' "$CY" "$ED" > "$demo/staff.txt"
 stet build
-tmp/main &
+STAFF=$demo/staff.txt DATA=$demo/data tmp/main > "$demo/log" 2>&1 &
+curl -s --retry 5 --retry-connrefused -o /dev/null 127.0.0.1:8080/healthz
 ```
 
-The settings are `STAFF` (staff.txt), `DATA` (the folder data), `HOST` (127.0.0.1), `PORT` (8080) and
-`TIME_LIMIT` (5m, and from 1s to 40m). Once it's listening:
+Next, in the same shell, cy researches a claim and ed rules on it. A verdict needs two independent
+sources, until a chief sets another minimum.
 
 ```sh
-post() { curl -s "127.0.0.1:8080$2" -H "Authorization: Bearer $1" --json "$3"; echo; }
+post() { curl -s "127.0.0.1:8080$2" -H "Authorization: Bearer $1" --json "$3"; }
 new() { post "$CY" "$@" | cut -d '"' -f 4; }  # prints the new thing's id
-attach() { new "/claims/$claim/evidence" "{\"source\": \"$1\", \"stance\": \"for\"}"; }
+attach() { new "/claims/$claim/evidence" "{\"source\": \"$1\", \"stance\": \"for\"}" > /dev/null; }
+status() { curl -s "127.0.0.1:8080/claims/$claim" -H "Authorization: Bearer $CY" | grep -o '"status":"[a-z]*"'; }
 
+# Two papers repeat one press release, so the verdict is refused.
 claim=$(new /claims '{"text": "The bridge is closed"}')
 release=$(new /sources '{"title": "Press release", "url": "https://city.example/bridge"}')
 attach "$(new /sources "{\"title\": \"Morning paper\", \"cites\": [\"$release\"]}")"
 attach "$(new /sources "{\"title\": \"Evening paper\", \"cites\": [\"$release\"]}")"
-post "$ED" "/claims/$claim/verdicts" '{"is_true": true}'  # refused: the papers count once
+post "$ED" "/claims/$claim/verdicts" '{"is_true": true}'; echo
 
+# An interview is a second independent source, so now it's published.
 attach "$(new /sources '{"title": "Interview with the engineer"}')"
-post "$ED" "/claims/$claim/verdicts" '{"is_true": true}'  # published
-post "$ED" "/sources/$release/retraction" '{"reason": "The city withdrew it"}'  # reopens it
-curl -s "127.0.0.1:8080/claims/$claim/history" -H "Authorization: Bearer $CY"
+post "$ED" "/claims/$claim/verdicts" '{"is_true": true}' > /dev/null
+status
+
+# Retracting the release discounts both papers, which reopens the claim.
+post "$ED" "/sources/$release/retraction" '{"reason": "The city withdrew it"}' > /dev/null
+status
+kill $!
 ```
+
+That prints three lines:
+
+```text
+{"error":"too_little_support","message":"the verdict needs 2 independent sources, and has 1"}
+"status":"published"
+"status":"reopened"
+```
+
+The settings are environment variables. By default `STAFF` is staff.txt, `DATA` is the folder data,
+`HOST` is 127.0.0.1, `PORT` is 8080, and `TIME_LIMIT`, the longest that a request may take, is 5m.
 
 ## Routes
-| Route | Who | Body, or what it shows |
+Every route but `/healthz` needs a bearer token, and takes and returns JSON.
+
+| Route | Who may call it | Use it to |
 |-|-|-|
-| `POST /claims` | checker | `text` |
-| `GET /claims` | checker | Takes `?status=` `open`, `published` or `reopened` |
-| `GET /claims/:id` | checker | Its status, its verdict, and the independent sources on each side |
-| `POST /claims/:id/evidence` | checker | `source`, `stance` (`for` or `against`), optional `note` |
-| `GET /claims/:id/evidence` | checker | |
-| `POST /claims/:id/evidence/:piece/strike` | whoever added it, or an editor | `reason` |
-| `POST /claims/:id/verdicts` | editor | `is_true` |
-| `GET /claims/:id/history` | checker | Each verdict and reopening, with who, when and why |
-| `POST /sources` | checker | `title`, optional `url`, optional `cites` (a list of source ids) |
-| `GET /sources` | checker | Takes `?url=`, a source's own or an added one, in any of the page's spellings (see NOTES.md) |
-| `GET /sources/:id` | checker | Whether it `stands`, and the `origins` that it traces back to |
-| `POST /sources/:id/urls` | checker | `url`, another address for the source |
-| `POST /sources/:id/citations` | checker | `source`, where it got its information |
-| `POST /sources/:id/citations/:cited/strike` | whoever recorded it, or an editor | `reason` |
-| `POST /sources/:id/retraction` | editor | `reason` |
-| `GET /policy`, `PUT /policy` | checker, chief | `minimum_sources`, which starts at 2 |
-| `GET /healthz` | anyone | |
+| `POST /claims` | Checkers | Submit a claim with the given `text`. |
+| `GET /claims` | Checkers | List the claims. `?status=` may be `open`, `published` or `reopened`, or empty for all. |
+| `GET /claims/:id` | Checkers | Show the status, the verdict and each side's independent sources. |
+| `POST /claims/:id/evidence` | Checkers | Attach a `source`, with a `stance` of `for` or `against` and an optional `note`. |
+| `GET /claims/:id/evidence` | Checkers | List the pieces of evidence. |
+| `POST /claims/:id/evidence/:piece/strike` | Whoever added it, or an editor | Strike the piece with that id, for a `reason`. |
+| `POST /claims/:id/verdicts` | Editors | Publish the verdict `is_true`. |
+| `GET /claims/:id/history` | Checkers | List each verdict and reopening, with who, when and why. |
+| `POST /sources` | Checkers | Register a `title`, with an optional `url` and a list of the source ids that it `cites`. |
+| `GET /sources` | Checkers | List the sources. `?url=` finds one by any of its addresses. |
+| `GET /sources/:id` | Checkers | Show whether the source `stands`, and the `origins` that it traces back to. |
+| `POST /sources/:id/urls` | Checkers | Add a `url`, such as an archived copy's, to the source's `other_urls`. |
+| `POST /sources/:id/citations` | Checkers | Record that the source got its information from another `source`. |
+| `POST /sources/:id/citations/:cited/strike` | Whoever recorded it, or an editor | Strike the citation of the source with that id, for a `reason`. |
+| `POST /sources/:id/retraction` | Editors | Retract the source for good, for a `reason`. |
+| `GET /policy` | Checkers | Show `minimum_sources`. |
+| `PUT /policy` | Chiefs | Set `minimum_sources`. |
+| `GET /healthz` | Anyone | See that the server is up. |
 
-A citation, a strike or a retraction answers with its `reopened_claims`.
-A list is `{"items": […], "next": …}`,
-oldest first, and takes `?limit=` (up to 200) and `?from=` with the last page's `next`. An error is
-`{"error": "too_little_support", "message": "…"}`. To retry a write safely, send an `Idempotency-Key`.
+A list comes oldest first, as `{"items": […], "next": …}`, and `?from=` with that `next` gets the next
+batch. An error has a code in `error` and a `message`. To retry a write safely, send an `Idempotency-Key`.
 
-An editor can't publish on a claim that they submitted or added evidence to. A *further* citation, which
-is a new one for a source that already cites something, counts as adding evidence to each claim whose
-evidence then has that source or anything downstream of it.
+A *strike* marks a piece of evidence or a citation as a mistake. The entry stays listed in its place, and
+its `struck` changes from null to the `reason`, `struck_by` and `struck_at`. A strike is final, though the
+same thing can be added again.
 
-## Other addresses
-Every source shows its `other_urls`, oldest first, each with `url`, `added_by` and `added_at`. It may
-have 20, and a 21st gets 409 `too_many_urls`. An address can't be changed or removed. It isn't evidence,
-so adding one changes no verdict and involves nobody.
+A citation, a strike or a retraction reopens the verdicts that it leaves short, and lists their claims in
+its reply's `reopened_claims`. The history gives the cause as `citation`, `evidence_struck`,
+`citation_struck` or `retraction`.
 
-Adding a page that the source already has changes nothing. A page is only registered once, so one that
-another source has, either way, gets 409 `duplicate_source`, as an added address or as a new source.
-
-A link keeps a fragment that names a story, such as `#/story/1` or `#!/story/1`, and each of those is its
-own page. Characters that can't be seen are dropped from a URL's ends, and a text that has nothing else
-gets 400. NOTES.md has the exact rules.
-
-## Strikes
-`:piece` is a piece's id, and `:cited` is the cited source's. Every piece and citation shows `struck`,
-which is null, or has `reason`, `struck_by` and `struck_at`. What's struck stays listed in its place,
-but is ignored in all counting, and in every limit but one: a source lists at most 300 citations, struck
-ones included, and a new one past that gets 409 `too_many_citations`. A strike is final, though the same
-thing can be added again.
-
-A strike reopens the verdicts that it leaves short, with the cause `evidence_struck` or
-`citation_struck`. It counts as adding evidence to the piece's claim, or to each claim that a further
-citation for the citing source would reach. So it gets 403 `own_verdict` if the striker's verdict is
-out on one of those.
-
-Older data opens with nothing struck and no added addresses. An older build refuses data that this one
-has saved, so take a backup first if you may go back.
+An editor gets 403 `involved` for a verdict on a claim that they submitted, or whose evidence or
+citations they changed. A web page is only registered once, however its URL is spelled, and a second
+source for it gets 409 `duplicate_source`. NOTES.md has the exact rules for both.
 
 ## How sources are counted
-- A source that cites nothing is an *original*. A source *stands* if a chain of citations leads from
-  it to an original with no retraction on the way. So one with two origins survives losing one, and
-  sources that only cite each other in a circle count for nothing.
-- A side's support is the largest group of its standing sources in which no two have anything
-  upstream in common, even something retracted. So two separate reports and a round-up of both are 2.
-- If many sources have several overlapping origins, the search for that group may stop early, once it
-  has found at least four. The claim then shows `"exact": false`, and its count may be too low, but
-  never too high. A verdict is then refused unless a large enough group was found. Before a published
-  one is reopened, there's a second search, which starts from the sources that it has left.
+Struck pieces and citations are left out of all counting, and a source's addresses play no part in it.
 
-## Known limits
-- An address that's added to the wrong source keeps its page there.
-- Escaped punctuation, such as `%28` for `(`, and a stray `&` make another page. Recording that one
-  cites the other makes them count once.
-- A `from` that isn't that list's `next` gives its first page.
-- `/healthz` says that the server is up, and not that it can save.
-- "Size", below, has the limits on one change.
+A source that cites nothing is an *original*, and one that cites anything is taken to have no knowledge
+of its own. So to credit an article's own reporting, register that reporting as a source, and have the
+article cite it too.
 
-## What's proved, and what isn't
-The proofs take the store's library on trust. They end at the rows and the counts, so the JSON that's
-sent is only tested. src/rows.stet defines "stands" and "independent" from the stored rows alone.
-They start from an empty store, so they don't cover opening data that an older build saved.
+A source *stands* if a chain of citations leads from it to an original, with no retraction on the way.
+So a source with two origins survives losing one, and sources that only cite each other in a circle
+count for nothing.
 
-Proved about every route:
-- Every published verdict's sources are from its own side of its claim's unstruck evidence. They all
-  stand, and no two share anything upstream. So no retraction, citation or strike misses a verdict.
-- No verdict is published in the name of an editor who submitted the claim, or added or struck any of
-  its evidence. While an editor's verdict is out, they can't add or strike evidence on that claim.
-- Whoever records a further citation, or strikes any citation, can never again publish on a claim that
-  it reaches. Nor can they record or strike it while their own verdict is out on such a claim.
+A side's support is the largest group of its standing sources in which no two have anything upstream in
+common, even something retracted. So two separate reports and a round-up of both count as two. The count
+is `exact` unless the search for that group stopped early, as "Limits" explains.
+
+## What's proved, checked and tested
+`stet prove --thorough` runs the proofs, and `stet test --thorough --scripts` runs the tests.
+
+### What's proved
+The proofs take the store's library on trust, and end at the stored rows and the counts. They start from
+an empty store, so they don't cover opening data that an older build saved. src/rows.stet defines
+"stands" and "independent" for them, and src/rules.stet lists the rules on every change.
+
+These hold for every route:
+- A published verdict's sources are from its own side of its claim's unstruck evidence. They all stand,
+  and no two share anything upstream. So no retraction, citation or strike misses a verdict.
+- No verdict is published in the name of an editor who submitted the claim, or added or struck any of its
+  evidence. While an editor's verdict is out, they can't add or strike evidence on that claim.
+- Whoever strikes a source's citation, or records a new one beside an unstruck one, can never again
+  publish on a claim whose evidence then draws on that source. Nor can they do either while their own
+  verdict is out on such a claim.
 - Each verdict and each reopening is added to the claim's history, which is never rewritten.
-- Claims and evidence name who added them. No claim, piece, citation or retraction is erased or
-  changed, except that a piece or a citation can be struck once. They only name sources that exist.
+- Every claim, piece of evidence, citation and added address names whoever made it, and an address has
+  the time too. None of those is erased or changed, except that a piece or a citation can be struck once.
+  A retraction is never undone, and a source's title and URL, and who added it and when, never change.
 - A strike is by whoever made the entry or by an editor, has their name and the time, and never changes.
-- A citation names whoever recorded it. A source's title and URL, and who added it and when, never change.
-- An added address has the name of whoever added it and the time, and is never changed or removed.
-- No new claim, title, note or reason is made only of unseen characters. Which characters those are is
-  only tested.
+- Evidence and citations only name sources that exist.
+- No source is given a page that another has, at registration or as an added address.
+- No new claim, title, note or reason is made only of characters that can't be seen.
 
-Proved about the counting, for any stored sources, with circles and chains of any length:
-- Struck pieces and struck citations are left out of everything in this list.
-- Whether a source stands is as described above. A retracted source never stands, and nor does one
-  whose cited sources have all fallen.
-- A source's origins are all the originals that it traces back to, retracted or not.
-- The sources that are counted for a side are in its evidence, stand, and share nothing upstream.
-- When the count says that it's exact, no larger group exists. A count under 4 is always exact.
-- A verdict whose minimum is 4 or less is never reopened while its side's evidence has enough.
-- Under a higher minimum, a verdict is never reopened while its own standing sources are enough, and
-  still independent. Its other evidence is fully tried unless the search stops early. If it does,
-  **a verdict that needs 5 or more can be reopened though it has enough.**
+These hold for the counting, on any stored sources, with circles and chains of any length:
+- Whether a source stands is as described above. A retracted source never stands, and nor does one whose
+  cited sources have all fallen. A source's origins are all the originals that it traces back to,
+  retracted or not.
+- The sources that are counted for a side are in its unstruck evidence, stand, and share nothing upstream.
+- When a count says that it's exact, no larger group exists. A count under 4 is always exact.
+- A verdict whose minimum is 4 or less is never reopened while its side's evidence has enough. Under a
+  higher minimum, it's never reopened while its own standing sources are enough and still independent.
 - Rechecking a claim's verdict after one of its pieces is struck changes no other claim's verdict.
 
-Proved about the limit on evidence:
-- Adding a piece to one side never makes the other side full, and the limit only refuses a piece whose
-  own side is full. That a side is full at just 500 unstruck pieces is only tested.
+It's also proved that the limit on evidence only refuses a piece whose own side is full, and that adding
+to one side never fills the other. The lookup by page is proved to find just the sources that have it.
 
-Proved about searching by URL:
-- The lookup behind a search finds every source that has the page, as its own or an added address, and
-  no others. Which URLs are one page, and that `GET /sources?url=` uses that lookup, are only tested.
-
-Checked on every change, which isn't saved if a check fails:
-- Only an editor publishes or retracts, and in their own name. A verdict is published under the
+### What's checked on each change
+A change isn't saved if one of these checks fails:
+- Only an editor publishes or retracts, and only in their own name. A verdict is published under the
   desk's minimum, which only a chief sets, and always has at least that many sources.
-- No source gets a page that another has, at registration or as an added address. Sources that an older
-  build saved for one page still share it, and count apart until one cites the other.
-- A verdict is only reopened if a recount finds it short. That's the same search, so it can stop early
-  in the same way.
-- Each verdict that the change reaches has its support. It's proved that this overlooks no verdict
-  that the change could have left short. Rows that it doesn't reach aren't read again.
+- A verdict is only reopened if a recount finds it short. That's the same search, so it can stop early in
+  the same way.
+- Each verdict that the change reaches has its support. It's proved that this overlooks no verdict that
+  the change could have left short, so the others aren't read again.
 
-Only tested:
-- That valid requests are accepted, sign-in, and the replies, including `reopened_claims`.
-- That a strike takes the entry that was asked for and saves its reason, the order of its refusals, and
-  that a struck citation uses none of the 200 and can be recorded again.
-- The limits of 20 addresses and 300 citations, and that a source saved with over 300 can be retracted.
-- That the address that's saved is the one that was sent, that a repeat changes nothing, and that adding
-  one changes no verdict or history.
-- That a saved link keeps its story's fragment and loses what's unseen at its ends, that a search by an
-  empty URL is refused, and that older data with unseen texts still opens.
-- That nobody else becomes involved in a claim, as by an address, or a first or a repeated citation.
-- What a reopening says in the history, and that the history has no entry for what didn't happen.
-- That the search doesn't stop early on sources with one origin each or on small claims, and what the
-  second search recovers when it does.
-- That heavy requests finish, and that a change past the limit on time saves nothing. The scripts in
-  test/ try those on the built server. How long other writes wait, under "Size", was measured by hand.
+### What's only tested
+The tests compare the server with a plain model, break each rule on purpose, and include races, crashes
+and disk faults. They alone show the following:
+- Staff can sign in, valid requests are accepted, and the replies are right, including `reopened_claims`.
+- A strike takes the entry that was asked for and saves its reason, and its refusals come in order.
+- The right URLs are one page, a saved link is the one that was sent, and a search uses the lookup by
+  page. A repeated address changes nothing, and no address changes a verdict or a history.
+- The right characters count as unseen, and older data that breaks today's limits can still be used.
+- Nobody else becomes involved in a claim, as by an address, or by a first or a repeated citation.
+- A reopening says the right things, and the history has no entry for what didn't happen.
+- The search doesn't stop early on small claims or on sources with one origin each, and the second search
+  recovers what a verdict had left.
+- The limits under "Numbers" are enforced, heavy requests finish, and a change that runs past `TIME_LIMIT`
+  saves nothing.
 
-The tests compare the server with a plain model, break each rule on purpose, and include races,
-crashes and disk faults. slow/widely_used.stet takes minutes, so `stet test` leaves it out. To run it:
+slow/widely_used.stet takes minutes, so `stet test` leaves it out, and its first lines say how to run
+it. No test shows how long other writes wait, or the limits on memory. Those were measured by hand.
 
-```sh
-stet build && stet build slow/widely_used.stet -o tmp/slow
-top=$PWD; (cd "$(mktemp -d)" && PROGRAM=$top/tmp/main PORT=8091 URL=http://127.0.0.1:8091 "$top/tmp/slow")
-```
+## Limits
 
-## Size
+### Numbers
+| The limit | What happens past it, and what to do |
+|-|-|
+| Each side of a claim has at most 500 unstruck pieces, repeats included. | The next gets 409 `too_much_evidence`. Strike one to make room. |
+| A source has at most 200 unstruck citations. | The next gets 409 `too_many_citations`. Strike one to make room. |
+| A source lists at most 300 citations, struck ones included. | A new one gets the same 409, and nothing makes room. A repeat, a strike or a retraction still works, even if an older build saved more. |
+| A source has at most 20 added addresses. | The next gets 409 `too_many_urls`, and nothing makes room. |
+| A text has at most 4,000 characters, and a URL 4,000 bytes once it's escaped. | The request gets 400, so send a shorter one. |
+| The minimum is from 1 to 500. | Any other gets 400. |
+| A list's `?limit=` is from 1 to 200, and is 50 by default. | Any other gets 400. Use `?from=` for the rest. |
+| `TIME_LIMIT` is from 1s to 40m. | With any other, the server doesn't start. |
+
+### Tangled evidence
+If many sources have several overlapping origins, the search may stop early, once it has found at least
+four. The claim then shows `"exact": false`, and its count may be too low, but is never too high. A
+verdict is refused unless a large enough group was found. Before a published one is reopened, a second
+search starts from the sources that it has left. Even so, **a verdict that needs 5 or more can be reopened
+though it has enough.** A minimum of 4 or less avoids that.
+
+### Time
 A retraction, a citation or a strike is saved together with its reopenings. Reads go on while it runs.
-Other writes wait, but the store only holds them back for so long, counted from when the change is sent:
+Other writes wait, but only for so long, counted from when the change is sent:
 
 | `TIME_LIMIT` | A change is saved, and other writes wait, if it ends within |
 |-|-|
@@ -207,6 +216,11 @@ change then gets 503, as does one that runs past `TIME_LIMIT`, and none of it is
 3. If it's still refused, have it reach fewer verdicts. Strike the evidence that draws on the source,
    one claim at a time, and then send it again. Those strikes are final, and involve whoever makes them.
 
+The work grows with the number of verdicts reached, times the citations upstream of each one's evidence,
+and a long circle of citations adds to it. A retraction took 2 s under 100,000 verdicts on originals, and
+3.5 s under 4,300 verdicts with 500 sources each. One that reopened 13,000 of those took 115 s.
+
+### Memory
 A change may save any amount, but a request may only use 4 GiB of memory. That's enough for a retraction
 under 30,000 verdicts that each rest on 500 sources, but not 42,000. Past it, the change gets 413
 `over_memory` and nothing is saved. No setting raises that, so have it reach fewer verdicts, as above.
@@ -216,21 +230,12 @@ gets 507, and **so can a retraction.** Nothing is saved, so the source stands an
 published. Restart the server with a higher `STET_MEMORY`, such as `STET_MEMORY=8G`, and send the
 retraction again. If that isn't set, the limit is the container's or the machine's memory, so add to that.
 
-The work grows with the number of verdicts reached, times the citations upstream of each one's evidence.
-A claim's sources are traced together, though a long circle of citations may be gone round for each. These
-are the times of some retractions:
-
-| It reached | Time |
-|-|-|
-| 100,000 verdicts on originals | 2 s |
-| 1,000 verdicts on 5,000 papers that each cite 20 others | 2 s |
-| 30 verdicts that each have 200 sources with 200,000 citations upstream | 0.5 s |
-| 60 verdicts that each have 500 sources with 10,000 others upstream | 0.3 s |
-| 4,300 verdicts that each rest on 500 originals | 3.5 s |
-| 13,000 such verdicts under a minimum of 500, which were all reopened | 115 s |
-
-A further citation that reached 100,000 claims took 3 s, or 5 s when it reopened them all. A strike
-that reopened 33,000 took 1 s.
-
-A source is saved and shown with all of its struck citations, so those add to each change to it. With
-300 of them, each with the longest reason, and 20 of the longest addresses, that takes under 0.1 s.
+### Other limits
+- An address can't be changed or removed, so one that's added to the wrong source keeps its page there.
+- Escaped punctuation, such as `%28` for `(`, or a stray `&` makes another page. Two sources for one page
+  then count apart, as do any that an older build saved. Record that one cites the other, and they count once.
+- An address that an older build saved isn't tidied again, so a fragment that it lost stays lost.
+- A `from` that isn't that list's `next` gives the start of the list.
+- `/healthz` says that the server is up, and not that it can save.
+- This build opens older data, but an older build may refuse what this one has saved. Take a backup
+  before you upgrade, if you may go back.

@@ -1,5 +1,9 @@
 // Retracts a source that 4,300 full verdicts rest on. It takes minutes to set up, so it's run by
-// hand, as README.md says.
+// hand, from the top of the project:
+//
+//     stet build && stet build slow/widely_used.stet -o tmp/slow
+//     top=$PWD; cd "$(mktemp -d)"
+//     PROGRAM=$top/tmp/main PORT=8091 URL=http://127.0.0.1:8091 "$top/tmp/slow"
 import exec
 import json { Json }
 import tasks
